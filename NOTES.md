@@ -1,0 +1,23 @@
+# Notes
+
+## Open questions about the spec
+
+- **How slow may a reader be?** The spec says that it never loses its final result, but a server can't
+  hold a socket or a result forever. A connection that reads nothing for a minute is closed. Its call
+  goes on, and the result can be fetched by its ticket for at least an hour. A restart forgets all
+  results, but the same call then gives the same answer.
+- **Does the scan circle with nobody aboard?** Here it rests where it is, and the next call boards there.
+- **What about a value below the first bin?** The spec names only overflow. It's counted separately,
+  as underflow, and is part of the same sum.
+- **Does an event survive a condition that's undefined for it,** such as `pt(muon2) > 20` with only
+  one muon? Here it doesn't, and it doesn't survive that condition's `not` either.
+
+## Rules that must always hold
+
+1. My finished call has seen every event exactly once, wherever it boarded, and it takes one lap.
+2. My bins, underflow, overflow and undefined values add up to my selected entries, in every picture.
+3. My table starts with all the events, never grows from one condition to the next, and ends with my
+   selected entries.
+4. My answer is the same whoever else is aboard.
+5. A calculation that several calls need is done once for each event.
+6. A slow reader holds up nobody, and still gets its final result.
