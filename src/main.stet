@@ -1,0 +1,33 @@
+// An analysis server. Its calls board one circling scan of made-up collision events, and each gets
+// its histogram after exactly one lap.
+
+import cli
+import net
+import tasks
+import server/listener
+import ./desk { Shared }
+import ./talk
+
+// Serves histograms of made-up particle collisions, from one scan that all calls share.
+data Options is cli.Cli {
+  listen: net.Address,              // where clients connect
+  events: EventCount = 10_000_000,  // how many events there are
+}
+
+type EventCount = Int where 1 <= it <= 1_000_000_000_000
+
+// The exit code is 2 for a bad option, and 1 for any other failure.
+fn main() {
+  Options { listen: address, events } = cli.read<Options>("histograms")
+  with Shared = desk.new(events) {
+    has_listened = listener.serve(
+      address.host,
+      address.port,
+      talk.options,
+      port => Console.line("listening on {address.line_with_port(port)}"),
+      connection => talk.handle_connection(edit connection),
+      talk.send_goodbye,
+    )
+    if not has_listened { tasks.quit(1) }
+  }
+}
