@@ -1,0 +1,48 @@
+const undefined = F64.nan()
+const tenths = Binning { count: 10, low: 0.0, high: 1.0 }
+
+test "a bin has its lower edge and not its upper one" {
+  expect tenths.place(0.0) == :bin(0)
+  expect tenths.place(-0.0) == :bin(0)
+  expect tenths.place(0.3) == :bin(3)
+  expect tenths.place(1.0.nextafter(0.0)) == :bin(9)
+  expect tenths.place(1.0) == :overflow
+  expect tenths.place(-1e-300) == :underflow
+  expect tenths.place(undefined) == :undefined
+}
+
+test "each whole number has its own bin, when the bins are one wide" {
+  for count in [1, 3, 7, 49, 999, 1000] {
+    binning = Binning { count, low: -5.0, high: F64(count - 5) }
+    for index in 0..count { expect binning.place(F64(index - 5)) == :bin(index) }
+  }
+}
+
+test "the widest and narrowest ranges have working bins" {
+  widest = Binning { count: 1000, low: -max_edge, high: max_edge }
+  expect widest.place(0.0) == :bin(500)
+  expect widest.place(max_edge.nextafter(0.0)) == :bin(999)
+  expect Binning { count: 1000, low: 0.0, high: 5e-324 }.place(0.0) == :bin(0)
+}
+
+test "conditions apply in order, and an undefined one isn't survived" {
+  var tally = Tally.new(Binning { count: 2, low: 0.0, high: 2.0 }, 2)
+  first = [0.0, undefined, 1.0, 1.0, 1.0, 1.0, 1.0]
+  second = [1.0, 1.0, 0.0, 1.0, 1.0, 1.0, 1.0]
+  tally.count([first[..], second[..]], [0.5, 0.5, 0.5, -1.0, 1.5, 2.0, undefined])
+  expect tally.survivors == [7, 5, 4]
+  expect tally.histogram == Histogram { bins: [0, 1], underflow: 1, overflow: 1, undefined: 1 }
+}
+
+test "two tallies add up to the tally of all their events" (first: List<F64>, second: List<F64>) {
+  var whole = Tally.new(tenths, 1), sum = Tally.new(tenths, 1)
+  for values in [first, second] {
+    passes = values.map(value => if value == 0.0 { 0.0 } else { 1.0 })
+    var part = Tally.new(tenths, 1)
+    part.count([passes[..]], values)
+    sum.add(part)
+    whole.count([passes[..]], values)
+  }
+
+  expect sum == whole
+}
