@@ -1,0 +1,78 @@
+// The quantities that a formula can name, each built from the graph's basic calculations. So the
+// mass and the pt of one pair share the sums of its momenta.
+import math
+import ./formulas { Component, Graph, Node, Slot }
+
+// One particle, or the sum of several.
+pub type Group = List<Slot> where it.size >= 1
+
+pub type Property = pt | eta | phi | mass | energy | charge
+pub type Separation = delta_phi | delta_r
+
+pub fn constant(edit graph: Graph, value: F64) -> Node { graph.add(:constant(value.bits())) }
+
+pub fn missing_pt(edit graph: Graph) -> Node {
+  length(edit graph, graph.add(:input(:missing_x)), graph.add(:input(:missing_y)))
+}
+
+pub fn Property.of(self, edit graph: Graph, group: Group) -> Node {
+  match self {
+    :pt => length(edit graph, total(edit graph, group, :x), total(edit graph, group, :y))
+    :eta => {
+      pt = Property.pt.of(edit graph, group)
+      graph.add(:unary(:asinh, graph.add(:binary(:divide, total(edit graph, group, :z), pt))))
+    }
+    :phi => graph.add(:binary(:atan2, total(edit graph, group, :y), total(edit graph, group, :x)))
+    :mass => mass(edit graph, group)
+    :energy => total(edit graph, group, :energy)
+    :charge => total(edit graph, group, :charge)
+  }
+}
+
+pub fn Separation.between(self, edit graph: Graph, a: Group, b: Group) -> Node {
+  // The angle between the two, from 0 to pi, whichever way round is shorter.
+  turn = difference(edit graph, :phi, a, b)
+  other_way = graph.add(:binary(:subtract, constant(edit graph, math.tau), turn))
+  delta_phi = graph.add(:binary(:min, turn, other_way))
+  match self {
+    :delta_phi => delta_phi
+    :delta_r => length(edit graph, difference(edit graph, :eta, a, b), delta_phi)
+  }
+}
+
+fn difference(edit graph: Graph, property: Property, a: Group, b: Group) -> Node {
+  (first, second) = (property.of(edit graph, a), property.of(edit graph, b))
+  graph.add(:unary(:abs, graph.add(:binary(:subtract, first, second))))
+}
+
+fn mass(edit graph: Graph, group: Group) -> Node {
+  transverse =
+    sum_of_squares(edit graph, total(edit graph, group, :x), total(edit graph, group, :y))
+  momentum = graph.add(:binary(:add, transverse, square(edit graph, total(edit graph, group, :z))))
+  energy = square(edit graph, total(edit graph, group, :energy))
+  squared = graph.add(:binary(:subtract, energy, momentum))
+
+  // Rounding can make a massless particle's square slightly negative.
+  graph.add(:unary(:sqrt, graph.add(:binary(:max, squared, constant(edit graph, 0.0)))))
+}
+
+// The particles are added in a standard order, so that it doesn't matter how they were written.
+fn total(edit graph: Graph, group: Group, component: Component) -> Node {
+  slots = group.sorted_by(slot => (Int(slot.kind), slot.rank))
+  var sum = graph.add(:input(:component(slots[0], component)))
+  for slot in slots[1..] {
+    sum = graph.add(:binary(:add, sum, graph.add(:input(:component(slot, component)))))
+  }
+
+  sum
+}
+
+fn length(edit graph: Graph, x: Node, y: Node) -> Node {
+  graph.add(:unary(:sqrt, sum_of_squares(edit graph, x, y)))
+}
+
+fn sum_of_squares(edit graph: Graph, x: Node, y: Node) -> Node {
+  graph.add(:binary(:add, square(edit graph, x), square(edit graph, y)))
+}
+
+fn square(edit graph: Graph, x: Node) -> Node { graph.add(:binary(:multiply, x, x)) }
