@@ -1,0 +1,268 @@
+// Parses a formula, such as `abs(mass(muon1 + muon2) - 91) < 10`, straight into a graph.
+import math
+import scan { Scanner }
+import ./events { Kind }
+import ./formulas { Binary, Graph, Node, Slot, Unary }
+import ./physics { Group, Property, Separation }
+
+const max_nesting = 32
+const digits = ascii_set("0123456789")
+const number_bytes = ascii_set("0123456789.")
+pub const word_bytes = ascii_set_where(c => c is 'a'..='z' | 'A'..='Z' | '0'..='9' | '_')
+
+// Parses a formula that gives a number.
+pub fn parse_quantity(edit input: Scanner, edit graph: Graph) -> Node {
+  parse_either(edit input, edit graph).number(input)
+}
+
+// Parses a formula that is true or false.
+pub fn parse_condition(edit input: Scanner, edit graph: Graph) -> Node {
+  parse_either(edit input, edit graph).truth(input)
+}
+
+// Parses a number that has no sign, such as 91.2 or 1e-3.
+pub fn parse_literal(edit input: Scanner) -> F64 {
+  start = next_offset(edit input)
+  input.skip_while(number_bytes)
+  if input.eat("e") or input.eat("E") {
+    _ = input.eat("-") or input.eat("+")
+    input.skip_while(digits)
+  }
+
+  input.skip_while(word_bytes)  // So that 20GeV is refused as a whole.
+  if input.text_since(start).to_float() is some(value) and value.is_finite() { return value }
+  fail input.error_at(start, "expected a number")
+}
+
+// Skips spaces, and returns where the next token starts.
+pub fn next_offset(edit input: Scanner) -> Size {
+  _ = input.skip_to_token()
+  input.offset()
+}
+
+// A part of a formula, and where it starts in the text.
+data Term { start: Size, value: Value }
+type Value = number(Node) | truth(Node) | particles(Group)
+
+fn Term.number(self, input: Scanner) -> Node {
+  :number(node) = @value else fail @mismatch(input, "a number")
+  node
+}
+
+fn Term.truth(self, input: Scanner) -> Node {
+  :truth(node) = @value else fail @mismatch(input, "a condition")
+  node
+}
+
+fn Term.particles(self, input: Scanner) -> Group {
+  :particles(group) = @value else fail @mismatch(input, "a particle")
+  group
+}
+
+fn Term.mismatch(self, input: Scanner, expected: Str) -> scan.ParseError {
+  found = match @value {
+    :number(_) => "a number"
+    :truth(_) => "a condition"
+    :particles(_) => "a particle"
+  }
+
+  input.error_at(@start, "expected {expected}, but this is {found}")
+}
+
+// Each of these functions parses operators that bind more tightly than the last one's.
+
+fn parse_either(edit input: Scanner, edit graph: Graph) -> Term {
+  var term = parse_both(edit input, edit graph)
+  while input.eat_keyword("or", word_bytes) {
+    left = term.truth(input)
+    right = parse_both(edit input, edit graph).truth(input)
+    term.value = :truth(graph.add(:binary(:either, left, right)))
+  }
+
+  term
+}
+
+fn parse_both(edit input: Scanner, edit graph: Graph) -> Term {
+  var term = parse_not(edit input, edit graph)
+  while input.eat_keyword("and", word_bytes) {
+    left = term.truth(input)
+    right = parse_not(edit input, edit graph).truth(input)
+    term.value = :truth(graph.add(:binary(:both, left, right)))
+  }
+
+  term
+}
+
+fn parse_not(edit input: Scanner, edit graph: Graph) -> Term {
+  max_depth max_nesting
+
+  start = next_offset(edit input)
+  if not input.eat_keyword("not", word_bytes) { return parse_comparison(edit input, edit graph) }
+  operand = parse_not(edit input, edit graph).truth(input)
+  Term { start, value: :truth(graph.add(:unary(:invert, operand))) }
+}
+
+// A longer symbol has to come before one that it starts with.
+table Comparison | symbol: Str {
+  at_most        | "<="
+  less           | "<"
+  at_least       | ">="
+  greater        | ">"
+  equal          | "=="
+  unequal        | "!="
+}
+
+fn eat_comparison(edit input: Scanner) -> Comparison? {
+  for comparison in Comparison.all {
+    if input.eat_token(comparison.symbol) { return comparison }
+  }
+
+  none
+}
+
+fn Comparison.of(self, edit graph: Graph, left: Node, right: Node) -> Node {
+  match self {
+    :at_most => graph.add(:binary(:at_most, left, right))
+    :less => graph.add(:binary(:less, left, right))
+    :at_least => graph.add(:binary(:at_most, right, left))
+    :greater => graph.add(:binary(:less, right, left))
+    :equal => graph.add(:binary(:equal, left, right))
+    :unequal => graph.add(:unary(:invert, graph.add(:binary(:equal, left, right))))
+  }
+}
+
+// Comparisons chain, so `a < b < c` means `a < b and b < c`.
+fn parse_comparison(edit input: Scanner, edit graph: Graph) -> Term {
+  first = parse_sum(edit input, edit graph)
+  var previous = first, chain: Node? = none
+  while eat_comparison(edit input) is some(comparison) {
+    left = previous.number(input)
+    previous = parse_sum(edit input, edit graph)
+    link = comparison.of(edit graph, left, previous.number(input))
+    chain = if chain is some(earlier) { graph.add(:binary(:both, earlier, link)) } else { link }
+  }
+
+  Term { start: first.start, value: :truth(chain else return first) }
+}
+
+fn parse_sum(edit input: Scanner, edit graph: Graph) -> Term {
+  var term = parse_product(edit input, edit graph)
+  loop {
+    op: Binary = if input.eat_token("+") {
+      :add
+    } else if input.eat_token("-") {
+      :subtract
+    } else {
+      return term
+    }
+
+    right = parse_product(edit input, edit graph)
+    term.value = match term.value {
+      :particles(group) if op is :add => :particles(group + right.particles(input))
+      else => :number(graph.add(:binary(op, term.number(input), right.number(input))))
+    }
+  }
+}
+
+fn parse_product(edit input: Scanner, edit graph: Graph) -> Term {
+  var term = parse_signed(edit input, edit graph)
+  loop {
+    op: Binary = if input.eat_token("*") {
+      :multiply
+    } else if input.eat_token("/") {
+      :divide
+    } else {
+      return term
+    }
+
+    right = parse_signed(edit input, edit graph)
+    term.value = :number(graph.add(:binary(op, term.number(input), right.number(input))))
+  }
+}
+
+fn parse_signed(edit input: Scanner, edit graph: Graph) -> Term {
+  max_depth max_nesting
+
+  start = next_offset(edit input)
+  if not input.eat("-") {
+    return Term { start, value: parse_atom(edit input, edit graph) }
+  }
+
+  operand = parse_signed(edit input, edit graph).number(input)
+  Term { start, value: :number(graph.add(:unary(:negate, operand))) }
+}
+
+fn parse_atom(edit input: Scanner, edit graph: Graph) -> Value {
+  start = input.offset()
+  if input.eat("(") {
+    inner = parse_either(edit input, edit graph)
+    input.expect_token(")")
+    return inner.value
+  }
+
+  if input.peek_byte() is some('0'..='9' | '.') {
+    return :number(physics.constant(edit graph, parse_literal(edit input)))
+  }
+
+  name = input.eat_while(word_bytes)
+  if name.is_empty() { fail input.error("expected a number, a name or (") }
+  if not input.eat_token("(") {
+    return named_value(edit graph, name) else fail input.error_at(start, "unknown name {name}")
+  }
+
+  function = named_function(name) else fail input.error_at(start, "unknown function {name}")
+  :number(parse_arguments(edit input, edit graph, function))
+}
+
+fn named_value(edit graph: Graph, name: Str) -> Value? {
+  match name {
+    "event" => return :number(graph.add(:input(:number)))
+    "met" => return :number(physics.missing_pt(edit graph))
+    "pi" => return :number(physics.constant(edit graph, math.pi))
+    else => {}
+  }
+
+  for kind in Kind.all {
+    suffix = name.strip_prefix(kind.name) else continue
+    if suffix == "s" { return :number(graph.add(:input(:count(kind)))) }
+    if suffix.to_int() is some(place) and place >= 1 {
+      return :particles([Slot { kind, rank: place - 1 }])
+    }
+  }
+
+  none
+}
+
+type Function = unary(Unary) | binary(Binary) | property(Property) | separation(Separation)
+
+fn named_function(name: Str) -> Function? {
+  if Property.from_name(name) is some(property) { return :property(property) }
+  if Separation.from_name(name) is some(separation) { return :separation(separation) }
+  match name {
+    "abs" | "sqrt" | "log" | "exp" | "sin" | "cos" => :unary(try Unary.from_name(name))
+    "min" | "max" => :binary(try Binary.from_name(name))
+    else => none
+  }
+}
+
+// Parses from after a function's opening parenthesis to after its closing one.
+fn parse_arguments(edit input: Scanner, edit graph: Graph, function: Function) -> Node {
+  first = parse_either(edit input, edit graph)
+  node = match function {
+    :unary(op) => graph.add(:unary(op, first.number(input)))
+    :property(property) => property.of(edit graph, first.particles(input))
+    :binary(op) => {
+      input.expect_token(",")
+      second = parse_either(edit input, edit graph)
+      graph.add(:binary(op, first.number(input), second.number(input)))
+    }
+    :separation(separation) => {
+      input.expect_token(",")
+      second = parse_either(edit input, edit graph)
+      separation.between(edit graph, first.particles(input), second.particles(input))
+    }
+  }
+
+  input.expect_token(")")
+  node
+}

@@ -1,0 +1,56 @@
+import ./events
+
+// Returns a formula's value for event 7, in which a truth is 1 or 0.
+fn value_of(text: Str) -> F64 {
+  var input = scan.new(text), graph = Graph.new()
+  term = parse_either(edit input, edit graph)
+  input.expect_end()
+  node = if term.value is :truth(truth) { truth } else { term.number(input) }
+  graph.evaluate([events.generate(1, 7)])[node][0]
+}
+
+fn error_in(text: Str) -> Text {
+  _ = value_of(text) catch scan.ParseError(e) { return "{e.column}: {e.message}" }
+  "no error"
+}
+
+test "arithmetic has the usual precedence, and groups from the left" {
+  expect value_of("1 + 2 * 3") == 7.0
+  expect value_of("(1+2)*3") == 9.0
+  expect value_of("10 - 3 - 2") == 5.0
+  expect value_of("12 / 3 / 2") == 2.0
+  expect value_of("-event * -2") == 14.0
+  expect value_of("1.5e2 + .5 + 25E-2") == 150.75
+  expect value_of("max(abs(-3), min(2, 9)) + sqrt(16) + log(exp(0)) + cos(pi) + sin(0)") == 6.0
+}
+
+test "comparisons chain, and `not` binds before `and`, which binds before `or`" {
+  expect value_of(each("6 < event <= 7", "7 >= event > 6", "event == 7", "event != 8")) == 1.0
+  expect value_of(each("7 < event < 9", "1 < event < 7", "event > 7", "event != 7")) == 0.0
+  expect value_of("1 < 2 or 1 < 2 and 2 < 1") == 1.0
+  expect value_of("not 2 < 1 and 2 < 1") == 0.0
+}
+
+test "a missing particle makes a formula undefined, unless the rest settles it" {
+  expect value_of(each("pt(muon99)", "pt(muon99) > 1", "not pt(muon99) > 1", "1 / 0")).is_nan()
+  expect value_of("pt(muon99) > 1 or event == 7") == 1.0
+  expect value_of("not (pt(muon99) > 1 and event == 8)") == 1.0
+}
+
+test "an error says what is wrong, and in which column" {
+  expect error_in("1 + ") == "5: expected a number, a name or ("
+  expect error_in("pt(quark1)") == "4: unknown name quark1"
+  expect error_in("pt(muon0)") == "4: unknown name muon0"
+  expect error_in("negate(1)") == "1: unknown function negate"
+  expect error_in("2 * muon1") == "5: expected a number, but this is a particle"
+  expect error_in("mass(muon1 - muon2)") == "6: expected a number, but this is a particle"
+  expect error_in("mass(muon1 + 2)") == "14: expected a particle, but this is a number"
+  expect error_in("met and 1 < 2") == "1: expected a condition, but this is a number"
+  expect error_in("1 + (1 < 2)") == "5: expected a number, but this is a condition"
+  expect error_in(each("20GeV", "1.2.3", "1e999", ".")) == "1: expected a number"
+}
+
+test "deep nesting is refused" {
+  expect value_of("(".repeat(31) + "1" + ")".repeat(31)) == 1.0
+  expect value_of(each("(", "-", "not ", "abs(").repeat(1000)) fails TooDeep {}
+}
