@@ -1,0 +1,84 @@
+// What a call asks for: `QUANTITY bins COUNT from LOW to HIGH where CONDITION; CONDITION`.
+import scan { Scanner }
+import ./expressions { next_offset, word_bytes }
+import ./formulas { Graph, Node }
+import ./tallies { Binning, max_bins, max_edge }
+
+pub const max_conditions = 32
+pub const max_calculations = 500
+
+pub data Condition { text: Text, node: Node }
+
+// The nodes are those of the query's own graph.
+pub data Query { graph: Graph, quantity: Node, binning: Binning, conditions: List<Condition> }
+
+// Parses the rest of the input.
+pub fn parse(edit input: Scanner) -> Query fails scan.ParseError {
+  read_query(edit input) catch TooDeep(_) { fail input.error("this is nested too deeply") }
+}
+
+fn read_query(edit input: Scanner) -> Query {
+  var graph = Graph.new()
+  quantity = expressions.parse_quantity(edit input, edit graph)
+  binning = read_binning(edit input)
+  conditions = read_conditions(edit input, edit graph)
+  input.expect_end()
+  if graph.size() > max_calculations {
+    fail input.error("a call may have {max_calculations} calculations, and this has {graph.size()}")
+  }
+
+  Query { graph, quantity, binning, conditions }
+}
+
+fn read_binning(edit input: Scanner) -> Binning {
+  expect_keyword(edit input, "bins")
+  count_start = next_offset(edit input)
+  count = input.eat_while(word_bytes).to_int()
+    else fail input.error_at(count_start, "expected a whole number")
+  if not (1 <= count <= max_bins) {
+    fail input.error_at(count_start, "there can be 1 to {max_bins} bins")
+  }
+
+  expect_keyword(edit input, "from")
+  low = read_edge(edit input)
+  expect_keyword(edit input, "to")
+  high_start = next_offset(edit input)
+  high = read_edge(edit input)
+  if not (low < high) {
+    fail input.error_at(high_start, "the range has to end above its start")
+  }
+
+  Binning { count, low, high }
+}
+
+fn read_edge(edit input: Scanner) -> F64 {
+  start = next_offset(edit input)
+  is_negative = input.eat("-")
+  size = expressions.parse_literal(edit input)
+  if size > max_edge {
+    fail input.error_at(start, "an edge has to be within {max_edge} of 0")
+  }
+
+  if is_negative { -size } else { size }
+}
+
+fn read_conditions(edit input: Scanner, edit graph: Graph) -> List<Condition> {
+  var conditions = List<Condition>()
+  if not input.eat_keyword("where", word_bytes) { return conditions }
+  loop {
+    start = next_offset(edit input)
+    if conditions.size == max_conditions {
+      fail input.error("a call may have {max_conditions} conditions")
+    }
+
+    node = expressions.parse_condition(edit input, edit graph)
+
+    // The text is sent back in the table, where a tab or a carriage return would spoil its row.
+    conditions.push(Condition { text: input.text_since(start).words().list().join(" "), node })
+    if not input.eat_token(";") { return conditions }
+  }
+}
+
+fn expect_keyword(edit input: Scanner, keyword: Str) {
+  if not input.eat_keyword(keyword, word_bytes) { fail input.error("expected {keyword}") }
+}

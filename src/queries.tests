@@ -1,0 +1,70 @@
+import ./helpers { query }
+
+fn error_in(text: Str) -> Text {
+  _ = query(text) catch e { return "{e.column}: {e.message}" }
+  "no error"
+}
+
+test "a query has a range, and conditions in the order given" {
+  parsed = query("eta(jet1) bins 50 from -2.5 to 2.5 where jets >= 1 ;  met\t<\r30 ")
+  expect parsed.binning == Binning { count: 50, low: -2.5, high: 2.5 }
+  expect parsed.conditions.map(condition => condition.text) == ["jets >= 1", "met < 30"]
+  expect query("met bins 1 from 0 to 1").conditions.is_empty()
+}
+
+test "a bad query is refused with its reason" {
+  expect error_in("met") == "4: expected bins"
+  expect error_in("met > 1 bins 1 from 0 to 1") == "1: expected a number, but this is a condition"
+  expect error_in("met bins many from 0 to 1") == "10: expected a whole number"
+  expect error_in("met bins {each(0, 1001)} from 0 to 1") == "10: there can be 1 to 1000 bins"
+  expect error_in("met bins 1 from 1 to {each(1, 0)}") == "22: the range has to end above its start"
+  expect error_in("met bins 1 from -1e16 to 1").starts_with("17: an edge has to be within")
+  expect error_in("met bins 1 from 0 to {each("inf", "nan")}") == "22: expected a number"
+  expect error_in("met bins 1 from 0 to 1 where met")
+    == "30: expected a condition, but this is a number"
+  expect error_in("met bins 1 from 0 to 1 where met > 1;") == "38: expected a number, a name or ("
+  expect error_in("met bins 1 from 0 to 1 when met > 1").starts_with("24: ")
+  expect error_in("(".repeat(2000)) == "33: this is nested too deeply"
+}
+
+test "a query may reach the limits on conditions and calculations, but not pass them" {
+  start = "met bins 1000 from 0 to 1 where met > 0"
+  expect error_in(start + "; met > 0".repeat(31)) == "no error"
+  expect error_in(start + "; met > 0".repeat(32)).ends_with("a call may have 32 conditions")
+  expect error_in("1" + "+1".repeat(499) + " bins 1 from 0 to 1") == "no error"
+  expect error_in("1" + "+1".repeat(500) + " bins 1 from 0 to 1")
+    .ends_with("a call may have 500 calculations, and this has 501")
+}
+
+const tokens: List<Text> = [
+  "(",
+  ")",
+  ",",
+  ";",
+  "+",
+  "-",
+  "*",
+  "/",
+  "<",
+  ">=",
+  "and",
+  "or",
+  "not",
+  "1",
+  "1e",
+  ".",
+  "é",
+  "met",
+  "muon1",
+  "jets",
+  "mass(",
+  "min(",
+  "delta_r(",
+  " bins 2 from 0 to 1 where ",
+]
+
+test "no jumble of tokens makes the parser panic" (picks: List<u8>, noise: Text) {
+  text = picks.map(pick => tokens[Int(pick) % tokens.size]).join(" ")
+  _ = error_in(text)
+  _ = error_in(text + noise)
+}
