@@ -18,6 +18,41 @@ pub data Particle { kind: Kind, charge: F64, momentum: Momentum }
 // `particles` has those that were detected, in order of falling pt.
 pub data Event { number: Int, particles: List<Particle>, missing_x: F64, missing_y: F64 }
 
+pub const max_events = 1_000_000_000_000
+
+pub type EventCount = Int where 1 <= it <= max_events
+
+// The events whose numbers are in `from..to`.
+pub data Stretch { from: Int, to: Int } where 0 <= from < to <= max_events
+
+pub fn Stretch.size(self) -> Int { @to - @from }
+
+// Cuts the stretch into consecutive pieces of `size` events, of which the last may be shorter.
+pub fn Stretch.pieces(self, size: EventCount) -> List<Stretch> {
+  // The pieces follow one another, with no gap or overlap, from this one's start to its end.
+  claim result.size >= 1 and result[0].from == @from and result[result.size - 1].to == @to
+  claim every i in 1..result.size { result[i].from == result[i - 1].to }
+  claim result.sum(piece => piece.size()) == @size()
+
+  var pieces = List<Stretch>(), from = @from
+  while from < @to {
+    invariant @from <= from <= @to and pieces.sum(piece => piece.size()) == from - @from
+    invariant if pieces.is_empty() {
+      from == @from
+    } else {
+      pieces[0].from == @from and pieces[pieces.size - 1].to == from
+    }
+
+    invariant every i in 1..pieces.size { pieces[i].from == pieces[i - 1].to }
+
+    to = min(from + size, @to)
+    pieces.push(Stretch { from, to })
+    from = to
+  }
+
+  pieces
+}
+
 // Finds the particle that has `rank` others of its kind ahead of it.
 pub fn Event.particle(self, kind: Kind, rank: Int) -> read Particle? {
   var ahead = 0

@@ -5,7 +5,7 @@ import ./events { Kind }
 import ./formulas { Binary, Graph, Node, Slot, Unary }
 import ./physics { Group, Property, Separation }
 
-const max_nesting = 32
+const max_nesting = 256
 const digits = ascii_set("0123456789")
 const number_bytes = ascii_set("0123456789.")
 pub const word_bytes = ascii_set_where(c => c is 'a'..='z' | 'A'..='Z' | '0'..='9' | '_')

@@ -51,6 +51,6 @@ test "an error says what is wrong, and in which column" {
 }
 
 test "deep nesting is refused" {
-  expect value_of("(".repeat(31) + "1" + ")".repeat(31)) == 1.0
+  expect value_of("(".repeat(255) + "1" + ")".repeat(255)) == 1.0
   expect value_of(each("(", "-", "not ", "abs(").repeat(1000)) fails TooDeep {}
 }

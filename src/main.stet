@@ -6,6 +6,7 @@ import net
 import tasks
 import server/listener
 import ./desk { Shared }
+import ./events { EventCount }
 import ./talk
 
 // Serves histograms of made-up particle collisions, from one scan that all calls share.
@@ -14,12 +15,10 @@ data Options is cli.Cli {
   events: EventCount = 10_000_000,  // how many events there are
 }
 
-type EventCount = Int where 1 <= it <= 1_000_000_000_000
-
 // The exit code is 2 for a bad option, and 1 for any other failure.
 fn main() {
-  Options { listen: address, events } = cli.read<Options>("histograms")
-  with Shared = desk.new(events) {
+  Options { listen: address, events: event_count } = cli.read<Options>("histograms")
+  with Shared = desk.new(event_count) {
     has_listened = listener.serve(
       address.host,
       address.port,

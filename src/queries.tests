@@ -24,7 +24,7 @@ test "a bad query is refused with its reason" {
     == "30: expected a condition, but this is a number"
   expect error_in("met bins 1 from 0 to 1 where met > 1;") == "38: expected a number, a name or ("
   expect error_in("met bins 1 from 0 to 1 when met > 1").starts_with("24: ")
-  expect error_in("(".repeat(2000)) == "33: this is nested too deeply"
+  expect error_in("(".repeat(2000)) == "257: this is nested too deeply"
 }
 
 test "a query may reach the limits on conditions and calculations, but not pass them" {

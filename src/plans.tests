@@ -1,0 +1,44 @@
+import ./helpers { as_answer, query }
+import ./model { Answer, Cut, Formula, Request }
+import ./queries { Query }
+
+type Cuts = List<Cut> where it.size <= 3
+type Requests = List<(Formula, Cuts)> where it.size <= 4
+
+test "each query gets the model's answer, whichever others share its plan" (
+  seed: u8,
+  drawn: Requests,
+) {
+  var plan = Plan.new(), expected = List<Answer>()
+  for (quantity, cuts) in drawn {
+    request = Request { quantity, cuts }
+    parsed: Query? = query(request.written()) catch _ { none }
+
+    // Now and then, a formula of several kilobytes is drawn, which is over a call's quota.
+    expect parsed is not none or request.written().size > 2000
+    plan.add(parsed else continue)
+    expected.push(request.answer(seed, 40))
+  }
+
+  expect plan.count(seed, Stretch { from: 0, to: 40 }).map(tally => as_answer(tally)) == expected
+}
+
+test "a stretch of several batches has each of its events counted once" {
+  var plan = Plan.new()
+  plan.add(query("event bins 1000 from 0 to 1000"))
+  to = each(101, 356, 357, 1000)
+  expect plan.count(1, Stretch { from: 100, to })[0].histogram.bins
+    == List.filled_by(1000, number => Int(100 <= number < to))
+}
+
+test "a second query adds only the calculations that are new" {
+  var plan = Plan.new()
+  plan.add(query("mass(muon1 + muon2) bins 60 from 60 to 120 where pt(muon2) > 20"))
+  size = plan.calculation_count()
+
+  plan.add(query("pt(muon2) bins 5 from 0 to 50 where 20.0 < pt(muon2)"))
+  expect plan.calculation_count() == size
+
+  plan.add(query("mass(muon2 + muon1) / 20 bins 5 from 0 to 5"))
+  expect plan.calculation_count() == size + 1
+}
