@@ -32,11 +32,11 @@ pub fn Stretch.pieces(self, size: EventCount) -> List<Stretch> {
   // The pieces follow one another, with no gap or overlap, from this one's start to its end.
   claim result.size >= 1 and result[0].from == @from and result[result.size - 1].to == @to
   claim every i in 1..result.size { result[i].from == result[i - 1].to }
-  claim result.sum(piece => piece.size()) == @size()
+  claim every piece in result { @from <= piece.from }
 
   var pieces = List<Stretch>(), from = @from
   while from < @to {
-    invariant @from <= from <= @to and pieces.sum(piece => piece.size()) == from - @from
+    invariant @from <= from <= @to and every piece in pieces { @from <= piece.from }
     invariant if pieces.is_empty() {
       from == @from
     } else {
@@ -77,6 +77,12 @@ table process_at(per_thousand: Int) -> Process {
   713..=839 => :photon_pair
   840..=859 => :z_pair
   else      => :jet_pair
+}
+
+pub fn Stretch.generate(self, seed: Int) -> List<Event> {
+  claim result.map(event => event.number) == range_list(@from, @to)
+
+  List.filled_by(@size(), offset => generate(seed, @from + offset))
 }
 
 // Returns the event that has this number.

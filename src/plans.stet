@@ -1,11 +1,15 @@
 // Answers several queries in one pass over some events, from one graph of all their calculations.
-import ./events { Stretch }
+import cores
+import ./events { Event, Stretch }
 import ./formulas { Graph, Node }
 import ./queries { Query }
 import ./tallies { Binning, Tally }
 
 // Events are evaluated this many at a time, which keeps the columns in the processor's cache.
 const batch_size = 256
+
+// The cores share this many pieces of each stretch.
+const piece_count = 16
 
 // A query, in the nodes of the plan's graph.
 data Question { quantity: Node, binning: Binning, conditions: List<Node> }
@@ -23,17 +27,69 @@ pub fn Plan.add(edit self, query: Query) {
 // Returns how many calculations are done for each event.
 pub fn Plan.calculation_count(self) -> Size { @graph.size() }
 
+pub fn Plan.query_count(self) -> Size { @questions.size }
+
 // Returns a tally of the stretch for each query, in the order in which they were added.
 pub fn Plan.count(self, seed: Int, stretch: Stretch) -> List<Tally> {
-  var counts = @questions.map(question => Tally.new(question.binning, question.conditions.size))
-  for batch in stretch.pieces(batch_size) {
-    columns =
-      @graph.evaluate(List.filled_by(batch.size(), i => events.generate(seed, batch.from + i)))
-    for index, question in @questions {
-      conditions = question.conditions.map(node => columns[node][..])
-      counts[index].count(conditions, columns[question.quantity])
+  claim result.size == @query_count()
+  claim every tally in result { tally.event_numbers == range_list(stretch.from, stretch.to) }
+
+  pieces = stretch.pieces(stretch.size().ceil_div(piece_count))
+  parts = cores.map(pieces, piece => @count_piece(seed, piece))
+  var totals = parts[0]
+  for part in 1..parts.size {
+    invariant totals.size == @query_count()
+    invariant every tally in totals {
+      tally.event_numbers == range_list(stretch.from, pieces[part - 1].to)
     }
+
+    add_tallies(edit totals, parts[part])
+    proof range_list_join(stretch.from, pieces[part].from, pieces[part].to)
+  }
+
+  totals
+}
+
+fn Plan.count_piece(self, seed: Int, piece: Stretch) -> List<Tally> {
+  claim result.size == @query_count()
+  claim every tally in result { tally.event_numbers == range_list(piece.from, piece.to) }
+
+  var counts = @questions.map(question => Tally.new(question.binning, question.conditions.size))
+  batches = piece.pieces(batch_size)
+  for done, batch in batches {
+    invariant counts.size == @query_count()
+    invariant every tally in counts {
+      tally.event_numbers
+        == range_list(piece.from, if done == 0 { piece.from } else { batches[done - 1].to })
+    }
+
+    @count_batch(edit counts, batch.generate(seed))
+    proof range_list_join(piece.from, batch.from, batch.to)
   }
 
   counts
+}
+
+fn Plan.count_batch(self, edit counts: [Tally], batch: [Event]) {
+  require counts.size == @questions.size
+
+  claim every i in 0..counts.size {
+    counts[i].event_numbers == (old counts)[i].event_numbers + batch.map(event => event.number)
+  }
+
+  columns = @graph.evaluate(batch)
+  for index, question in @questions {
+    conditions = question.conditions.map(node => columns[node][..])
+    counts[index].count(batch, conditions, columns[question.quantity])
+  }
+}
+
+fn add_tallies(edit totals: [Tally], more: [Tally]) {
+  require more.size == totals.size
+
+  claim every i in 0..totals.size {
+    totals[i].event_numbers == (old totals)[i].event_numbers + more[i].event_numbers
+  }
+
+  for index, tally in more { totals[index].add(tally) }
 }

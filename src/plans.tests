@@ -23,12 +23,18 @@ test "each query gets the model's answer, whichever others share its plan" (
   expect plan.count(seed, Stretch { from: 0, to: 40 }).map(tally => as_answer(tally)) == expected
 }
 
-test "a stretch of several batches has each of its events counted once" {
+test "a stretch of several pieces has each of its events counted once" {
   var plan = Plan.new()
   plan.add(query("event bins 1000 from 0 to 1000"))
   to = each(101, 356, 357, 1000)
   expect plan.count(1, Stretch { from: 100, to })[0].histogram.bins
     == List.filled_by(1000, number => Int(100 <= number < to))
+}
+
+test "so has one whose pieces have several batches" {
+  var plan = Plan.new()
+  plan.add(query("event bins 1000 from 0 to 9000"))
+  expect plan.count(1, Stretch { from: 0, to: 9000 })[0].histogram.bins == List.filled(1000, 9)
 }
 
 test "a second query adds only the calculations that are new" {

@@ -1,4 +1,5 @@
 // The counts that answer a call: its histogram, and how many events survived each condition.
+import ./events { Event }
 
 pub const max_bins = 1000
 pub const max_edge = 1e15  // This keeps the arithmetic on a bin's edges finite.
@@ -65,8 +66,12 @@ pub type Tally {
   pub readonly binning: Binning,
   pub readonly survivors: List<Int>,
   pub readonly histogram: Histogram,
+
+  // The number of each event that was counted, in order.
+  pub readonly event_numbers: ProofOnly<List<Int>> = proof_only([]),
 }
   claim @survivors.size >= 1 and @histogram.bins.size == @binning.count
+  claim @survivors[0] == @event_numbers.size
 
   // The bins, underflow, overflow and undefined values add up to the selected entries.
   claim @histogram.entries() == @survivors[@survivors.size - 1]
@@ -75,7 +80,7 @@ pub type Tally {
   claim every n in 1..@survivors.size { @survivors[n] <= @survivors[n - 1] }
 
 pub fn Tally.new(binning: Binning, condition_count: Size) -> Tally {
-  claim result.seen() == 0
+  claim result.event_numbers == []
 
   Tally {
     binning,
@@ -90,10 +95,10 @@ pub fn Tally.selected(self) -> Int { @survivors[@survivors.size - 1] }
 
 // Counts a batch of events. `values` and each of the `conditions` have a row for each event, and an
 // event survives a condition where that is 1.
-pub fn Tally.count(edit self, conditions: [[F64]], values: [F64]) {
-  require conditions.size == @survivors.size - 1
+pub fn Tally.count(edit self, batch: [Event], conditions: [[F64]], values: [F64]) {
+  require conditions.size == @survivors.size - 1, values.size == batch.size
 
-  claim @seen() == (old self).seen() + values.size
+  claim @event_numbers == old @event_numbers + batch.map(event => event.number)
 
   var rows = List.filled_by(values.size, row => row), survivors: List<Int> = [values.size]
   for index, condition in conditions {
@@ -107,16 +112,18 @@ pub fn Tally.count(edit self, conditions: [[F64]], values: [F64]) {
 
   add_each(edit @survivors, survivors)
   @histogram.fill(@binning, values, rows)
+  @event_numbers = proof_only(@event_numbers + batch.map(event => event.number))
 }
 
 // Adds the counts of other events, for the same question.
 pub fn Tally.add(edit self, other: Tally) {
   require other.survivors.size == @survivors.size, other.binning.count == @binning.count
 
-  claim @seen() == (old self).seen() + other.seen()
+  claim @event_numbers == old @event_numbers + other.event_numbers
 
   add_each(edit @survivors, other.survivors)
   @histogram.add(other.histogram)
+  @event_numbers = proof_only(@event_numbers + other.event_numbers)
 }
 
 fn add_each(edit totals: [Int], more: [Int]) {

@@ -1,5 +1,11 @@
+import ./events
+
 const undefined = F64.nan()
 const tenths = Binning { count: 10, low: 0.0, high: 1.0 }
+
+fn batch_of(size: Size) -> List<Event> {
+  List.filled_by(size, number => events.generate(1, number))
+}
 
 test "a bin has its lower edge and not its upper one" {
   expect tenths.place(0.0) == :bin(0)
@@ -29,7 +35,7 @@ test "conditions apply in order, and an undefined one isn't survived" {
   var tally = Tally.new(Binning { count: 2, low: 0.0, high: 2.0 }, 2)
   first = [0.0, undefined, 1.0, 1.0, 1.0, 1.0, 1.0]
   second = [1.0, 1.0, 0.0, 1.0, 1.0, 1.0, 1.0]
-  tally.count([first[..], second[..]], [0.5, 0.5, 0.5, -1.0, 1.5, 2.0, undefined])
+  tally.count(batch_of(7), [first[..], second[..]], [0.5, 0.5, 0.5, -1.0, 1.5, 2.0, undefined])
   expect tally.survivors == [7, 5, 4]
   expect tally.histogram == Histogram { bins: [0, 1], underflow: 1, overflow: 1, undefined: 1 }
 }
@@ -39,10 +45,10 @@ test "two tallies add up to the tally of all their events" (first: List<F64>, se
   for values in [first, second] {
     passes = values.map(value => if value == 0.0 { 0.0 } else { 1.0 })
     var part = Tally.new(tenths, 1)
-    part.count([passes[..]], values)
+    part.count(batch_of(values.size), [passes[..]], values)
     sum.add(part)
-    whole.count([passes[..]], values)
+    whole.count(batch_of(values.size), [passes[..]], values)
   }
 
-  expect sum == whole
+  expect sum.survivors == whole.survivors and sum.histogram == whole.histogram
 }
