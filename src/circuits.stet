@@ -1,0 +1,124 @@
+// The circling scan. A call boards wherever the scan is, and gets off after exactly one lap.
+import ./events { EventCount, Stretch }
+import ./plans { Plan }
+import ./queries { Query }
+import ./tallies { Tally }
+
+// What a call has counted so far, on its way from event `start` round to the one before it.
+pub type Lap {
+  pub readonly event_count: EventCount,
+  pub readonly start: Int,
+  pub readonly tally: Tally,
+}
+  claim 0 <= @start < @event_count and @tally.seen() <= @event_count
+  claim every i, number in @tally.event_numbers { number == wrapped(@start + i, @event_count) }
+
+// A finished lap has counted every event exactly once, and nothing else.
+pub proof fn counts_each_event_once(lap: Lap, number: Int) {
+  require lap.is_finished()
+
+  claim lap.tally.event_numbers.count_of(number) == Int(0 <= number < lap.event_count)
+
+  spec to_the_end = range_list(lap.start, lap.event_count)
+  spec from_the_top = range_list(0, lap.start)
+  prove lap.tally.event_numbers == to_the_end + from_the_top
+  count_of_concat(to_the_end, from_the_top, number)
+  count_in_range(lap.start, lap.event_count, number)
+  count_in_range(0, lap.start, number)
+}
+
+proof fn count_in_range(from: Int, to: Int, number: Int) {
+  decreases to - from
+
+  claim range_list(from, to).count_of(number) == Int(from <= number < to)
+
+  if from < to { count_in_range(from, to - 1, number) }
+}
+
+spec fn wrapped(number: Int, event_count: Int) -> Int {
+  if number < event_count { number } else { number - event_count }
+}
+
+pub fn Lap.remaining(self) -> Int { @event_count - @tally.seen() }
+
+pub fn Lap.is_finished(self) -> Bool { @remaining() == 0 }
+
+spec fn Lap.next_event(self) -> Int { wrapped(@start + @tally.seen(), @event_count) }
+
+fn Lap.record(edit self, stretch: Stretch, tally: Tally) {
+  proved require stretch.from == @next_event() and stretch.to <= @event_count
+  proved require stretch.size() <= @remaining()
+  proved require tally.event_numbers == range_list(stretch.from, stretch.to)
+
+  claim @start == old @start and @event_count == old @event_count
+  claim @remaining() == (old self).remaining() - stretch.size()
+
+  @tally.add(tally)
+}
+
+pub data Rider { ticket: Text, query: Frozen<Query>, lap: Lap }
+
+// `position` is the next event to be scanned, and `plan` has the riders' queries, in their order.
+pub type Circuit {
+  seed: Int,
+  pub readonly event_count: EventCount,
+  pub readonly position: Int = 0,
+  pub readonly riders: List<Rider> = [],
+  pub readonly plan: Plan = Plan.new(),
+}
+  claim 0 <= @position < @event_count and @plan.query_count() == @riders.size
+  claim every rider in @riders {
+    rider.lap.event_count == @event_count and rider.lap.next_event() == @position
+  }
+
+pub fn Circuit.new(seed: Int, event_count: EventCount) -> Circuit { Circuit { seed, event_count } }
+
+pub fn Circuit.board(edit self, ticket: Str, query: Frozen<Query>) {
+  tally = Tally.new(query.binning, query.conditions.size)
+  lap = Lap { event_count: @event_count, start: @position, tally }
+  @riders.push(Rider { ticket, query, lap })
+  @plan.add(query.value)
+}
+
+// Drops the riders who have finished or aren't wanted, and the calculations that only they needed.
+pub fn Circuit.let_off(edit self, is_wanted: fn(Str) -> Bool) {
+  claim every rider in @riders { not rider.lap.is_finished() }
+
+  @riders.retain(rider => not rider.lap.is_finished() and is_wanted(rider.ticket))
+  if @riders.size == @plan.query_count() { return }
+  var plan = Plan.new()
+  for done, rider in @riders {
+    invariant plan.query_count() == done
+
+    plan.add(rider.query.value)
+  }
+
+  @plan = plan
+}
+
+// Scans up to `limit` more events for all the riders, and returns how many. It stops early at the
+// last event, and where a rider's lap ends.
+pub fn Circuit.advance(edit self, limit: EventCount) -> Int {
+  require @riders.all(rider => not rider.lap.is_finished())
+
+  // Nobody is passed over: every rider gets nearer to the end of its lap.
+  claim 1 <= result <= limit and @riders.size == old @riders.size
+  claim every i, rider in @riders {
+    rider.ticket == (old @riders)[i].ticket
+      and rider.lap.remaining() == (old @riders)[i].lap.remaining() - result
+  }
+
+  var size: Int = min(limit, @event_count - @position)
+  for done, rider in @riders {
+    invariant 1 <= size <= min(limit, @event_count - @position)
+    invariant every i in 0..done { size <= @riders[i].lap.remaining() }
+
+    size = min(size, rider.lap.remaining())
+  }
+
+  stretch = Stretch { from: @position, to: @position + size }
+  for index, tally in @plan.count(@seed, stretch) { @riders[index].lap.record(stretch, tally) }
+
+  @position = if stretch.to == @event_count { 0 } else { stretch.to }
+  size
+}
