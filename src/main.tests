@@ -1,10 +1,28 @@
 // These tests run the real main on a simulated network and clock. Work takes no time there.
-import server/scenarios { checkpoint, send_sigterm, write_bytes }
+import tasks
+import server/scenarios { checkpoint, send_sigterm, wait, write_bytes, write_bytes_until }
+import ./model { Request }
 
 with scenarios
 
-fn with_server(scenario: fn()) {
-  scenarios.run(main, settings: ["--listen", "127.0.0.1:8090", "--events", "1000"], scenario)
+// A call that gives each of the 1000 events a bin of its own.
+const each_event = "histogram event bins 1000 from 0 to 1000\n"
+
+fn with_server(min_lap: Str = "2s", scenario: fn()) {
+  scenarios.run(
+    main,
+    settings: [
+      "--listen",
+      "127.0.0.1:8090",
+      "--events",
+      "1000",
+      "--seed",
+      "7",
+      "--min-lap",
+      min_lap,
+    ],
+    scenario,
+  )
 }
 
 // Sends text on the named connection, which stays open, and returns what first arrives.
@@ -12,14 +30,107 @@ fn send(connection: Str, text: Str) -> Text {
   write_bytes(connection, text, 1s).bytes().utf8_lossy()
 }
 
-test "status says how many events there are" {
-  with_server(() => { expect send("ann", "status\n") == "status events=1000\n" })
+// Sends text, and returns the lines that arrive up to the end of a result or an error.
+fn ask(connection: Str, text: Str) -> List<Text> {
+  reply = write_bytes_until(connection, text, 60s, so_far => {
+    so_far.bytes().ends_with("end\n") or so_far.bytes().contains("error ")
+  })
+
+  reply.bytes().utf8_lossy().lines().map(line => "{line}")
+}
+
+fn field(line: Str, name: Str) -> Text {
+  line.words().filter_map(word => word.strip_prefix("{name}=")).first() else panic("no {name}")
+}
+
+fn number(line: Str, name: Str) -> Int { field(line, name).to_int() else panic("not a number") }
+
+fn bins(line: Str) -> List<Int> {
+  field(line, "bins").split(',').map(count => count.to_int() else panic("not a number"))
+}
+
+fn final_line(lines: [Text]) -> Text {
+  lines.first_where(line => line.starts_with("final ")) else panic("there's no result")
+}
+
+test "a call gets a ticket, its histogram and then its table" {
+  with_server(min_lap: "0s", () => {
+    lines = ask(
+      "ann",
+      "histogram (event - 1) / (event - 5) bins 2 from 0 to 2 where event < 10;event != 3\n",
+    )
+    expect lines[0].starts_with("ticket ")
+    expect lines[1..] == [
+      "final start=0 seen=1000 events=1000 selected=9 underflow=2 overflow=4 undefined=1 bins=2,0",
+      "survived 1000 all events",
+      "survived 10 event < 10",
+      "survived 9 event != 3",
+      "end",
+    ]
+  })
+}
+
+test "a call's answer is the model's, for the server's seed" {
+  request = Request {
+    quantity: :leaf(:pair_mass(:muon)),
+    cuts: [:above(:leaf(:number(9)), :leaf(:met))],
+  }
+
+  with_server(() => {
+    line = final_line(ask("ann", "histogram {request.written()}\n"))
+    expected = request.answer(7, 1000)
+    expect bins(line) == expected.bins and number(line, "selected") == expected.survivors[1]
+  })
+}
+
+test "a call that joins midway sees every event once, and takes one lap" {
+  with_server(() => {
+    _ = send("ann", each_event)
+    wait(700ms)
+    since = checkpoint()
+    line = final_line(ask("bob", each_event))
+    expect 300 < number(line, "start") < 600
+    expect bins(line) == List.filled(1000, 1)
+    expect 2000 <= checkpoint().at - since.at < 2300
+  })
+}
+
+test "calls that arrive at once, or just apart, each see every event once" {
+  with_server(min_lap: "100ms", () => {
+    replies = simulate(only: [], () => tasks.map_index(3, i => {
+      _ = tasks.sleep(30ms * (i / 2))
+      ask("client-{i}", each_event)
+    }))
+
+    for lines in replies { expect bins(final_line(lines)) == List.filled(1000, 1) }
+  })
+}
+
+test "status shows the calls aboard, and the calculations that they share" {
+  with_server(() => {
+    expect send("cat", "status\n")
+      == "status events=1000 position=0 aboard=0 calculations=0 unshared=0\n"
+
+    _ = send("ann", "histogram met bins 1 from 0 to 1\n")
+    _ = send("bob", "histogram log(met) bins 1 from 0 to 1\n")
+    expect send("cat", "status\n").ends_with(" aboard=2 calculations=7 unshared=13\n")
+
+    wait(3s)
+    expect send("cat", "status\n").ends_with(" aboard=0 calculations=0 unshared=0\n")
+  })
+}
+
+test "a bad query is explained, and the connection stays open" {
+  with_server(() => {
+    expect send("ann", "histogram pt(tau1)\n") == "error query: column 14: unknown name tau1\n"
+    expect send("ann", "status\n").starts_with("status ")
+  })
 }
 
 test "a line that isn't a command, or is too long, closes the connection" {
   with_server(() => {
     unknown = write_bytes("ann", "plot met\nstatus\n", 1s)
-    expect unknown.bytes() == "error command: expected status\n"
+    expect unknown.bytes() == "error command: expected histogram or status\n"
     expect unknown.is_closed()
 
     long = write_bytes("bob", "x".repeat(4097) + "\n", 1s)
@@ -36,5 +147,15 @@ test "a shutdown doesn't wait for an idle client" {
     expect since.exit_codes() == [0]
     elapsed_ms = checkpoint().at - since.at
     expect elapsed_ms < 1000
+  })
+}
+
+test "a shutdown tells a caller that its lap won't finish" {
+  with_server(min_lap: "1h", () => {
+    _ = send("ann", each_event)
+    since = checkpoint()
+    send_sigterm()
+    expect since.exit_codes() == [0]
+    expect ask("ann", "").last() == "error stopping: the server is shutting down"
   })
 }

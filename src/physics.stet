@@ -17,10 +17,10 @@ pub fn missing_pt(edit graph: Graph) -> Node {
 
 pub fn Property.of(self, edit graph: Graph, group: Group) -> Node {
   match self {
-    :pt => length(edit graph, total(edit graph, group, :x), total(edit graph, group, :y))
+    :pt => pt(edit graph, group)
     :eta => {
-      pt = Property.pt.of(edit graph, group)
-      graph.add(:unary(:asinh, graph.add(:binary(:divide, total(edit graph, group, :z), pt))))
+      slope = graph.add(:binary(:divide, total(edit graph, group, :z), pt(edit graph, group)))
+      graph.add(:unary(:asinh, slope))
     }
     :phi => graph.add(:binary(:atan2, total(edit graph, group, :y), total(edit graph, group, :x)))
     :mass => mass(edit graph, group)
@@ -43,6 +43,10 @@ pub fn Separation.between(self, edit graph: Graph, a: Group, b: Group) -> Node {
 fn difference(edit graph: Graph, property: Property, a: Group, b: Group) -> Node {
   (first, second) = (property.of(edit graph, a), property.of(edit graph, b))
   graph.add(:unary(:abs, graph.add(:binary(:subtract, first, second))))
+}
+
+fn pt(edit graph: Graph, group: Group) -> Node {
+  length(edit graph, total(edit graph, group, :x), total(edit graph, group, :y))
 }
 
 fn mass(edit graph: Graph, group: Group) -> Node {

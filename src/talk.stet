@@ -1,11 +1,16 @@
 // Handles one connection: it reads each line, and sends the replies.
+import codec
 import net
+import scan
 import shared_state
 import tasks
 import server/listener
-import ./desk { Shared }
+import ./desk { Call, Shared }
+import ./queries
+import ./replies
 
 const max_line_size = 4096
+const poll_interval = 200ms
 
 pub const options: listener.Options = listener.Options {
   shutdown_timeout: 4s,
@@ -18,16 +23,53 @@ pub fn handle_connection(edit connection: listener.Connection) {
   loop {
     connection.mark_idle()
     line = connection.read_line(max_line_size).utf8_lossy()
-    match line.trim().cut(' ') {
-      ("status", none) => {
-        connection.send("status events={shared_state.read(Shared, state => state.events)}\n")
-      }
+    match line.words().list() {
+      ["histogram", ..] => start_call(edit connection, line)
+      ["status"] =>
+        connection.send(replies.status(shared_state.read(Shared, state => state.status)))
 
       // This closes the connection, since the client may be speaking some other protocol.
-      else => return connection.send("error command: expected status\n")
+      else => return connection.send("error command: expected histogram or status\n")
     }
   }
 }
+
+fn start_call(edit connection: listener.Connection, line: Str) {
+  // The scanner gets the whole line, so that an error's column is the one that the client sees.
+  var input = scan.new(line)
+  _ = input.eat_token("histogram")
+  query = Frozen.of(queries.parse(edit input) catch e {
+    return connection.send("error query: column {e.column}: {e.message}\n")
+  })
+
+  ticket = codec.hex(Random.bytes(16))
+  shared_state.change(Shared, (state, tx) => state.submit(edit tx, ticket, query))
+  connection.send("ticket {ticket}\n")
+  watch(edit connection, ticket)
+}
+
+// Sends a call's result once it has one.
+fn watch(edit connection: listener.Connection, ticket: Str) {
+  loop {
+    call = find_call(ticket) else return connection.send("error ticket: there's no such call\n")
+    if call.lap is some(lap) and lap.is_finished() {
+      return connection.send(replies.final_result(call.query.value, lap.value))
+    }
+
+    connection.flush()
+    if listener.is_draining() {
+      connection.mark_idle()
+      fail listener.EndReason.draining
+    }
+
+    // A client that has closed its sending side may still be reading, so that isn't an end.
+    _ = connection.wait_for(desk.call_ended(ticket), poll_interval, () => has_ended(ticket))
+  }
+}
+
+fn find_call(ticket: Str) -> Call? { shared_state.read(Shared, state => state.call(ticket)) }
+
+fn has_ended(ticket: Str) -> Bool { find_call(ticket)?.is_finished() else true }
 
 // The listener calls this whenever a connection ends, unless handle_connection returned normally.
 pub fn send_goodbye(socket: net.Conn, reason: listener.EndReason) {

@@ -1,0 +1,52 @@
+// The one task that drives the scan. It deals only with the desk, and never with a connection.
+import shared_state
+import tasks
+import ./circuits { Circuit }
+import ./desk { Shared, Status, call_arrived }
+import ./events { EventCount }
+
+// Calls board and pictures change between stretches, so a stretch has to be short. It has at most
+// this many events, and fewer if they'd need over this many calculations.
+const max_stretch_events = 65_536
+const max_stretch_calculations = 200_000_000
+const min_stretches_per_lap = 100
+
+// Runs until it's canceled, and goes slowly enough that a lap takes at least `min_lap`.
+pub fn run(seed: Int, event_count: EventCount, min_lap: Duration) {
+  var circuit = Circuit.new(seed, event_count)
+  while not circuit.riders.is_empty() or wait_for_call() {
+    for (ticket, query) in shared_state.change(Shared, (state, _) => state.take_arrivals()) {
+      circuit.board(ticket, query)
+    }
+
+    started = Clock.monotonic()
+    size = circuit.advance(stretch_limit(event_count, circuit.plan.calculation_count()))
+    if tasks.sleep(started + min_lap * size / event_count - Clock.monotonic()) is not :woke {
+      return
+    }
+
+    shared_state.change(Shared, (state, tx) => state.publish(edit tx, circuit.riders))
+    circuit.let_off(_ => true)
+    shared_state.change(Shared, (state, _) => state.status = status_of(circuit))
+  }
+}
+
+// Returns false if the task is canceled first.
+fn wait_for_call() -> Bool {
+  call_arrived.wait_until(forever, () => shared_state.read(Shared, state => state.has_arrivals()))
+}
+
+fn stretch_limit(event_count: EventCount, calculation_count: Size) -> EventCount {
+  affordable = max_stretch_calculations.ceil_div(calculation_count + 1)
+  min(min(affordable, max_stretch_events), event_count.ceil_div(min_stretches_per_lap))
+}
+
+fn status_of(circuit: Circuit) -> Status {
+  Status {
+    events: circuit.event_count,
+    position: circuit.position,
+    aboard: circuit.riders.size,
+    calculations: circuit.plan.calculation_count(),
+    unshared: circuit.riders.sum(rider => rider.query.graph.size()),
+  }
+}
