@@ -106,6 +106,46 @@ test "calls that arrive at once, or just apart, each see every event once" {
   })
 }
 
+test "pictures stream back as the lap goes on, and each of them adds up" {
+  with_server(() => {
+    lines = ask("ann", "histogram pt(jet1) bins 3 from 30 to 60 where met < 30\n")
+    pictures = lines.filter(line => line.starts_with("partial ")) + [final_line(lines)]
+    expect pictures.size >= 8
+    expect lines[1..pictures.size + 1] == pictures
+    for index, line in pictures {
+      outside = number(line, "underflow") + number(line, "overflow") + number(line, "undefined")
+      expect bins(line).sum() + outside == number(line, "selected")
+      expect index == 0 or number(line, "seen") > number(pictures[index - 1], "seen")
+    }
+  })
+}
+
+test "a reader that stalls holds up nobody, misses pictures, and still gets its result" {
+  with_server(min_lap: "30s", () => {
+    _ = send("slow", each_event)
+    since = checkpoint()
+    prompt = ask("prompt", each_event)
+    expect checkpoint().at - since.at < 31_000
+
+    late = ask("slow", "")
+    expect late.size < prompt.size / 2
+    expect bins(final_line(late)) == List.filled(1000, 1)
+    expect late.last_items(2) == ["survived 1000 all events", "end"]
+  })
+}
+
+test "requests that are sent together are answered in turn" {
+  with_server(() => {
+    reply = write_bytes_until(
+      "ann",
+      each_event + "status\n",
+      10s,
+      so_far => so_far.bytes().contains("status"),
+    )
+    expect reply.bytes().contains("\npartial ") and reply.bytes().contains("\nend\nstatus ")
+  })
+}
+
 test "status shows the calls aboard, and the calculations that they share" {
   with_server(() => {
     expect send("cat", "status\n")

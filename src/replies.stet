@@ -4,6 +4,8 @@ import ./desk { Status }
 import ./queries { Query }
 import ./tallies { Histogram }
 
+pub fn partial_result(lap: Lap) -> Text { "partial {picture(lap)}\n" }
+
 // Returns the whole histogram, and then the table of how many events survived each condition.
 pub fn final_result(query: Query, lap: Lap) -> Text {
   proved require lap.is_finished()

@@ -10,7 +10,7 @@ import ./queries
 import ./replies
 
 const max_line_size = 4096
-const poll_interval = 200ms
+const picture_interval = 200ms
 
 pub const options: listener.Options = listener.Options {
   shutdown_timeout: 4s,
@@ -48,12 +48,19 @@ fn start_call(edit connection: listener.Connection, line: Str) {
   watch(edit connection, ticket)
 }
 
-// Sends a call's result once it has one.
+// Sends a call's pictures, and then its result. Each is fetched only when the last has been sent,
+// so a slow reader skips pictures, and holds up only this task.
 fn watch(edit connection: listener.Connection, ticket: Str) {
+  var last_seen = 0
   loop {
     call = find_call(ticket) else return connection.send("error ticket: there's no such call\n")
-    if call.lap is some(lap) and lap.is_finished() {
-      return connection.send(replies.final_result(call.query.value, lap.value))
+    if call.lap is some(lap) and lap.tally.seen() > last_seen {
+      if lap.is_finished() {
+        return connection.send(replies.final_result(call.query.value, lap.value))
+      }
+
+      connection.send(replies.partial_result(lap.value))
+      last_seen = lap.tally.seen()
     }
 
     connection.flush()
@@ -63,7 +70,7 @@ fn watch(edit connection: listener.Connection, ticket: Str) {
     }
 
     // A client that has closed its sending side may still be reading, so that isn't an end.
-    _ = connection.wait_for(desk.call_ended(ticket), poll_interval, () => has_ended(ticket))
+    _ = connection.wait_for(desk.call_ended(ticket), picture_interval, () => has_ended(ticket))
   }
 }
 
