@@ -51,6 +51,17 @@ pub fn Desk.submit(edit self, edit tx: Tx, ticket: Str, query: Frozen<Query>) {
   tx.wake_all(call_arrived)
 }
 
+pub fn Desk.has_call(self, ticket: Str) -> Bool { @calls.has(ticket) }
+
+// Cancels a call, or drops its result. Returns false if there's no such call.
+pub fn Desk.forget(edit self, edit tx: Tx, ticket: Str) -> Bool {
+  if not @calls.has(ticket) { return false }
+  @calls.remove(ticket)
+  @arrivals.remove(ticket)
+  tx.wake_all(call_ended(ticket))
+  true
+}
+
 pub fn Desk.has_arrivals(self) -> Bool { not @arrivals.is_empty() }
 
 pub fn Desk.take_arrivals(edit self) -> List<(Text, Frozen<Query>)> {
@@ -62,7 +73,7 @@ pub fn Desk.take_arrivals(edit self) -> List<(Text, Frozen<Query>)> {
 // Replaces each rider's picture.
 pub fn Desk.publish(edit self, edit tx: Tx, riders: [Rider]) {
   for rider in riders {
-    edit call = @calls.at_to_edit(rider.ticket)
+    edit call = @calls.get_to_edit(rider.ticket) else continue  // It was forgotten on the way.
     call.lap = Frozen.of(rider.lap)
     if rider.lap.is_finished() { tx.wake_all(call_ended(rider.ticket)) }
   }

@@ -26,7 +26,7 @@ pub fn run(seed: Int, event_count: EventCount, min_lap: Duration) {
     }
 
     shared_state.change(Shared, (state, tx) => state.publish(edit tx, circuit.riders))
-    circuit.let_off(_ => true)
+    circuit.let_off(ticket => shared_state.read(Shared, state => state.has_call(ticket)))
     shared_state.change(Shared, (state, _) => state.status = status_of(circuit))
   }
 }

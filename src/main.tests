@@ -1,6 +1,6 @@
 // These tests run the real main on a simulated network and clock. Work takes no time there.
 import tasks
-import server/scenarios { checkpoint, send_sigterm, wait, write_bytes, write_bytes_until }
+import server/scenarios { checkpoint, close, send_sigterm, wait, write_bytes, write_bytes_until }
 import ./model { Request }
 
 with scenarios
@@ -37,6 +37,11 @@ fn ask(connection: Str, text: Str) -> List<Text> {
   })
 
   reply.bytes().utf8_lossy().lines().map(line => "{line}")
+}
+
+// Makes a call, and returns its ticket.
+fn start_call(connection: Str) -> Text {
+  send(connection, each_event).lines()[0].strip_prefix("ticket ") else panic("there's no ticket")
 }
 
 fn field(line: Str, name: Str) -> Text {
@@ -134,6 +139,58 @@ test "a reader that stalls holds up nobody, misses pictures, and still gets its 
   })
 }
 
+test "a reader that stalls until it's cut off can fetch its result by its ticket" {
+  with_server(min_lap: "100s", () => {
+    ticket = start_call("slow")
+    wait(3m)
+    cut_off = write_bytes_until("slow", "", 10s, _ => false)
+    expect cut_off.is_closed() and not cut_off.bytes().contains("final ")
+
+    expect bins(final_line(ask("again", "watch {ticket}\n"))) == List.filled(1000, 1)
+  })
+}
+
+test "a call outlives its connection, and can be watched from others, more than once" {
+  with_server(() => {
+    ticket = start_call("ann")
+    close("ann")
+    lines = ask("bob", "watch {ticket}\n")
+    expect lines[0].starts_with("partial ")
+    expect bins(final_line(lines)) == List.filled(1000, 1)
+    expect ask("cat", "watch {ticket}\n") == lines.last_items(3)
+  })
+}
+
+test "forgetting a call takes it off the scan, tells its watcher, and leaves the others alone" {
+  with_server(() => {
+    ticket = start_call("ann")
+    _ = start_call("bob")
+    expect send("cat", "forget {ticket}\n") == "ok\n"
+    expect ask("ann", "").last() == "error ticket: there's no such call"
+    expect send("cat", "status\n").contains(" aboard=1 ")
+    expect send("cat", "{each("forget", "watch")} {ticket}\n")
+      == "error ticket: there's no such call\n"
+    expect bins(final_line(ask("bob", ""))) == List.filled(1000, 1)
+  })
+}
+
+test "of two clients that forget a call at once, one succeeds, while a third boards" {
+  with_server(min_lap: "400ms", () => {
+    ticket = start_call("ann")
+    (first, second, lines) = simulate(
+      only: [],
+      () => tasks.all(
+        () => send("bob", "forget {ticket}\n"),
+        () => send("cat", "forget {ticket}\n"),
+        () => ask("dan", each_event),
+      ),
+    )
+
+    expect [first, second].sorted() == ["error ticket: there's no such call\n", "ok\n"]
+    expect bins(final_line(lines)) == List.filled(1000, 1)
+  })
+}
+
 test "requests that are sent together are answered in turn" {
   with_server(() => {
     reply = write_bytes_until(
@@ -170,7 +227,7 @@ test "a bad query is explained, and the connection stays open" {
 test "a line that isn't a command, or is too long, closes the connection" {
   with_server(() => {
     unknown = write_bytes("ann", "plot met\nstatus\n", 1s)
-    expect unknown.bytes() == "error command: expected histogram or status\n"
+    expect unknown.bytes() == "error command: expected histogram, watch, forget or status\n"
     expect unknown.is_closed()
 
     long = write_bytes("bob", "x".repeat(4097) + "\n", 1s)

@@ -11,6 +11,7 @@ import ./replies
 
 const max_line_size = 4096
 const picture_interval = 200ms
+const no_such_call = "error ticket: there's no such call\n"
 
 pub const options: listener.Options = listener.Options {
   shutdown_timeout: 4s,
@@ -25,11 +26,16 @@ pub fn handle_connection(edit connection: listener.Connection) {
     line = connection.read_line(max_line_size).utf8_lossy()
     match line.words().list() {
       ["histogram", ..] => start_call(edit connection, line)
+      ["watch", ticket] => watch(edit connection, ticket)
+      ["forget", ticket] => {
+        was_known = shared_state.change(Shared, (state, tx) => state.forget(edit tx, ticket))
+        connection.send(if was_known { "ok\n" } else { no_such_call })
+      }
       ["status"] =>
         connection.send(replies.status(shared_state.read(Shared, state => state.status)))
 
       // This closes the connection, since the client may be speaking some other protocol.
-      else => return connection.send("error command: expected histogram or status\n")
+      else => return connection.send("error command: expected histogram, watch, forget or status\n")
     }
   }
 }
@@ -42,6 +48,7 @@ fn start_call(edit connection: listener.Connection, line: Str) {
     return connection.send("error query: column {e.column}: {e.message}\n")
   })
 
+  // Whoever has the ticket can read or cancel the call, so it mustn't be guessable.
   ticket = codec.hex(Random.bytes(16))
   shared_state.change(Shared, (state, tx) => state.submit(edit tx, ticket, query))
   connection.send("ticket {ticket}\n")
@@ -53,7 +60,7 @@ fn start_call(edit connection: listener.Connection, line: Str) {
 fn watch(edit connection: listener.Connection, ticket: Str) {
   var last_seen = 0
   loop {
-    call = find_call(ticket) else return connection.send("error ticket: there's no such call\n")
+    call = find_call(ticket) else return connection.send(no_such_call)
     if call.lap is some(lap) and lap.tally.seen() > last_seen {
       if lap.is_finished() {
         return connection.send(replies.final_result(call.query.value, lap.value))
