@@ -6,6 +6,12 @@ import tasks
 import ./circuits { Lap, Rider }
 import ./queries { Query }
 
+// One address may use half of each of these.
+const max_running = 256
+const max_calls = 4096  // This counts the results that are being kept too.
+
+const keep_results_for = 1h
+
 pub const call_arrived = tasks.Notify.new()
 const any_call_ended = tasks.Notify.new()
 
@@ -14,9 +20,24 @@ pub fn call_ended(ticket: Str) -> tasks.Notify { any_call_ended.derive_from_text
 pub shared port Shared = SharedState<Desk>
 
 // `lap` is the latest picture, or none until the scan has counted something for this call.
-pub data Call { query: Frozen<Query>, lap: Frozen<Lap>? = none }
+// `source` stands for the caller's address.
+pub data Call {
+  source: u64,
+  query: Frozen<Query>,
+  lap: Frozen<Lap>? = none,
+  finished_at: MonotonicTime? = none,
+}
 
 pub fn Call.is_finished(self) -> Bool { @lap is some(lap) and lap.is_finished() }
+
+fn Call.has_expired(self, now: MonotonicTime) -> Bool {
+  @finished_at is some(time) and now - time > keep_results_for
+}
+
+pub table Refusal  | reason: Str {
+  too_many_running | "too many calls are running"
+  too_many_kept    | "too many results are being kept, so forget those that you have"
+}
 
 // What the scan is doing. `unshared` is how many calculations its calls would need separately.
 pub data Status {
@@ -45,10 +66,26 @@ pub fn new(event_count: Int) -> SharedState<Desk> {
 
 pub fn Desk.call(self, ticket: Str) -> Call? { @calls.get(ticket) }
 
-pub fn Desk.submit(edit self, edit tx: Tx, ticket: Str, query: Frozen<Query>) {
-  @calls.put(ticket, Call { query })
+// When there's no room, the new call is refused. No result is dropped early to make some.
+pub fn Desk.submit(edit self, edit tx: Tx, ticket: Str, source: u64, query: Frozen<Query>)
+    fails Refusal {
+  if not @has_room(source, max_running, call => not call.is_finished()) {
+    fail Refusal.too_many_running
+  }
+
+  if not @has_room(source, max_calls, _ => true) { fail Refusal.too_many_kept }
+  @calls.put(ticket, Call { source, query })
   @arrivals.push_back(ticket)
   tx.wake_all(call_arrived)
+}
+
+fn Desk.has_room(self, source: u64, limit: Int, counts: fn(Call) -> Bool) -> Bool {
+  @calls.count((_, call) => counts(call)) < limit
+    and @calls.count((_, call) => counts(call) and call.source == source) < limit / 2
+}
+
+pub fn Desk.drop_expired(edit self, now: MonotonicTime) {
+  @calls.retain((_, call) => not call.has_expired(now))
 }
 
 pub fn Desk.has_call(self, ticket: Str) -> Bool { @calls.has(ticket) }
@@ -71,10 +108,13 @@ pub fn Desk.take_arrivals(edit self) -> List<(Text, Frozen<Query>)> {
 }
 
 // Replaces each rider's picture.
-pub fn Desk.publish(edit self, edit tx: Tx, riders: [Rider]) {
+pub fn Desk.publish(edit self, edit tx: Tx, riders: [Rider], now: MonotonicTime) {
   for rider in riders {
     edit call = @calls.get_to_edit(rider.ticket) else continue  // It was forgotten on the way.
     call.lap = Frozen.of(rider.lap)
-    if rider.lap.is_finished() { tx.wake_all(call_ended(rider.ticket)) }
+    if rider.lap.is_finished() {
+      call.finished_at = now
+      tx.wake_all(call_ended(rider.ticket))
+    }
   }
 }

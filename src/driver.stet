@@ -25,7 +25,10 @@ pub fn run(seed: Int, event_count: EventCount, min_lap: Duration) {
       return
     }
 
-    shared_state.change(Shared, (state, tx) => state.publish(edit tx, circuit.riders))
+    shared_state.change(
+      Shared,
+      (state, tx) => state.publish(edit tx, circuit.riders, Clock.monotonic()),
+    )
     circuit.let_off(ticket => shared_state.read(Shared, state => state.has_call(ticket)))
     shared_state.change(Shared, (state, _) => state.status = status_of(circuit))
   }

@@ -150,6 +150,20 @@ test "a reader that stalls until it's cut off can fetch its result by its ticket
   })
 }
 
+test "a result is kept for an hour after its lap ends, and then goes when a call is made" {
+  with_server(() => {
+    ticket = start_call("ann")
+    _ = ask("ann", "")
+    wait(59m, jumps: 5)
+    _ = start_call("bob")
+    expect ask("bob's other", "watch {ticket}\n").last() == "end"
+
+    wait(2m, jumps: 5)
+    _ = start_call("cat")
+    expect ask("cat's other", "watch {ticket}\n") == ["error ticket: there's no such call"]
+  })
+}
+
 test "a call outlives its connection, and can be watched from others, more than once" {
   with_server(() => {
     ticket = start_call("ann")

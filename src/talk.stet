@@ -4,6 +4,7 @@ import net
 import scan
 import shared_state
 import tasks
+import server/config
 import server/listener
 import ./desk { Call, Shared }
 import ./queries
@@ -48,9 +49,19 @@ fn start_call(edit connection: listener.Connection, line: Str) {
     return connection.send("error query: column {e.column}: {e.message}\n")
   })
 
+  shared_state.change(Shared, (state, _) => state.drop_expired(Clock.monotonic()))
+  if not config.has_memory_for_growth() { return connection.send("error busy: memory is short\n") }
+
   // Whoever has the ticket can read or cancel the call, so it mustn't be guessable.
   ticket = codec.hex(Random.bytes(16))
-  shared_state.change(Shared, (state, tx) => state.submit(edit tx, ticket, query))
+  source = connection.source()
+  shared_state.change(
+    Shared,
+    (state, tx) => state.submit(edit tx, ticket, source, query),
+  ) catch refusal {
+    return connection.send("error busy: {refusal.reason}\n")
+  }
+
   connection.send("ticket {ticket}\n")
   watch(edit connection, ticket)
 }

@@ -1,0 +1,63 @@
+import ./circuits { Circuit }
+import ./helpers { query }
+
+fn empty_desk() -> Desk { Desk { status: Status { events: 1 } } }
+
+// Submits calls whose tickets are "SOURCE-0", "SOURCE-1" and so on.
+fn Desk.submit_many(edit self, source: u64, count: Int) {
+  var tx = Tx.for_test()
+  jets = Frozen.of(query("jets bins 1 from 0 to 1"))
+  first = @calls.count((_, call) => call.source == source)
+  for n in first..first + count { @submit(edit tx, "{source}-{n}", source, jets) }
+}
+
+// Takes the calls that have arrived round a scan of one event.
+fn Desk.finish_arrivals(edit self, now: MonotonicTime) {
+  var circuit = Circuit.new(1, 1), tx = Tx.for_test()
+  for (ticket, arrived) in @take_arrivals() { circuit.board(ticket, arrived) }
+  _ = circuit.advance(1)
+  @publish(edit tx, circuit.riders, now)
+}
+
+test "256 calls may be running, half of them from one address" {
+  var desk = empty_desk()
+  desk.submit_many(1, 128)
+  expect desk.submit_many(1, 1) fails :too_many_running
+  desk.submit_many(2, 128)
+  expect desk.submit_many(3, 1) fails :too_many_running
+
+  desk.finish_arrivals(Clock.monotonic())
+  desk.submit_many(1, 1)
+}
+
+test "a full desk refuses new calls, and drops no result until its hour is over" {
+  set_time_limit(120s)
+  var desk = empty_desk(), tx = Tx.for_test()
+  now = Clock.monotonic()
+  for source in [u64(1), 2] {
+    for _ in 0..16 {
+      desk.submit_many(source, 128)
+      desk.finish_arrivals(now)
+    }
+
+    expect desk.submit_many(source, 1) fails :too_many_kept
+  }
+
+  desk.drop_expired(now + 1h)
+  expect desk.submit_many(3, 1) fails :too_many_kept
+  expect desk.calls.size() == 4096
+
+  expect desk.forget(edit tx, "1-0")
+  desk.submit_many(3, 1)
+
+  // Only the call that's still running outlasts the hour.
+  desk.drop_expired(now + 1h + 1ms)
+  expect desk.calls.keys() == ["3-0"]
+}
+
+test "a call that's forgotten before it boards never does" {
+  var desk = empty_desk(), tx = Tx.for_test()
+  desk.submit_many(1, 2)
+  expect desk.forget(edit tx, "1-0")
+  expect desk.take_arrivals().map(arrival => arrival.0) == ["1-1"]
+}
