@@ -1,18 +1,83 @@
-// Checks the built server, for what a simulation can't show: real sockets, speed and memory.
+// Checks the built server, for what a simulation can't show: real sockets, cores and sizes.
 import exec
 import net
 import settings
+import tasks
 
 fn main() {
-  program = Env.get("PROGRAM") else panic("PROGRAM isn't set")
   port = settings.port("PORT") else panic("PORT isn't set")
-  command = exec.any_program(program, ["--listen", "127.0.0.1:{port}"])
+  with_server(port, [], () => dozens_share_the_full_scan(port))
+  with_server(port, ["--events", "20000", "--min-lap", "10s"], () => largest_calls_finish(port))
+}
+
+fn with_server<E>(port: net.Port, options: [Text], check: fn() fails E) {
+  program = Env.get("PROGRAM") else panic("PROGRAM isn't set")
+  command = exec.any_program(program, ["--listen", "127.0.0.1:{port}"] + options)
   :started(server) = exec.start(command, exec.Start { output: :pipe, error: :inherit })
     else panic("the server didn't start")
   if Exec.stream(server, :output)?.next() is none { panic("the server didn't start") }
 
-  client = net.connect("127.0.0.1", port)
-  client.add("status\n".bytes)
-  if not (client.next() else []).starts_with("status events=10000000") { panic("wrong status") }
+  check()
   if exec.stop(server, :term, 10s) is not :exited(0) { panic("the server didn't stop cleanly") }
 }
+
+fn dozens_share_the_full_scan(port: net.Port) {
+  each_event = "histogram event bins 1000 from 0 to 1e7"
+  z_peak = "histogram mass(muon1 + muon2) bins 60 from 60 to 120 where muons >= 2; pt(muon2) > 20"
+  even_bins = "bins=" + List.filled(1000, "10000").join(",") + "\n"
+
+  stalled = send(port, each_event)
+  results = tasks.map_index(48, i => {
+    _ = tasks.sleep(20ms * i)
+    read_result(send(port, if i % 2 == 0 { each_event } else { z_peak }))
+  })
+
+  if Set.of(results.map(result => "{result.words().get(1) else ""}")).size < 2 {
+    panic("the calls all boarded at the same event")
+  }
+
+  for i, result in results {
+    if i % 2 == 0 and not result.contains(even_bins) { panic("an event wasn't seen once") }
+    if after_start(result) != after_start(results[i % 2]) { panic("the same call had two answers") }
+  }
+
+  if not read_result(stalled).contains(even_bins) { panic("the stalled reader lost its result") }
+}
+
+// Fills one address's share of the scan with calls that are at every limit, and share little.
+fn largest_calls_finish(port: net.Port) {
+  var clients = List<net.Conn>()
+  for i in 0..128 {
+    quantity = "sin(".repeat(255) + "met + {i + 1}" + ")".repeat(255) + " * met".repeat(235)
+    conditions = List.filled(32, "met > 0").join("; ")
+    line = "histogram {quantity} bins 1000 from -1 to 1 where {conditions}".pad_end(4096)
+    client = send(port, line)
+    if not (client.next() else []).starts_with("ticket ") { panic("call {i} was refused") }
+    clients.push(client)
+  }
+
+  refusal = send(port, "histogram met bins 1 from 0 to 1").next() else []
+  if not refusal.starts_with("error busy: too many calls are running") { panic("no quota") }
+
+  for client in clients {
+    if not read_result(client).ends_with("survived 20000 met > 0\nend\n") { panic("wrong table") }
+  }
+}
+
+fn send(port: net.Port, line: Str) -> net.Conn {
+  client = net.connect("127.0.0.1", port)
+  client.add("{line}\n".bytes)
+  client
+}
+
+// Reads to the end of a call, and returns its final line and its table.
+fn read_result(client: net.Conn) -> Text {
+  var received = List<u8>()
+  while not received.ends_with("\nend\n") {
+    received.extend(client.next() else panic("the connection closed before the result"))
+  }
+
+  received[(received.find_bytes("final ") else panic("there's no result"))..].utf8_lossy()
+}
+
+fn after_start(result: Str) -> Str { result.cut_text(" seen=").1 else panic("there's no count") }
