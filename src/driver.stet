@@ -13,6 +13,8 @@ const min_stretches_per_lap = 100
 
 // Runs until it's canceled, and goes slowly enough that a lap takes at least `min_lap`.
 pub fn run(seed: Int, event_count: EventCount, min_lap: Duration) {
+  claim never uses network
+
   var circuit = Circuit.new(seed, event_count)
   while not circuit.riders.is_empty() or wait_for_call() {
     for (ticket, query) in shared_state.change(Shared, (state, _) => state.take_arrivals()) {

@@ -35,14 +35,23 @@ pub type Calculation =
   | binary(Binary, Node, Node)
 
 pub type Graph { pub readonly calculations: Set<Calculation> = Set() }
+  // A calculation comes after those that it uses, so one pass in order evaluates them all.
+  claim every node in 0..@calculations.size { @calculations.key_at(node).uses_only_first(node) }
 
 pub fn Graph.new() -> Graph { Graph {} }
 
 pub fn Graph.size(self) -> Size { @calculations.size }
 
+fn Graph.at(self, node: Node) -> Calculation { @calculations.key_at(node) }
+
 // Returns the node for a calculation, and adds one only if the graph doesn't have it yet.
 pub fn Graph.add(edit self, calculation: Calculation) -> Node {
   require calculation.uses_only_first(@size())
+
+  claim result < @size() and @at(result) == calculation.in_standard_order()
+  claim @size()
+    == (old self).size() + Int(not (old @calculations).has(calculation.in_standard_order()))
+  claim every node in 0..(old self).size() { @at(node) == (old self).at(node) }
 
   wanted = calculation.in_standard_order()
   if @calculations.position(wanted) is some(node) { return node }
@@ -52,9 +61,22 @@ pub fn Graph.add(edit self, calculation: Calculation) -> Node {
 
 // Adds another graph's calculations, and returns the node here for each of its nodes.
 pub fn Graph.include(edit self, other: Graph) -> List<Node> {
+  // Sharing changes nobody's formula: each node here does the same thing to the same operands.
+  claim result.size == other.size() and @size() >= (old self).size()
+  claim every node in 0..(old self).size() { @at(node) == (old self).at(node) }
+  claim every node, moved in result {
+    moved < @size() and @at(moved) == other.at(node).moved_to(result).in_standard_order()
+  }
+
   var nodes = List<Node>()
-  for node in 0..other.size() {
-    nodes.push(@add(other.calculations.key_at(node).moved_to(nodes)))
+  for next in 0..other.size() {
+    invariant nodes.size == next and @size() >= (old self).size()
+    invariant every node in 0..(old self).size() { @at(node) == (old self).at(node) }
+    invariant every node, moved in nodes {
+      moved < @size() and @at(moved) == other.at(node).moved_to(nodes).in_standard_order()
+    }
+
+    nodes.push(@add(other.at(next).moved_to(nodes)))
   }
 
   nodes
@@ -63,9 +85,7 @@ pub fn Graph.include(edit self, other: Graph) -> List<Node> {
 // Returns a column for each node, with a value for each event.
 pub fn Graph.evaluate(self, events: [Event]) -> List<List<F64>> {
   var columns = List<List<F64>>()
-  for node in 0..@size() {
-    columns.push(@calculations.key_at(node).column(events, columns))
-  }
+  for node in 0..@size() { columns.push(@at(node).column(events, columns)) }
 
   columns
 }
