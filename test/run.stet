@@ -26,7 +26,10 @@ fn dozens_share_the_full_scan(port: net.Port) {
   z_peak = "histogram mass(muon1 + muon2) bins 60 from 60 to 120 where muons >= 2; pt(muon2) > 20"
   even_bins = "bins=" + List.filled(1000, "10000").join(",") + "\n"
 
+  // This client closes its sending side, and reads nothing until all the others have finished.
   stalled = send(port, each_event)
+  _ = Net.shutdown(stalled)
+
   results = tasks.map_index(48, i => {
     _ = tasks.sleep(20ms * i)
     read_result(send(port, if i % 2 == 0 { each_event } else { z_peak }))
