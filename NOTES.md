@@ -21,3 +21,18 @@
 4. My answer is the same whoever else is aboard.
 5. A calculation that several calls need is done once for each event.
 6. A slow reader holds up nobody, and still gets its final result.
+
+## Other rules
+
+- A call goes on when its connection closes. Only `forget` cancels it, and its watchers are then told
+  that there's no such call.
+- Anyone who has a ticket may watch or forget its call.
+- When the server is full, a new call is refused. No result is dropped early to make room.
+- `false and undefined` is false, and `true or undefined` is true. Anything else that uses an
+  undefined value is undefined.
+- `delta_phi` is from 0 to pi. Photons and jets have no charge.
+- A histogram's edges have to be within 1e15 of 0, and a formula may be nested 255 deep.
+- A bin is chosen in floating point, so a value within rounding of an inner edge may fall on either side.
+- A line that isn't a command, or is too long, closes the connection, and so does a minute of silence
+  between calls. Other errors leave it open.
+- A shutdown doesn't wait for laps. An unfinished call gets `error stopping`.
