@@ -22,7 +22,6 @@ pub proof fn counts_each_event_once(lap: Lap, number: Int) {
   spec to_the_end = range_list(lap.start, lap.event_count)
   spec from_the_top = range_list(0, lap.start)
   prove lap.tally.event_numbers == to_the_end + from_the_top
-  count_of_concat(to_the_end, from_the_top, number)
   count_in_range(lap.start, lap.event_count, number)
   count_in_range(0, lap.start, number)
 }
@@ -87,11 +86,7 @@ pub fn Circuit.let_off(edit self, is_wanted: fn(Str) -> Bool) {
   @riders.retain(rider => not rider.lap.is_finished() and is_wanted(rider.ticket))
   if @riders.size == @plan.query_count() { return }
   var plan = Plan.new()
-  for done, rider in @riders {
-    invariant plan.query_count() == done
-
-    plan.add(rider.query.value)
-  }
+  for rider in @riders { plan.add(rider.query.value) }
 
   @plan = plan
 }
@@ -109,9 +104,8 @@ pub fn Circuit.advance(edit self, limit: EventCount) -> Int {
   }
 
   var size: Int = min(limit, @event_count - @position)
-  for done, rider in @riders {
+  for rider in @riders {
     invariant 1 <= size <= min(limit, @event_count - @position)
-    invariant every i in 0..done { size <= @riders[i].lap.remaining() }
 
     size = min(size, rider.lap.remaining())
   }

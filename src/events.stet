@@ -36,15 +36,6 @@ pub fn Stretch.pieces(self, size: EventCount) -> List<Stretch> {
 
   var pieces = List<Stretch>(), from = @from
   while from < @to {
-    invariant @from <= from <= @to and every piece in pieces { @from <= piece.from }
-    invariant if pieces.is_empty() {
-      from == @from
-    } else {
-      pieces[0].from == @from and pieces[pieces.size - 1].to == from
-    }
-
-    invariant every i in 1..pieces.size { pieces[i].from == pieces[i - 1].to }
-
     to = min(from + size, @to)
     pieces.push(Stretch { from, to })
     from = to

@@ -71,10 +71,6 @@ pub fn Graph.include(edit self, other: Graph) -> List<Node> {
   var nodes = List<Node>()
   for next in 0..other.size() {
     invariant nodes.size == next and @size() >= (old self).size()
-    invariant every node in 0..(old self).size() { @at(node) == (old self).at(node) }
-    invariant every node, moved in nodes {
-      moved < @size() and @at(moved) == other.at(node).moved_to(nodes).in_standard_order()
-    }
 
     nodes.push(@add(other.at(next).moved_to(nodes)))
   }

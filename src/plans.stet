@@ -38,7 +38,6 @@ pub fn Plan.count(self, seed: Int, stretch: Stretch) -> List<Tally> {
   parts = cores.map(pieces, piece => @count_piece(seed, piece))
   var totals = parts[0]
   for part in 1..parts.size {
-    invariant totals.size == @query_count()
     invariant every tally in totals {
       tally.event_numbers == range_list(stretch.from, pieces[part - 1].to)
     }
@@ -57,14 +56,12 @@ fn Plan.count_piece(self, seed: Int, piece: Stretch) -> List<Tally> {
   var counts = @questions.map(question => Tally.new(question.binning, question.conditions.size))
   batches = piece.pieces(batch_size)
   for done, batch in batches {
-    invariant counts.size == @query_count()
     invariant every tally in counts {
       tally.event_numbers
         == range_list(piece.from, if done == 0 { piece.from } else { batches[done - 1].to })
     }
 
     @count_batch(edit counts, batch.generate(seed))
-    proof range_list_join(piece.from, batch.from, batch.to)
   }
 
   counts

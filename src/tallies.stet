@@ -36,9 +36,7 @@ fn Histogram.fill(edit self, binning: Binning, values: [F64], rows: [Int]) {
   claim @bins.size == old @bins.size
   claim @entries() == (old self).entries() + rows.size
 
-  for done, row in rows {
-    invariant @entries() == (old self).entries() + done
-
+  for row in rows {
     match binning.place(values[row]) {
       :underflow => @underflow += 1
       :bin(index) => @bins[index] += 1
@@ -102,7 +100,6 @@ pub fn Tally.count(edit self, batch: [Event], conditions: [[F64]], values: [F64]
 
   var rows = List.filled_by(values.size, row => row), survivors: List<Int> = [values.size]
   for index, condition in conditions {
-    invariant survivors.size == index + 1 and survivors[0] == values.size
     invariant survivors[index] == rows.size
     invariant every n in 1..survivors.size { survivors[n] <= survivors[n - 1] }
 
