@@ -96,6 +96,9 @@ fn Calculation.uses_only_first(self, count: Size) -> Bool {
 
 // Makes `a + b` and `b + a` the same calculation.
 fn Calculation.in_standard_order(self) -> Calculation {
+  claim result == self
+    or (self is :binary(op, a, b) and op.is_commutative and result == :binary(op, b, a))
+
   match self {
     :binary(op, left, right) if op.is_commutative and right < left => :binary(op, right, left)
     else => self
@@ -103,6 +106,10 @@ fn Calculation.in_standard_order(self) -> Calculation {
 }
 
 fn Calculation.moved_to(self, nodes: [Node]) -> Calculation {
+  claim if self is :constant(_) | :input(_) { result == self }
+  claim if self is :unary(op, a) { result == :unary(op, nodes[a]) }
+  claim if self is :binary(op, a, b) { result == :binary(op, nodes[a], nodes[b]) }
+
   match self {
     :constant(_) | :input(_) => self
     :unary(op, operand) => :unary(op, nodes[operand])
