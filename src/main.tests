@@ -205,6 +205,15 @@ test "of two clients that forget a call at once, one succeeds, while a third boa
   })
 }
 
+test "a lap may outlast the timeout for a silent client, who can then call again" {
+  with_server(min_lap: "90s", () => {
+    reply = write_bytes_until("ann", each_event, 2m, so_far => so_far.bytes().ends_with("end\n"))
+    expect reply.bytes().ends_with("survived 1000 all events\nend\n")
+    wait(10s)
+    expect send("ann", "status\n").starts_with("status ")
+  })
+}
+
 test "requests that are sent together are answered in turn" {
   with_server(() => {
     reply = write_bytes_until(
