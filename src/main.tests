@@ -8,14 +8,14 @@ with scenarios
 // A call that gives each of the 1000 events a bin of its own.
 const each_event = "histogram event bins 1000 from 0 to 1000\n"
 
-fn with_server(min_lap: Str = "2s", scenario: fn()) {
+fn with_server(min_lap: Str = "2s", event_count: Str = "1000", scenario: fn()) {
   scenarios.run(
     main,
     settings: [
       "--listen",
       "127.0.0.1:8090",
       "--events",
-      "1000",
+      event_count,
       "--seed",
       "7",
       "--min-lap",
@@ -108,6 +108,24 @@ test "calls that arrive at once, or just apart, each see every event once" {
     }))
 
     for lines in replies { expect bins(final_line(lines)) == List.filled(1000, 1) }
+  })
+}
+
+// Its laps are short, so that many more orders of the tasks can be tried.
+test "calls race with one another, and with a forget, on a scan of two events" {
+  with_server(min_lap: "400ms", event_count: "2", () => {
+    ticket = start_call("ann")
+    (first, forgotten, second) = simulate(
+      only: [],
+      () => tasks.all(
+        () => ask("bob", "histogram event bins 2 from 0 to 2\n"),
+        () => send("cat", "forget {ticket}\n"),
+        () => ask("dan", "histogram event + 1 bins 3 from 0 to 3\n"),
+      ),
+    )
+
+    expect forgotten == "ok\n"
+    expect bins(final_line(first)) == [1, 1] and bins(final_line(second)) == [0, 1, 1]
   })
 }
 
