@@ -80,6 +80,9 @@ pub fn Stretch.generate(self, seed: Int) -> List<Event> {
 pub fn generate(seed: Int, number: Int) -> Event {
   claim result.number == number
 
+  // Each event has its own stream of random numbers, so none is a repeat of another.
+  claim before random.stream(set, index) { set == seed and index == number }
+
   var collision = Collision { rng: random.stream(seed, number) }
   collision.simulate()
   Collision { particles, missing_x, missing_y, .. } = take collision

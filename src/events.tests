@@ -10,6 +10,22 @@ test "an event depends only on the seed and its number" (seed: Int, number: Size
 
 expect generate(1, 0).missing_x != generate(2, 0).missing_x
 
+// If the set repeated itself even once, some twenty pairs of these would be the same collision.
+test "a lap of the default set doesn't see the same collision twice" {
+  var rng = random.new(1)
+  numbers = Set.of(List.filled_by(20_000, _ => rng.below(10_000_000)))
+  expect Set.of(numbers.map(number => generate(1, number).missing_x.bits())).size == numbers.size
+}
+
+test "the largest set doesn't start again at a round number" {
+  base = each(2, 10)
+  var number = 1
+  while number < max_events {
+    expect generate(1, number).missing_x != generate(1, 0).missing_x
+    number *= base
+  }
+}
+
 test "particles are within the detector's reach, in order of falling pt" {
   for number in 0..2000 {
     particles = generate(1, number).particles
