@@ -1,6 +1,10 @@
 // These tests run the real main on a simulated network and clock. Work takes no time there.
+import net
+import runtime
 import tasks
-import server/scenarios { checkpoint, close, send_sigterm, wait, write_bytes, write_bytes_until }
+import server/scenarios {
+  checkpoint, close, host, send_sigterm, wait, write_bytes, write_bytes_until,
+}
 import ./model { Request }
 
 with scenarios
@@ -13,7 +17,7 @@ fn with_server(min_lap: Str = "2s", event_count: Str = "1000", scenario: fn()) {
     main,
     settings: [
       "--listen",
-      "127.0.0.1:8090",
+      "0.0.0.0:8090",
       "--events",
       event_count,
       "--seed",
@@ -255,6 +259,39 @@ test "status shows the calls aboard, and the calculations that they share" {
 
     wait(3s)
     expect send("cat", "status\n").ends_with(" aboard=0 calculations=0 unshared=0\n")
+  })
+}
+
+// Makes a call from the named machine, hangs up, and returns the first line of the reply.
+fn call_from(machine: Str) -> Text {
+  host(machine).run_function(() => {
+    client = net.connect("server", 8090) catch e { panic("can't connect: {e}") }
+    client.add("histogram jets bins 1 from 0 to 1\n".bytes) catch e { panic("can't send: {e}") }
+    reply = client.next() catch e { panic("can't read: {e}") }
+    "{(reply else panic("there's no reply")).utf8_lossy().lines()[0]}"
+  })
+}
+
+test "one address can't lock out the others, however many connections it opens" {
+  with_server(min_lap: "1h", () => {
+    for _ in 0..128 { expect call_from("greedy").starts_with("ticket ") }
+
+    expect call_from("greedy") == "error busy: too many calls are running"
+    expect call_from("other").starts_with("ticket ")
+  })
+}
+
+test "when memory is short, a new call is refused, and one that's aboard still finishes" {
+  with_server(() => {
+    ticket = start_call("ann")
+    runtime.simulate_memory_shortage(true)
+    expect send("bob", each_event) == "error busy: memory is short\n"
+    expect bins(final_line(ask("ann", ""))) == List.filled(1000, 1)
+    expect ask("bob", "watch {ticket}\n").last() == "end"
+    expect send("bob", "forget {ticket}\n") == "ok\n"
+
+    runtime.simulate_memory_shortage(false)
+    expect ask("bob", each_event).last() == "end"
   })
 }
 
