@@ -1,3 +1,4 @@
+import runtime
 import ./helpers { as_answer, query }
 import ./model { Request }
 
@@ -66,4 +67,27 @@ test "a call's calculations leave with it, unless another call needs them" {
   circuit.board("bob", Frozen.of(query("jets bins 1 from 0 to 1")))
   circuit.let_off(ticket => ticket == "bob")
   expect circuit.plan.calculation_count() == 1
+}
+
+// Returns the work that a lap takes, in the test runner's steps.
+fn work_for(texts: [Text]) -> Int {
+  var circuit = Circuit.new(1, 1000)
+  for index, text in texts { circuit.board("{index}", Frozen.of(query(text))) }
+
+  before = steps_so_far()
+  expect circuit.advance(1000) == 1000
+  steps_so_far() - before
+}
+
+fn steps_so_far() -> Int {
+  runtime.read(:test_steps) else panic("steps aren't being counted")
+}
+
+test "ten calls that share a long formula take little more work than one, and ten that don't do" {
+  long = " * met".repeat(400)
+  shared = List.filled_by(10, i => "met{long} + {i} bins 1 from 0 to 1")
+  separate = List.filled_by(10, i => "(met + {i}){long} bins 1 from 0 to 1")
+  one = work_for(shared[..1])
+  expect work_for(shared) < 2 * one
+  expect work_for(separate) > 5 * one
 }

@@ -4,6 +4,8 @@ import tasks
 import ./circuits { Circuit }
 import ./desk { Shared, Status, call_arrived }
 import ./events { EventCount }
+import ./formulas { Calculation }
+import ./plans { Plan }
 
 // Calls board and pictures change between stretches, so a stretch has to be short. It has at most
 // this many events, and fewer if they'd need over this many calculations.
@@ -14,6 +16,9 @@ const min_stretches_per_lap = 100
 // Runs until it's canceled, and goes slowly enough that a lap takes at least `min_lap`.
 pub fn run(seed: Int, event_count: EventCount, min_lap: Duration) {
   claim never uses network
+
+  // All of its calculating is done where that's proved to be shared.
+  claim never uses Calculation.column except [Plan.count_piece]
 
   var circuit = Circuit.new(seed, event_count)
   while not circuit.riders.is_empty() or wait_for_call() {

@@ -72,6 +72,7 @@ table process_at(per_thousand: Int) -> Process {
 
 pub fn Stretch.generate(self, seed: Int) -> List<Event> {
   claim result.map(event => event.number) == range_list(@from, @to)
+  claim generate.calls.size == @size()
 
   List.filled_by(@size(), offset => generate(seed, @from + offset))
 }

@@ -80,6 +80,8 @@ pub fn Graph.include(edit self, other: Graph) -> List<Node> {
 
 // Returns a column for each node, with a value for each event.
 pub fn Graph.evaluate(self, events: [Event]) -> List<List<F64>> {
+  claim Calculation.column.calls.size == @size()
+
   var columns = List<List<F64>>()
   for node in 0..@size() { columns.push(@at(node).column(events, columns)) }
 

@@ -1,7 +1,7 @@
 // Answers several queries in one pass over some events, from one graph of all their calculations.
 import cores
 import ./events { Event, Stretch }
-import ./formulas { Graph, Node }
+import ./formulas { Calculation, Graph, Node }
 import ./queries { Query }
 import ./tallies { Binning, Tally }
 
@@ -53,13 +53,18 @@ fn Plan.count_piece(self, seed: Int, piece: Stretch) -> List<Tally> {
   claim result.size == @query_count()
   claim every tally in result { tally.event_numbers == range_list(piece.from, piece.to) }
 
+  // However many queries there are, each event is made once, in a batch, and each calculation is
+  // done once for that batch.
+  claim events.generate.calls.size == piece.size()
+  claim Calculation.column.calls.size == @calculation_count() * Stretch.generate.calls.size
+
   var counts = @questions.map(question => Tally.new(question.binning, question.conditions.size))
   batches = piece.pieces(batch_size)
   for done, batch in batches {
-    invariant every tally in counts {
-      tally.event_numbers
-        == range_list(piece.from, if done == 0 { piece.from } else { batches[done - 1].to })
-    }
+    spec reached = if done == 0 { piece.from } else { batches[done - 1].to }
+
+    invariant every tally in counts { tally.event_numbers == range_list(piece.from, reached) }
+    invariant events.generate.calls.size == reached - piece.from
 
     @count_batch(edit counts, batch.generate(seed))
   }
@@ -73,6 +78,8 @@ fn Plan.count_batch(self, edit counts: [Tally], batch: [Event]) {
   claim every i in 0..counts.size {
     counts[i].event_numbers == (old counts)[i].event_numbers + batch.map(event => event.number)
   }
+
+  claim Calculation.column.calls.size == @calculation_count()
 
   columns = @graph.evaluate(batch)
   for index, question in @questions {
