@@ -16,6 +16,12 @@ fn Binning.place(self, value: F64) -> Place {
   claim (result is :overflow) == (value >= @high)
   claim if result is :bin(index) { 0 <= index < @count }
 
+  // The value is between its bin's edges, give or take a billionth of a bin for rounding.
+  claim if result is :bin(index) and @high - @low >= 1e-30 {
+    width = (@high - @low) / F64(@count)
+    (F64(index) - 1e-9) * width <= value - @low <= (F64(index + 1) + 1e-9) * width
+  }
+
   if value.is_nan() { return :undefined }
   if value < @low { return :underflow }
   if value >= @high { return :overflow }
