@@ -1,6 +1,8 @@
 // A graph of calculations on an event, in which each appears once however many formulas use it.
 //
 // Every value is a float. A truth is 1 or 0, and NaN stands for an undefined value of either sort.
+part proofs/formulas
+
 import ./events { Event, Kind }
 
 // The position of a calculation in its Graph.
@@ -68,6 +70,15 @@ pub fn Graph.include(edit self, other: Graph) -> List<Node> {
     moved < @size() and @at(moved) == other.at(node).moved_to(result).in_standard_order()
   }
 
+  // So every value is what it was, for any event.
+  claim every node in 0..(old self).size() { @matches(node, old self, node) } by {
+    keeps_values(old self, self, node)
+  }
+
+  claim every node, moved in result { @matches(moved, other, node) } by {
+    copies_values(other, self, result, node)
+  }
+
   var nodes = List<Node>()
   for next in 0..other.size() {
     invariant nodes.size == next and @size() >= (old self).size()
@@ -80,6 +91,8 @@ pub fn Graph.include(edit self, other: Graph) -> List<Node> {
 
 // Returns a column for each node, with a value for each event.
 pub fn Graph.evaluate(self, events: [Event]) -> List<List<F64>> {
+  claim result.size == @size()
+  claim every node, column in result { @has_values(node, events, column) }
   claim Calculation.column.calls.size == @size()
 
   var columns = List<List<F64>>()
@@ -149,6 +162,9 @@ fn Input.read_from(self, event: Event) -> F64 {
 
 // The operator is chosen outside the loop, so that each loop is simple enough to be vectorized.
 simd fn Unary.apply(self, values: [F64]) -> List<F64> {
+  claim result.size == values.size
+  claim every row, value in result { identical(value, @of(values[row])) }
+
   match self {
     :negate => values.map(x => -x)
     :abs => values.map(x => x.abs())
@@ -163,6 +179,11 @@ simd fn Unary.apply(self, values: [F64]) -> List<F64> {
 }
 
 simd fn Binary.apply(self, left: [F64], right: [F64]) -> List<F64> {
+  require left.size == right.size
+
+  claim result.size == left.size
+  claim every row, value in result { identical(value, @of(left[row], right[row])) }
+
   match self {
     :add => pairwise(left, right, (a, b) => if_finite(a + b))
     :subtract => pairwise(left, right, (a, b) => if_finite(a - b))
@@ -197,4 +218,67 @@ fn if_defined(a: F64, b: F64, x: F64) -> F64 {
 
 fn truth(holds: Bool) -> F64 {
   if holds { 1.0 } else { 0.0 }
+}
+
+// What a node means: its value for one event, worked out from its operands with nothing shared.
+pub spec fn Graph.value(self, node: Int, event: Event) -> F64 {
+  require 0 <= node < @size()
+  decreases node
+
+  match @calculations.key_at(node) {
+    :constant(bits) => F64.from_bits(bits)
+    :input(input) => input.read_from(event)
+    :unary(op, operand) => op.of(@value(operand, event))
+    :binary(op, left, right) => op.of(@value(left, event), @value(right, event))
+  }
+}
+
+// The two nodes have the same value for every event.
+pub spec fn Graph.matches(self, node: Int, other: Graph, other_node: Int) -> Bool {
+  0 <= node < @size() and 0 <= other_node < other.size() and every event: Event {
+    identical(@value(node, event), other.value(other_node, event))
+  }
+}
+
+// The column has the node's value for each of the events.
+pub spec fn Graph.has_values(self, node: Int, events: [Event], column: [F64]) -> Bool {
+  0 <= node < @size()
+    and column.size == events.size
+    and every row, event in events { identical(column[row], @value(node, event)) }
+}
+
+spec fn Unary.of(self, x: F64) -> F64 {
+  match self {
+    :negate => -x
+    :abs => x.abs()
+    :sqrt => x.sqrt()
+    :log => finite_or_undefined(x.ln())
+    :exp => finite_or_undefined(x.exp())
+    :sin => x.sin_full_range()
+    :cos => x.cos_full_range()
+    :asinh => x.asinh()
+    :invert => 1.0 - x
+  }
+}
+
+spec fn Binary.of(self, a: F64, b: F64) -> F64 {
+  match self {
+    :add => finite_or_undefined(a + b)
+    :subtract => finite_or_undefined(a - b)
+    :multiply => finite_or_undefined(a * b)
+    :divide => finite_or_undefined(a / b)
+    :min => min(a, b)
+    :max => max(a, b)
+    :atan2 => a.atan2(b)
+    :less | :at_most | :equal if a.is_nan() or b.is_nan() => F64.nan()
+    :less => if a < b { 1.0 } else { 0.0 }
+    :at_most => if a <= b { 1.0 } else { 0.0 }
+    :equal => if a == b { 1.0 } else { 0.0 }
+    :both => if a == 0.0 or b == 0.0 { 0.0 } else { a * b }
+    :either => if a == 1.0 or b == 1.0 { 1.0 } else { a + b }
+  }
+}
+
+spec fn finite_or_undefined(x: F64) -> F64 {
+  if x.is_finite() { x } else { F64.nan() }
 }
