@@ -1,27 +1,42 @@
 // The circling scan. A call boards wherever the scan is, and gets off after exactly one lap.
-import ./events { EventCount, Stretch }
+import ./events { Event, EventCount, Stretch, are_consecutive }
 import ./plans { Plan }
 import ./queries { Query }
-import ./tallies { Tally }
+import ./tallies { Place, Tally }
 
 // What a call has counted so far, on its way from event `start` round to the one before it.
 pub type Lap {
   pub readonly event_count: EventCount,
   pub readonly start: Int,
   pub readonly tally: Tally,
+  pub readonly seed: ProofOnly<Int>,
 }
   claim 0 <= @start < @event_count and @tally.seen() <= @event_count
-  claim every i, number in @tally.event_numbers { number == wrapped(@start + i, @event_count) }
+  claim every i, event in @tally.events {
+    event.number == wrapped(@start + i, @event_count) and event.is_from(@seed)
+  }
+
+// A finished lap has its query's counts for the whole set. They depend on nothing else, such as
+// where it boarded or who else was aboard.
+pub proof fn answers_for_the_whole_set(lap: Lap, set: [Event], place: Place) {
+  require lap.is_finished(), are_consecutive(set, lap.seed, 0, lap.event_count)
+
+  claim every n, count in lap.tally.survivors { count == lap.tally.query.survivors(n, set) }
+  claim lap.tally.histogram.at(place) == lap.tally.query.entries(place, set)
+
+  prove identical(lap.tally.events, set[lap.start..] + set[..lap.start])
+}
 
 // A finished lap has counted every event exactly once, and nothing else.
 pub proof fn counts_each_event_once(lap: Lap, number: Int) {
   require lap.is_finished()
 
-  claim lap.tally.event_numbers.count_of(number) == Int(0 <= number < lap.event_count)
+  spec numbers = lap.tally.events.map(event => event.number)
+  claim numbers.count_of(number) == Int(0 <= number < lap.event_count)
 
   spec to_the_end = range_list(lap.start, lap.event_count)
   spec from_the_top = range_list(0, lap.start)
-  prove lap.tally.event_numbers == to_the_end + from_the_top
+  prove numbers == to_the_end + from_the_top
   count_in_range(lap.start, lap.event_count, number)
   count_in_range(0, lap.start, number)
 }
@@ -47,9 +62,11 @@ spec fn Lap.next_event(self) -> Int { wrapped(@start + @tally.seen(), @event_cou
 fn Lap.record(edit self, stretch: Stretch, tally: Tally) {
   proved require stretch.from == @next_event() and stretch.to <= @event_count
   proved require stretch.size() <= @remaining()
-  proved require tally.event_numbers == range_list(stretch.from, stretch.to)
+  proved require are_consecutive(tally.events, @seed, stretch.from, stretch.to)
+  proved require identical(tally.query, @tally.query)
 
   claim @start == old @start and @event_count == old @event_count
+  claim @seed == old @seed and identical(@tally.query, old @tally.query)
   claim @remaining() == (old self).remaining() - stretch.size()
 
   @tally.add(tally)
@@ -70,23 +87,46 @@ pub type Circuit {
     rider.lap.event_count == @event_count and rider.lap.next_event() == @position
   }
 
+  // Each rider's counts are for its own query, and for this scan's events.
+  claim every i, rider in @riders {
+    identical(rider.lap.tally.query, rider.query.value)
+      and identical(@plan.queries()[i], rider.query.value)
+      and rider.lap.seed == @seed
+  }
+
 pub fn Circuit.new(seed: Int, event_count: EventCount) -> Circuit { Circuit { seed, event_count } }
 
 pub fn Circuit.board(edit self, ticket: Str, query: Frozen<Query>) {
-  tally = Tally.new(query.binning, query.conditions.size)
-  lap = Lap { event_count: @event_count, start: @position, tally }
+  claim @riders.size == old @riders.size + 1
+  claim identical(@riders[..@riders.size - 1], old @riders)
+  claim @riders.last() is some(rider)
+    and rider.ticket == ticket
+    and identical(rider.query, query)
+    and rider.lap.remaining() == @event_count
+
+  tally = Tally.new(query.binning, query.conditions.size, proof_only(query.value))
+  lap = Lap { event_count: @event_count, start: @position, tally, seed: proof_only(@seed) }
   @riders.push(Rider { ticket, query, lap })
   @plan.add(query.value)
 }
 
-// Drops the riders who have finished or aren't wanted, and the calculations that only they needed.
-pub fn Circuit.let_off(edit self, is_wanted: fn(Str) -> Bool) {
+// Drops the riders who have finished or were canceled, and the calculations that only they needed.
+pub fn Circuit.let_off(edit self, canceled: [Text]) {
+  claim identical(
+    @riders,
+    (old @riders).filter(rider => not (rider.lap.is_finished() or canceled.has(rider.ticket))),
+  )
   claim every rider in @riders { not rider.lap.is_finished() }
 
-  @riders.retain(rider => not rider.lap.is_finished() and is_wanted(rider.ticket))
+  @riders.retain(rider => not rider.lap.is_finished() and not canceled.has(rider.ticket))
   if @riders.size == @plan.query_count() { return }
   var plan = Plan.new()
-  for rider in @riders { plan.add(rider.query.value) }
+  for done, rider in @riders {
+    invariant plan.query_count() == done
+    invariant every i in 0..done { identical(plan.queries()[i], @riders[i].query.value) }
+
+    plan.add(rider.query.value)
+  }
 
   @plan = plan
 }
@@ -100,6 +140,7 @@ pub fn Circuit.advance(edit self, limit: EventCount) -> Int {
   claim 1 <= result <= limit and @riders.size == old @riders.size
   claim every i, rider in @riders {
     rider.ticket == (old @riders)[i].ticket
+      and identical(rider.query, (old @riders)[i].query)
       and rider.lap.remaining() == (old @riders)[i].lap.remaining() - result
   }
 

@@ -20,7 +20,7 @@ const requests: List<Request> = [
 fn Circuit.step(edit self, limit: EventCount) -> List<Rider> {
   _ = @advance(limit)
   finished = @riders.filter(rider => rider.lap.is_finished())
-  @let_off(_ => true)
+  @let_off([])
   finished
 }
 
@@ -35,7 +35,7 @@ test "wherever a call boards, it gets the model's answer" (event_count: Few, ste
       :advance(limit) => finished += circuit.step(limit)
       :cancel_oldest => if circuit.riders.first()?.ticket is some(oldest) {
         asked.swap_remove(oldest)
-        circuit.let_off(ticket => ticket != oldest)
+        circuit.let_off([oldest])
       }
     }
   }
@@ -65,7 +65,7 @@ test "a call's calculations leave with it, unless another call needs them" {
   var circuit = Circuit.new(1, 10)
   circuit.board("ann", Frozen.of(query("mass(jet1 + jet2) bins 1 from 0 to 1 where jets > 1")))
   circuit.board("bob", Frozen.of(query("jets bins 1 from 0 to 1")))
-  circuit.let_off(ticket => ticket == "bob")
+  circuit.let_off(["ann"])
   expect circuit.plan.calculation_count() == 1
 }
 

@@ -88,7 +88,12 @@ pub fn Desk.drop_expired(edit self, now: MonotonicTime) {
   @calls.retain((_, call) => not call.has_expired(now))
 }
 
-pub fn Desk.has_call(self, ticket: Str) -> Bool { @calls.has(ticket) }
+// Returns the tickets of those riders whose calls have been forgotten.
+pub fn Desk.forgotten(self, riders: [Rider]) -> List<Text> {
+  claim every ticket in result { not @calls.has(ticket) }
+
+  riders.map(rider => rider.ticket).filter(ticket => not @calls.has(ticket))
+}
 
 // Cancels a call, or drops its result. Returns false if there's no such call.
 pub fn Desk.forget(edit self, edit tx: Tx, ticket: Str) -> Bool {

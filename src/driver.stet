@@ -36,7 +36,7 @@ pub fn run(seed: Int, event_count: EventCount, min_lap: Duration) {
       Shared,
       (state, tx) => state.publish(edit tx, circuit.riders, Clock.monotonic()),
     )
-    circuit.let_off(ticket => shared_state.read(Shared, state => state.has_call(ticket)))
+    circuit.let_off(shared_state.read(Shared, state => state.forgotten(circuit.riders)))
     shared_state.change(Shared, (state, _) => state.status = status_of(circuit))
   }
 }

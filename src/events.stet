@@ -71,10 +71,21 @@ table process_at(per_thousand: Int) -> Process {
 }
 
 pub fn Stretch.generate(self, seed: Int) -> List<Event> {
-  claim result.map(event => event.number) == range_list(@from, @to)
+  claim are_consecutive(result, seed, @from, @to)
   claim generate.calls.size == @size()
 
   List.filled_by(@size(), offset => generate(seed, @from + offset))
+}
+
+// These are the seed's events whose numbers are in `from..to`, in order.
+pub spec fn are_consecutive(events: [Event], seed: Int, from: Int, to: Int) -> Bool {
+  events.size == to - from
+    and every i, event in events { event.number == from + i and event.is_from(seed) }
+}
+
+// This is the seed's event of its number.
+pub spec fn Event.is_from(self, seed: Int) -> Bool {
+  generate(seed, @number) returns _ and identical(generate(seed, @number), self)
 }
 
 // Returns the event that has this number.

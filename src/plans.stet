@@ -1,6 +1,6 @@
 // Answers several queries in one pass over some events, from one graph of all their calculations.
 import cores
-import ./events { Event, Stretch }
+import ./events { Event, Stretch, are_consecutive }
 import ./formulas { Calculation, Graph, Node }
 import ./queries { Query }
 import ./tallies { Binning, Tally }
@@ -12,16 +12,35 @@ const batch_size = 256
 const piece_count = 16
 
 // A query, in the nodes of the plan's graph.
-data Question { quantity: Node, binning: Binning, conditions: List<Node> }
+data Question { quantity: Node, binning: Binning, conditions: List<Node>, query: ProofOnly<Query> }
+
+// Whatever else is in the graph, the question's nodes have the same values as the query's.
+spec fn Question.is_faithful(self, graph: Graph) -> Bool {
+  query: Query = @query
+  identical(@binning, query.binning)
+    and graph.matches(@quantity, query.graph, query.quantity)
+    and @conditions.size == query.conditions.size
+    and every i, node in @conditions { graph.matches(node, query.graph, query.conditions[i].node) }
+}
 
 pub type Plan { graph: Graph = Graph.new(), questions: List<Question> = [] }
+  claim every question in @questions { question.is_faithful(@graph) }
+
+pub spec fn Plan.queries(self) -> [Query] { @questions.map(question => question.query) }
 
 pub fn Plan.new() -> Plan { Plan {} }
 
 pub fn Plan.add(edit self, query: Query) {
+  claim identical(@queries(), (old self).queries() + [query])
+
   nodes = @graph.include(query.graph)
   conditions = query.conditions.map(condition => nodes[condition.node])
-  @questions.push(Question { quantity: nodes[query.quantity], binning: query.binning, conditions })
+  @questions.push(Question {
+    quantity: nodes[query.quantity],
+    binning: query.binning,
+    conditions,
+    query: proof_only(query),
+  })
 }
 
 // Returns how many calculations are done for each event.
@@ -29,41 +48,52 @@ pub fn Plan.calculation_count(self) -> Size { @graph.size() }
 
 pub fn Plan.query_count(self) -> Size { @questions.size }
 
+// There's a tally for each of the plan's queries, in order.
+pub spec fn Plan.is_asked_by(self, counts: [Tally]) -> Bool {
+  counts.size == @questions.size
+    and every i, tally in counts { identical(tally.query, @questions[i].query) }
+}
+
 // Returns a tally of the stretch for each query, in the order in which they were added.
 pub fn Plan.count(self, seed: Int, stretch: Stretch) -> List<Tally> {
-  claim result.size == @query_count()
-  claim every tally in result { tally.event_numbers == range_list(stretch.from, stretch.to) }
+  claim @is_asked_by(result)
+  claim every tally in result {
+    are_consecutive(tally.events, seed, stretch.from, stretch.to)
+  }
 
   pieces = stretch.pieces(stretch.size().ceil_div(piece_count))
   parts = cores.map(pieces, piece => @count_piece(seed, piece))
   var totals = parts[0]
   for part in 1..parts.size {
+    invariant @is_asked_by(totals)
     invariant every tally in totals {
-      tally.event_numbers == range_list(stretch.from, pieces[part - 1].to)
+      are_consecutive(tally.events, seed, stretch.from, pieces[part - 1].to)
     }
 
     add_tallies(edit totals, parts[part])
-    proof range_list_join(stretch.from, pieces[part].from, pieces[part].to)
   }
 
   totals
 }
 
 fn Plan.count_piece(self, seed: Int, piece: Stretch) -> List<Tally> {
-  claim result.size == @query_count()
-  claim every tally in result { tally.event_numbers == range_list(piece.from, piece.to) }
+  claim @is_asked_by(result)
+  claim every tally in result { are_consecutive(tally.events, seed, piece.from, piece.to) }
 
   // However many queries there are, each event is made once, in a batch, and each calculation is
   // done once for that batch.
   claim events.generate.calls.size == piece.size()
   claim Calculation.column.calls.size == @calculation_count() * Stretch.generate.calls.size
 
-  var counts = @questions.map(question => Tally.new(question.binning, question.conditions.size))
+  var counts = @questions.map(
+    question => Tally.new(question.binning, question.conditions.size, question.query)
+  )
   batches = piece.pieces(batch_size)
   for done, batch in batches {
     spec reached = if done == 0 { piece.from } else { batches[done - 1].to }
 
-    invariant every tally in counts { tally.event_numbers == range_list(piece.from, reached) }
+    invariant @is_asked_by(counts)
+    invariant every tally in counts { are_consecutive(tally.events, seed, piece.from, reached) }
     invariant events.generate.calls.size == reached - piece.from
 
     @count_batch(edit counts, batch.generate(seed))
@@ -74,10 +104,10 @@ fn Plan.count_piece(self, seed: Int, piece: Stretch) -> List<Tally> {
 
 fn Plan.count_batch(self, edit counts: [Tally], batch: [Event]) {
   require counts.size == @questions.size
+  proved require @is_asked_by(counts)
 
-  claim every i in 0..counts.size {
-    counts[i].event_numbers == (old counts)[i].event_numbers + batch.map(event => event.number)
-  }
+  claim @is_asked_by(counts)
+  claim every i, tally in counts { identical(tally.events, (old counts)[i].events + batch) }
 
   claim Calculation.column.calls.size == @calculation_count()
 
@@ -90,9 +120,11 @@ fn Plan.count_batch(self, edit counts: [Tally], batch: [Event]) {
 
 fn add_tallies(edit totals: [Tally], more: [Tally]) {
   require more.size == totals.size
+  proved require every i, tally in more { identical(tally.query, totals[i].query) }
 
-  claim every i in 0..totals.size {
-    totals[i].event_numbers == (old totals)[i].event_numbers + more[i].event_numbers
+  claim every i, total in totals {
+    identical(total.query, (old totals)[i].query)
+      and identical(total.events, (old totals)[i].events + more[i].events)
   }
 
   for index, tally in more { totals[index].add(tally) }

@@ -1,8 +1,9 @@
 // What a call asks for: `QUANTITY bins COUNT from LOW to HIGH where CONDITION; CONDITION`.
 import scan { Scanner }
+import ./events { Event }
 import ./expressions { next_offset, word_bytes }
 import ./formulas { Graph, Node }
-import ./tallies { Binning, max_bins, max_edge }
+import ./tallies { Binning, Place, max_bins, max_edge }
 
 pub const max_conditions = 32
 pub const max_calculations = 500
@@ -11,6 +12,28 @@ pub data Condition { text: Text, node: Node }
 
 // The nodes are those of the query's own graph.
 pub data Query { graph: Graph, quantity: Node, binning: Binning, conditions: List<Condition> }
+  where quantity < graph.size() and conditions.all(condition => condition.node < graph.size())
+
+// What a query asks about one event. These look only at the query, and never at another call's.
+
+pub spec fn Query.value(self, event: Event) -> F64 { @graph.value(@quantity, event) }
+
+// An event doesn't meet a condition that is undefined for it.
+pub spec fn Query.meets_first(self, count: Int, event: Event) -> Bool {
+  every index, condition in @conditions {
+    index >= count or @graph.value(condition.node, event) == 1.0
+  }
+}
+
+pub spec fn Query.selects(self, event: Event) -> Bool { @meets_first(@conditions.size, event) }
+
+pub spec fn Query.survivors(self, n: Int, events: [Event]) -> Int {
+  events.count(event => @meets_first(n, event))
+}
+
+pub spec fn Query.entries(self, place: Place, events: [Event]) -> Int {
+  events.count(event => @selects(event) and @binning.place(@value(event)) == place)
+}
 
 // Parses the rest of the input.
 pub fn parse(edit input: Scanner) -> Query fails scan.ParseError {

@@ -1,5 +1,8 @@
 // The counts that answer a call: its histogram, and how many events survived each condition.
+part proofs/tallies
+
 import ./events { Event }
+import ./queries { Query }
 
 pub const max_bins = 1000
 pub const max_edge = 1e15  // This keeps the arithmetic on a bin's edges finite.
@@ -8,9 +11,9 @@ pub const max_edge = 1e15  // This keeps the arithmetic on a bin's edges finite.
 pub data Binning { count: Int, low: F64, high: F64 }
   where 1 <= count <= max_bins and -max_edge <= low < high <= max_edge
 
-type Place = underflow | bin(Int) | overflow | undefined
+pub type Place = underflow | bin(Int) | overflow | undefined
 
-fn Binning.place(self, value: F64) -> Place {
+pub fn Binning.place(self, value: F64) -> Place {
   claim (result is :undefined) == value.is_nan()
   claim (result is :underflow) == (value < @low)
   claim (result is :overflow) == (value >= @high)
@@ -35,12 +38,26 @@ pub data Histogram { bins: List<Int>, underflow: Int = 0, overflow: Int = 0, und
 
 pub spec fn Histogram.entries(self) -> Int { @bins.sum() + @underflow + @overflow + @undefined }
 
+// How many entries are in this place.
+pub spec fn Histogram.at(self, place: Place) -> Int {
+  match place {
+    :underflow => @underflow
+    :bin(index) => @bins.get(index) else 0
+    :overflow => @overflow
+    :undefined => @undefined
+  }
+}
+
 // Enters the values that are in these rows.
 fn Histogram.fill(edit self, binning: Binning, values: [F64], rows: [Int]) {
   require @bins.size == binning.count
+  proved require every row in rows { 0 <= row < values.size }
 
   claim @bins.size == old @bins.size
   claim @entries() == (old self).entries() + rows.size
+  claim every place: Place {
+    @at(place) == (old self).at(place) + rows.count(row => binning.place(values[row]) == place)
+  }
 
   for row in rows {
     match binning.place(values[row]) {
@@ -57,6 +74,7 @@ fn Histogram.add(edit self, other: Histogram) {
 
   claim @bins.size == old @bins.size
   claim @entries() == (old self).entries() + other.entries()
+  claim every place: Place { @at(place) == (old self).at(place) + other.at(place) }
 
   add_each(edit @bins, other.bins)
   @underflow += other.underflow
@@ -71,11 +89,18 @@ pub type Tally {
   pub readonly survivors: List<Int>,
   pub readonly histogram: Histogram,
 
-  // The number of each event that was counted, in order.
-  pub readonly event_numbers: ProofOnly<List<Int>> = proof_only([]),
+  // What was asked, and the events that were counted, in order.
+  pub readonly query: ProofOnly<Query>,
+  pub readonly events: ProofOnly<List<Event>> = proof_only([]),
 }
-  claim @survivors.size >= 1 and @histogram.bins.size == @binning.count
-  claim @survivors[0] == @event_numbers.size
+  claim identical(@binning, @query.binning) and @histogram.bins.size == @binning.count
+  claim @survivors.size == @query.conditions.size + 1 and @survivors[0] == @events.size
+
+  // Each row of the table counts the events that meet all of the conditions so far.
+  claim every n, count in @survivors { count == @query.survivors(n, @events) }
+
+  // Each bin counts the selected events whose values belong there, as do the three other places.
+  claim every place: Place { @histogram.at(place) == @query.entries(place, @events) }
 
   // The bins, underflow, overflow and undefined values add up to the selected entries.
   claim @histogram.entries() == @survivors[@survivors.size - 1]
@@ -83,13 +108,16 @@ pub type Tally {
   // No condition is survived by more events than the one before it.
   claim every n in 1..@survivors.size { @survivors[n] <= @survivors[n - 1] }
 
-pub fn Tally.new(binning: Binning, condition_count: Size) -> Tally {
-  claim result.event_numbers == []
+pub fn Tally.new(binning: Binning, condition_count: Size, take query: ProofOnly<Query>) -> Tally {
+  proved require identical(binning, query.binning) and condition_count == query.conditions.size
+
+  claim result.events.size == 0 and identical(result.query, query)
 
   Tally {
     binning,
     survivors: List.filled(condition_count + 1, 0),
     histogram: Histogram { bins: List.filled(binning.count, 0) },
+    query,
   }
 }
 
@@ -101,32 +129,47 @@ pub fn Tally.selected(self) -> Int { @survivors[@survivors.size - 1] }
 // event survives a condition where that is 1.
 pub fn Tally.count(edit self, batch: [Event], conditions: [[F64]], values: [F64]) {
   require conditions.size == @survivors.size - 1, values.size == batch.size
+  proved require @query.graph.has_values(@query.quantity, batch, values)
+  proved require every index, condition in @query.conditions {
+    @query.graph.has_values(condition.node, batch, conditions[index])
+  }
 
-  claim @event_numbers == old @event_numbers + batch.map(event => event.number)
+  claim identical(@events, old @events + batch) and identical(@query, old @query)
 
   var rows = List.filled_by(values.size, row => row), survivors: List<Int> = [values.size]
   for index, condition in conditions {
     invariant survivors[index] == rows.size
+    invariant rows == surviving_rows(@query, index, batch)
+    invariant every n, count in survivors { count == @query.survivors(n, batch) }
     invariant every n in 1..survivors.size { survivors[n] <= survivors[n - 1] }
 
     rows.retain(row => condition[row] == 1.0)
     survivors.push(rows.size)
+    proof narrows_rows(@query, index, batch, condition)
+    proof counts_survivors(@query, index + 1, batch)
+  }
+
+  prove every place: Place {
+    rows.count(row => @binning.place(values[row]) == place) == @query.entries(place, batch)
+  } by {
+    counts_entries(@query, place, batch, values)
   }
 
   add_each(edit @survivors, survivors)
   @histogram.fill(@binning, values, rows)
-  @event_numbers = proof_only(@event_numbers + batch.map(event => event.number))
+  @events = proof_only(@events + batch)
 }
 
 // Adds the counts of other events, for the same question.
 pub fn Tally.add(edit self, other: Tally) {
   require other.survivors.size == @survivors.size, other.binning.count == @binning.count
+  proved require identical(other.query, @query)
 
-  claim @event_numbers == old @event_numbers + other.event_numbers
+  claim identical(@events, old @events + other.events) and identical(@query, old @query)
 
   add_each(edit @survivors, other.survivors)
   @histogram.add(other.histogram)
-  @event_numbers = proof_only(@event_numbers + other.event_numbers)
+  @events = proof_only(@events + other.events)
 }
 
 fn add_each(edit totals: [Int], more: [Int]) {

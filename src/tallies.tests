@@ -1,10 +1,17 @@
 import ./events
+import ./helpers { query }
 
 const undefined = F64.nan()
 const tenths = Binning { count: 10, low: 0.0, high: 1.0 }
 
 fn batch_of(size: Size) -> List<Event> {
   List.filled_by(size, number => events.generate(1, number))
+}
+
+// These tests give a tally its columns by hand, so only the query's bins and size matter.
+fn tally_for(text: Str) -> Tally {
+  asked = query(text)
+  Tally.new(asked.binning, asked.conditions.size, proof_only(asked))
 }
 
 test "a bin has its lower edge and not its upper one" {
@@ -32,7 +39,7 @@ test "the widest and narrowest ranges have working bins" {
 }
 
 test "conditions apply in order, and an undefined one isn't survived" {
-  var tally = Tally.new(Binning { count: 2, low: 0.0, high: 2.0 }, 2)
+  var tally = tally_for("met bins 2 from 0 to 2 where met > 0; met > 0")
   first = [0.0, undefined, 1.0, 1.0, 1.0, 1.0, 1.0]
   second = [1.0, 1.0, 0.0, 1.0, 1.0, 1.0, 1.0]
   tally.count(batch_of(7), [first[..], second[..]], [0.5, 0.5, 0.5, -1.0, 1.5, 2.0, undefined])
@@ -41,10 +48,11 @@ test "conditions apply in order, and an undefined one isn't survived" {
 }
 
 test "two tallies add up to the tally of all their events" (first: List<F64>, second: List<F64>) {
-  var whole = Tally.new(tenths, 1), sum = Tally.new(tenths, 1)
+  empty = tally_for("met bins 10 from 0 to 1 where met != 0")
+  var whole = copy empty, sum = copy empty
   for values in [first, second] {
     passes = values.map(value => if value == 0.0 { 0.0 } else { 1.0 })
-    var part = Tally.new(tenths, 1)
+    var part = copy empty
     part.count(batch_of(values.size), [passes[..]], values)
     sum.add(part)
     whole.count(batch_of(values.size), [passes[..]], values)

@@ -1,0 +1,49 @@
+// Why narrowing down a batch's rows, one condition at a time, counts the right events.
+part of tallies
+
+// The rows of the events that meet the first n conditions.
+spec fn surviving_rows(query: Query, n: Int, batch: [Event]) -> [Int] {
+  range_list(0, batch.size).filter(row => query.meets_first(n, batch[row]))
+}
+
+proof fn narrows_rows(query: Query, n: Int, batch: [Event], column: [F64]) {
+  require 0 <= n < query.conditions.size
+  require query.graph.has_values(query.conditions[n].node, batch, column)
+
+  claim surviving_rows(query, n + 1, batch)
+    == surviving_rows(query, n, batch).filter(row => column[row] == 1.0)
+
+  prove every row, event in batch {
+    query.meets_first(n + 1, event) == (query.meets_first(n, event) and column[row] == 1.0)
+  }
+
+  filters_twice(
+    range_list(0, batch.size),
+    row => 0 <= row < batch.size and query.meets_first(n, batch[row]),
+    row => 0 <= row < column.size and column[row] == 1.0,
+    row => 0 <= row < batch.size and query.meets_first(n + 1, batch[row]),
+  )
+}
+
+proof fn filters_twice(
+  rows: [Int],
+  first: fn(Int) -> Bool,
+  second: fn(Int) -> Bool,
+  both: fn(Int) -> Bool,
+) {
+  require every row in rows { both(row) == (first(row) and second(row)) }
+
+  claim rows.filter(both) == rows.filter(first).filter(second)
+}
+
+proof fn counts_survivors(query: Query, n: Int, batch: [Event]) {
+  claim surviving_rows(query, n, batch).size == query.survivors(n, batch)
+}
+
+proof fn counts_entries(query: Query, place: Place, batch: [Event], values: [F64]) {
+  require query.graph.has_values(query.quantity, batch, values)
+
+  claim surviving_rows(query, query.conditions.size, batch)
+      .count(row => query.binning.place(values[row]) == place)
+    == query.entries(place, batch)
+}
