@@ -1,4 +1,6 @@
 // The circling scan. A call boards wherever the scan is, and gets off after exactly one lap.
+must only panic explicitly
+
 import ./events { Event, EventCount, Stretch, are_consecutive }
 import ./plans { Plan }
 import ./queries { Query }
@@ -65,6 +67,7 @@ fn Lap.record(edit self, stretch: Stretch, tally: Tally) {
   proved require are_consecutive(tally.events, @seed, stretch.from, stretch.to)
   proved require identical(tally.query, @tally.query)
 
+  claim never panics
   claim @start == old @start and @event_count == old @event_count
   claim @seed == old @seed and identical(@tally.query, old @tally.query)
   claim @remaining() == (old self).remaining() - stretch.size()
@@ -97,6 +100,7 @@ pub type Circuit {
 pub fn Circuit.new(seed: Int, event_count: EventCount) -> Circuit { Circuit { seed, event_count } }
 
 pub fn Circuit.board(edit self, ticket: Str, query: Frozen<Query>) {
+  claim never panics
   claim @riders.size == old @riders.size + 1
   claim identical(@riders[..@riders.size - 1], old @riders)
   claim @riders.last() is some(rider)
@@ -112,6 +116,7 @@ pub fn Circuit.board(edit self, ticket: Str, query: Frozen<Query>) {
 
 // Drops the riders who have finished or were canceled, and the calculations that only they needed.
 pub fn Circuit.let_off(edit self, canceled: [Text]) {
+  claim never panics
   claim identical(
     @riders,
     (old @riders).filter(rider => not (rider.lap.is_finished() or canceled.has(rider.ticket))),

@@ -1,7 +1,9 @@
 // Where the connections and the scan meet. A connection leaves a call here under a ticket, and the
 // scan keeps replacing that call's picture with a newer one. Nothing is queued for a reader, so the
 // scan never waits for one.
-import shared_state { KeyQueue, SharedState, Table, Tx, Visitor }
+must only panic explicitly
+
+import shared_state { SharedState, Table, Tx, Visitor }
 import tasks
 import ./circuits { Lap, Rider }
 import ./queries { Query }
@@ -48,17 +50,16 @@ pub data Status {
   unshared: Int = 0,
 }
 
-// `arrivals` has the tickets of the calls that have yet to board.
+pub data Arrival { ticket: Text, query: Frozen<Query> }
+
+// `arrivals` has the calls that have yet to board, which are at most `max_running`.
 pub type Desk {
   calls: Table<Text, Call> = Table(),
-  arrivals: KeyQueue<Text> = KeyQueue(),
+  arrivals: List<Arrival> = [],
   pub status: Status,
 }
 
-fn Desk.visit_tables(edit self, edit visitor: Visitor) {
-  @calls.visit(edit visitor)
-  @arrivals.visit(edit visitor)
-}
+fn Desk.visit_tables(edit self, edit visitor: Visitor) { @calls.visit(edit visitor) }
 
 pub fn new(event_count: Int) -> SharedState<Desk> {
   shared_state.new(Desk { status: Status { events: event_count } }, Desk.visit_tables)
@@ -75,7 +76,7 @@ pub fn Desk.submit(edit self, edit tx: Tx, ticket: Str, source: u64, query: Froz
 
   if not @has_room(source, max_calls, _ => true) { fail Refusal.too_many_kept }
   @calls.put(ticket, Call { source, query })
-  @arrivals.push_back(ticket)
+  @arrivals.push(Arrival { ticket, query })
   tx.wake_all(call_arrived)
 }
 
@@ -90,6 +91,7 @@ pub fn Desk.drop_expired(edit self, now: MonotonicTime) {
 
 // Returns the tickets of those riders whose calls have been forgotten.
 pub fn Desk.forgotten(self, riders: [Rider]) -> List<Text> {
+  claim never panics
   claim every ticket in result { not @calls.has(ticket) }
 
   riders.map(rider => rider.ticket).filter(ticket => not @calls.has(ticket))
@@ -99,21 +101,23 @@ pub fn Desk.forgotten(self, riders: [Rider]) -> List<Text> {
 pub fn Desk.forget(edit self, edit tx: Tx, ticket: Str) -> Bool {
   if not @calls.has(ticket) { return false }
   @calls.remove(ticket)
-  @arrivals.remove(ticket)
+  @arrivals.retain(arrival => arrival.ticket != ticket)
   tx.wake_all(call_ended(ticket))
   true
 }
 
 pub fn Desk.has_arrivals(self) -> Bool { not @arrivals.is_empty() }
 
-pub fn Desk.take_arrivals(edit self) -> List<(Text, Frozen<Query>)> {
-  var arrivals = List<(Text, Frozen<Query>)>()
-  while @arrivals.pop_front() is some(ticket) { arrivals.push((ticket, @calls.at(ticket).query)) }
-  arrivals
+pub fn Desk.take_arrivals(edit self) -> List<Arrival> {
+  claim never panics
+
+  replace(edit @arrivals, [])
 }
 
 // Replaces each rider's picture.
 pub fn Desk.publish(edit self, edit tx: Tx, riders: [Rider], now: MonotonicTime) {
+  claim never panics
+
   for rider in riders {
     edit call = @calls.get_to_edit(rider.ticket) else continue  // It was forgotten on the way.
     call.lap = Frozen.of(rider.lap)

@@ -14,7 +14,7 @@ fn Desk.submit_many(edit self, source: u64, count: Int) {
 // Takes the calls that have arrived round a scan of one event.
 fn Desk.finish_arrivals(edit self, now: MonotonicTime) {
   var circuit = Circuit.new(1, 1), tx = Tx.for_test()
-  for (ticket, arrived) in @take_arrivals() { circuit.board(ticket, arrived) }
+  for arrival in @take_arrivals() { circuit.board(arrival.ticket, arrival.query) }
   _ = circuit.advance(1)
   @publish(edit tx, circuit.riders, now)
 }
@@ -59,5 +59,5 @@ test "a call that's forgotten before it boards never does" {
   var desk = empty_desk(), tx = Tx.for_test()
   desk.submit_many(1, 2)
   expect desk.forget(edit tx, "1-0")
-  expect desk.take_arrivals().map(arrival => arrival.0) == ["1-1"]
+  expect desk.take_arrivals().map(arrival => arrival.ticket) == ["1-1"]
 }

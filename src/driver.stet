@@ -1,4 +1,7 @@
 // The one task that drives the scan. It deals only with the desk, and never with a connection.
+// A panic in this task would end the server, so every module that it runs has its guards proved.
+must only panic explicitly
+
 import shared_state
 import tasks
 import ./circuits { Circuit }
@@ -22,8 +25,8 @@ pub fn run(seed: Int, event_count: EventCount, min_lap: Duration) {
 
   var circuit = Circuit.new(seed, event_count)
   while not circuit.riders.is_empty() or wait_for_call() {
-    for (ticket, query) in shared_state.change(Shared, (state, _) => state.take_arrivals()) {
-      circuit.board(ticket, query)
+    for arrival in shared_state.change(Shared, (state, _) => state.take_arrivals()) {
+      circuit.board(arrival.ticket, arrival.query)
     }
 
     started = Clock.monotonic()

@@ -1,5 +1,7 @@
 // The made-up collisions. An event depends only on the seed and its own number, so the scan makes
 // each one as it comes to it, and a set of any size takes no memory. Energies are in GeV.
+must only panic explicitly
+
 import math { tau }
 import random { Rng }
 
@@ -29,6 +31,8 @@ pub fn Stretch.size(self) -> Int { @to - @from }
 
 // Cuts the stretch into consecutive pieces of `size` events, of which the last may be shorter.
 pub fn Stretch.pieces(self, size: EventCount) -> List<Stretch> {
+  claim never panics
+
   // The pieces follow one another, with no gap or overlap, from this one's start to its end.
   claim result.size >= 1 and result[0].from == @from and result[result.size - 1].to == @to
   claim every i in 1..result.size { result[i].from == result[i - 1].to }

@@ -1,6 +1,8 @@
 // A graph of calculations on an event, in which each appears once however many formulas use it.
 //
 // Every value is a float. A truth is 1 or 0, and NaN stands for an undefined value of either sort.
+must only panic explicitly
+
 part proofs/formulas
 
 import ./events { Event, Kind }

@@ -1,6 +1,8 @@
 // Answers several queries in one pass over some events, from one graph of all their calculations.
+must only panic explicitly
+
 import cores
-import ./events { Event, Stretch, are_consecutive }
+import ./events { Event, Stretch, are_consecutive, max_events }
 import ./formulas { Calculation, Graph, Node }
 import ./queries { Query }
 import ./tallies { Binning, Tally }
@@ -77,6 +79,7 @@ pub fn Plan.count(self, seed: Int, stretch: Stretch) -> List<Tally> {
 }
 
 fn Plan.count_piece(self, seed: Int, piece: Stretch) -> List<Tally> {
+  claim never panics
   claim @is_asked_by(result)
   claim every tally in result { are_consecutive(tally.events, seed, piece.from, piece.to) }
 
@@ -105,6 +108,7 @@ fn Plan.count_piece(self, seed: Int, piece: Stretch) -> List<Tally> {
 fn Plan.count_batch(self, edit counts: [Tally], batch: [Event]) {
   require counts.size == @questions.size
   proved require @is_asked_by(counts)
+  proved require every tally in counts { tally.events.size + batch.size <= max_events }
 
   claim @is_asked_by(counts)
   claim every i, tally in counts { identical(tally.events, (old counts)[i].events + batch) }
@@ -120,8 +124,12 @@ fn Plan.count_batch(self, edit counts: [Tally], batch: [Event]) {
 
 fn add_tallies(edit totals: [Tally], more: [Tally]) {
   require more.size == totals.size
-  proved require every i, tally in more { identical(tally.query, totals[i].query) }
+  proved require every i, tally in more {
+    identical(tally.query, totals[i].query)
+      and tally.events.size + totals[i].events.size <= max_events
+  }
 
+  claim never panics
   claim every i, total in totals {
     identical(total.query, (old totals)[i].query)
       and identical(total.events, (old totals)[i].events + more[i].events)

@@ -12,7 +12,8 @@ pub data Condition { text: Text, node: Node }
 
 // The nodes are those of the query's own graph.
 pub data Query { graph: Graph, quantity: Node, binning: Binning, conditions: List<Condition> }
-  where quantity < graph.size() and conditions.all(condition => condition.node < graph.size())
+  where quantity < graph.size() <= max_calculations
+    and conditions.all(condition => condition.node < graph.size())
 
 // What a query asks about one event. These look only at the query, and never at another call's.
 

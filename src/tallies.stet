@@ -1,7 +1,9 @@
 // The counts that answer a call: its histogram, and how many events survived each condition.
+must only panic explicitly
+
 part proofs/tallies
 
-import ./events { Event }
+import ./events { Event, max_events }
 import ./queries { Query }
 
 pub const max_bins = 1000
@@ -48,10 +50,22 @@ pub spec fn Histogram.at(self, place: Place) -> Int {
   }
 }
 
+// No count is over the number of events that there can be, so adding two can't overflow.
+spec fn are_in_range(counts: [Int]) -> Bool {
+  every count in counts { 0 <= count <= max_events }
+}
+
+spec fn Histogram.is_in_range(self) -> Bool {
+  are_in_range(@bins)
+    and 0 <= @underflow <= max_events
+    and 0 <= @overflow <= max_events
+    and 0 <= @undefined <= max_events
+}
+
 // Enters the values that are in these rows.
 fn Histogram.fill(edit self, binning: Binning, values: [F64], rows: [Int]) {
   require @bins.size == binning.count
-  proved require every row in rows { 0 <= row < values.size }
+  proved require @is_in_range() and every row in rows { 0 <= row < values.size }
 
   claim @bins.size == old @bins.size
   claim @entries() == (old self).entries() + rows.size
@@ -71,6 +85,7 @@ fn Histogram.fill(edit self, binning: Binning, values: [F64], rows: [Int]) {
 
 fn Histogram.add(edit self, other: Histogram) {
   require other.bins.size == @bins.size
+  proved require @is_in_range() and other.is_in_range()
 
   claim @bins.size == old @bins.size
   claim @entries() == (old self).entries() + other.entries()
@@ -94,7 +109,8 @@ pub type Tally {
   pub readonly events: ProofOnly<List<Event>> = proof_only([]),
 }
   claim identical(@binning, @query.binning) and @histogram.bins.size == @binning.count
-  claim @survivors.size == @query.conditions.size + 1 and @survivors[0] == @events.size
+  claim @survivors.size == @query.conditions.size + 1
+    and @survivors[0] == @events.size <= max_events
 
   // Each row of the table counts the events that meet all of the conditions so far.
   claim every n, count in @survivors { count == @query.survivors(n, @events) }
@@ -129,6 +145,7 @@ pub fn Tally.selected(self) -> Int { @survivors[@survivors.size - 1] }
 // event survives a condition where that is 1.
 pub fn Tally.count(edit self, batch: [Event], conditions: [[F64]], values: [F64]) {
   require conditions.size == @survivors.size - 1, values.size == batch.size
+  proved require @events.size + batch.size <= max_events
   proved require @query.graph.has_values(@query.quantity, batch, values)
   proved require every index, condition in @query.conditions {
     @query.graph.has_values(condition.node, batch, conditions[index])
@@ -136,9 +153,11 @@ pub fn Tally.count(edit self, batch: [Event], conditions: [[F64]], values: [F64]
 
   claim identical(@events, old @events + batch) and identical(@query, old @query)
 
+  proof has_counts_in_range(self)
   var rows = List.filled_by(values.size, row => row), survivors: List<Int> = [values.size]
   for index, condition in conditions {
     invariant survivors[index] == rows.size
+    invariant every row in rows { 0 <= row < batch.size }
     invariant rows == surviving_rows(@query, index, batch)
     invariant every n, count in survivors { count == @query.survivors(n, batch) }
     invariant every n in 1..survivors.size { survivors[n] <= survivors[n - 1] }
@@ -163,10 +182,12 @@ pub fn Tally.count(edit self, batch: [Event], conditions: [[F64]], values: [F64]
 // Adds the counts of other events, for the same question.
 pub fn Tally.add(edit self, other: Tally) {
   require other.survivors.size == @survivors.size, other.binning.count == @binning.count
-  proved require identical(other.query, @query)
+  proved require identical(other.query, @query) and @events.size + other.events.size <= max_events
 
   claim identical(@events, old @events + other.events) and identical(@query, old @query)
 
+  proof has_counts_in_range(self)
+  proof has_counts_in_range(other)
   add_each(edit @survivors, other.survivors)
   @histogram.add(other.histogram)
   @events = proof_only(@events + other.events)
@@ -174,6 +195,7 @@ pub fn Tally.add(edit self, other: Tally) {
 
 fn add_each(edit totals: [Int], more: [Int]) {
   require more.size == totals.size
+  proved require are_in_range(totals) and are_in_range(more)
 
   claim every i in 0..totals.size { totals[i] == (old totals)[i] + more[i] }
   claim totals.sum() == (old totals).sum() + more.sum()

@@ -47,3 +47,13 @@ proof fn counts_entries(query: Query, place: Place, batch: [Event], values: [F64
       .count(row => query.binning.place(values[row]) == place)
     == query.entries(place, batch)
 }
+
+proof fn has_counts_in_range(tally: Tally) {
+  claim are_in_range(tally.survivors) and tally.histogram.is_in_range()
+
+  spec counts = tally.histogram
+  prove every place: Place { 0 <= counts.at(place) <= max_events }
+  prove every index, count in counts.bins { count == counts.at(:bin(index)) }
+  prove counts.underflow == counts.at(:underflow) and counts.overflow == counts.at(:overflow)
+  prove counts.undefined == counts.at(:undefined)
+}
