@@ -2,6 +2,8 @@
 // A panic in this task would end the server, so every module that it runs has its guards proved.
 must only panic explicitly
 
+import clock { Timer }
+import cores
 import shared_state
 import tasks
 import ./circuits { Circuit }
@@ -20,21 +22,32 @@ const min_stretches_per_lap = 100
 pub fn run(seed: Int, event_count: EventCount, min_lap: Duration) {
   claim never uses network
 
+  // So a reader can't stall it. It waits only for a first call, for its own counting, and to keep
+  // its pace. Nobody can wait while they have the desk, so using that holds up no task.
+  claim never uses tasks except [
+    wait_for_call,
+    cores.map,
+    pause,
+    shared_state.read,
+    shared_state.change,
+    Shared,
+  ]
+  claim never uses Timer except [pause]
+  claim before pause(time) { time <= max(min_lap, 0s) }
+
   // All of its calculating is done where that's proved to be shared.
   claim never uses Calculation.column except [Plan.count_piece]
 
   var circuit = Circuit.new(seed, event_count)
-  while not circuit.riders.is_empty() or wait_for_call() {
+  while not circuit.riders.is_empty() or wait_for_call(circuit) {
     for arrival in shared_state.change(Shared, (state, _) => state.take_arrivals()) {
       circuit.board(arrival.ticket, arrival.query)
     }
 
     started = Clock.monotonic()
     size = circuit.advance(stretch_limit(event_count, circuit.plan.calculation_count()))
-    if tasks.sleep(started + min_lap * size / event_count - Clock.monotonic()) is not :woke {
-      return
-    }
-
+    elapsed = max(Clock.monotonic() - started, 0s)
+    if not pause(min_lap * size / event_count - elapsed) { return }
     shared_state.change(
       Shared,
       (state, tx) => state.publish(edit tx, circuit.riders, Clock.monotonic()),
@@ -45,8 +58,17 @@ pub fn run(seed: Int, event_count: EventCount, min_lap: Duration) {
 }
 
 // Returns false if the task is canceled first.
-fn wait_for_call() -> Bool {
+fn wait_for_call(circuit: Circuit) -> Bool {
+  proved require circuit.riders.is_empty()
+
   call_arrived.wait_until(forever, () => shared_state.read(Shared, state => state.has_arrivals()))
+}
+
+// Returns false if the task is canceled first.
+fn pause(time: Duration) -> Bool {
+  claim never uses tasks except [tasks.sleep]
+
+  tasks.sleep(time) is :woke
 }
 
 fn stretch_limit(event_count: EventCount, calculation_count: Size) -> EventCount {

@@ -69,6 +69,16 @@ fn start_call(edit connection: listener.Connection, line: Str) {
 // Sends a call's pictures, and then its result. Each is fetched only when the last has been sent,
 // so a slow reader skips pictures, and holds up only this task.
 fn watch(edit connection: listener.Connection, ticket: Str) {
+  // However slow the reader is, this changes nothing that the scan or another reader sees.
+  claim never uses shared_state.change
+
+  // Unless the connection ends or the call is gone, it only stops when it has sent the result.
+  claim if succeeds {
+    replies.final_result called or last find_call(ticket) returned none
+  }
+
+  claim after replies.final_result returned text { listener.Connection.send(_, text) called }
+
   var last_seen = 0
   loop {
     call = find_call(ticket) else return connection.send(no_such_call)
