@@ -8,11 +8,13 @@ import ./tallies { Place, Tally }
 
 // What a call has counted so far, on its way from event `start` round to the one before it.
 pub type Lap {
+  pub readonly query: Frozen<Query>,
   pub readonly event_count: EventCount,
   pub readonly start: Int,
   pub readonly tally: Tally,
   pub readonly seed: ProofOnly<Int>,
 }
+  claim identical(@tally.query, @query.value)
   claim 0 <= @start < @event_count and @tally.seen() <= @event_count
   claim every i, event in @tally.events {
     event.number == wrapped(@start + i, @event_count) and event.is_from(@seed)
@@ -23,8 +25,8 @@ pub type Lap {
 pub proof fn answers_for_the_whole_set(lap: Lap, set: [Event], place: Place) {
   require lap.is_finished(), are_consecutive(set, lap.seed, 0, lap.event_count)
 
-  claim every n, count in lap.tally.survivors { count == lap.tally.query.survivors(n, set) }
-  claim lap.tally.histogram.at(place) == lap.tally.query.entries(place, set)
+  claim every n, count in lap.tally.survivors { count == lap.query.survivors(n, set) }
+  claim lap.tally.histogram.at(place) == lap.query.entries(place, set)
 
   prove identical(lap.tally.events, set[lap.start..] + set[..lap.start])
 }
@@ -69,13 +71,13 @@ fn Lap.record(edit self, stretch: Stretch, tally: Tally) {
 
   claim never panics
   claim @start == old @start and @event_count == old @event_count
-  claim @seed == old @seed and identical(@tally.query, old @tally.query)
+  claim @seed == old @seed and identical(@query, old @query)
   claim @remaining() == (old self).remaining() - stretch.size()
 
   @tally.add(tally)
 }
 
-pub data Rider { ticket: Text, query: Frozen<Query>, lap: Lap }
+pub data Rider { ticket: Text, lap: Lap }
 
 // `position` is the next event to be scanned, and `plan` has the riders' queries, in their order.
 pub type Circuit {
@@ -92,9 +94,7 @@ pub type Circuit {
 
   // Each rider's counts are for its own query, and for this scan's events.
   claim every i, rider in @riders {
-    identical(rider.lap.tally.query, rider.query.value)
-      and identical(@plan.queries()[i], rider.query.value)
-      and rider.lap.seed == @seed
+    identical(@plan.queries()[i], rider.lap.query.value) and rider.lap.seed == @seed
   }
 
 pub fn Circuit.new(seed: Int, event_count: EventCount) -> Circuit { Circuit { seed, event_count } }
@@ -105,12 +105,12 @@ pub fn Circuit.board(edit self, ticket: Str, query: Frozen<Query>) {
   claim identical(@riders[..@riders.size - 1], old @riders)
   claim @riders.last() is some(rider)
     and rider.ticket == ticket
-    and identical(rider.query, query)
+    and identical(rider.lap.query, query)
     and rider.lap.remaining() == @event_count
 
   tally = Tally.new(query.binning, query.conditions.size, proof_only(query.value))
-  lap = Lap { event_count: @event_count, start: @position, tally, seed: proof_only(@seed) }
-  @riders.push(Rider { ticket, query, lap })
+  lap = Lap { query, event_count: @event_count, start: @position, tally, seed: proof_only(@seed) }
+  @riders.push(Rider { ticket, lap })
   @plan.add(query.value)
 }
 
@@ -128,9 +128,9 @@ pub fn Circuit.let_off(edit self, canceled: [Text]) {
   var plan = Plan.new()
   for done, rider in @riders {
     invariant plan.query_count() == done
-    invariant every i in 0..done { identical(plan.queries()[i], @riders[i].query.value) }
+    invariant every i in 0..done { identical(plan.queries()[i], @riders[i].lap.query.value) }
 
-    plan.add(rider.query.value)
+    plan.add(rider.lap.query.value)
   }
 
   @plan = plan
@@ -145,7 +145,7 @@ pub fn Circuit.advance(edit self, limit: EventCount) -> Int {
   claim 1 <= result <= limit and @riders.size == old @riders.size
   claim every i, rider in @riders {
     rider.ticket == (old @riders)[i].ticket
-      and identical(rider.query, (old @riders)[i].query)
+      and identical(rider.lap.query, (old @riders)[i].lap.query)
       and rider.lap.remaining() == (old @riders)[i].lap.remaining() - result
   }
 

@@ -23,12 +23,7 @@ pub shared port Shared = SharedState<Desk>
 
 // `lap` is the latest picture, or none until the scan has counted something for this call.
 // `source` stands for the caller's address.
-pub data Call {
-  source: u64,
-  query: Frozen<Query>,
-  lap: Frozen<Lap>? = none,
-  finished_at: MonotonicTime? = none,
-}
+pub data Call { source: u64, lap: Frozen<Lap>? = none, finished_at: MonotonicTime? = none }
 
 pub fn Call.is_finished(self) -> Bool { @lap is some(lap) and lap.is_finished() }
 
@@ -67,15 +62,29 @@ pub fn new(event_count: Int) -> SharedState<Desk> {
 
 pub fn Desk.call(self, ticket: Str) -> Call? { @calls.get(ticket) }
 
+// Every other call is just as it was.
+spec fn Desk.keeps_all_but(self, ticket: Str, before: Desk) -> Bool {
+  every other: Text {
+    other == ticket or identical(@calls.get(other), before.calls.get(other))
+  }
+}
+
 // When there's no room, the new call is refused. No result is dropped early to make some.
 pub fn Desk.submit(edit self, edit tx: Tx, ticket: Str, source: u64, query: Frozen<Query>)
     fails Refusal {
+  claim @keeps_all_but(ticket, old self)
+  claim if succeeds {
+    @calls.has(ticket) and identical(@arrivals, old @arrivals + [Arrival { ticket, query }])
+  } else {
+    identical(self, old self)
+  }
+
   if not @has_room(source, max_running, call => not call.is_finished()) {
     fail Refusal.too_many_running
   }
 
   if not @has_room(source, max_calls, _ => true) { fail Refusal.too_many_kept }
-  @calls.put(ticket, Call { source, query })
+  @calls.put(ticket, Call { source })
   @arrivals.push(Arrival { ticket, query })
   tx.wake_all(call_arrived)
 }
@@ -86,7 +95,18 @@ fn Desk.has_room(self, source: u64, limit: Int, counts: fn(Call) -> Bool) -> Boo
 }
 
 pub fn Desk.drop_expired(edit self, now: MonotonicTime) {
-  @calls.retain((_, call) => not call.has_expired(now))
+  // A call stays while it's running, and its result for an hour after that.
+  claim every ticket: Text {
+    if (old @calls).get(ticket) is some(call)
+        and not (call.finished_at is some(time) and now - time > 1h) {
+      identical(@calls.get(ticket), some(call))
+    }
+  }
+
+  // A proof can't see what `retain` would keep.
+  for ticket in @calls.keys() {
+    if @calls.get(ticket) is some(call) and call.has_expired(now) { @calls.remove(ticket) }
+  }
 }
 
 // Returns the tickets of those riders whose calls have been forgotten.
@@ -99,6 +119,12 @@ pub fn Desk.forgotten(self, riders: [Rider]) -> List<Text> {
 
 // Cancels a call, or drops its result. Returns false if there's no such call.
 pub fn Desk.forget(edit self, edit tx: Tx, ticket: Str) -> Bool {
+  claim result == (old @calls).has(ticket) and not @calls.has(ticket)
+  claim @keeps_all_but(ticket, old self)
+  claim if result {
+    identical(@arrivals, (old @arrivals).filter(arrival => arrival.ticket != ticket))
+  }
+
   if not @calls.has(ticket) { return false }
   @calls.remove(ticket)
   @arrivals.retain(arrival => arrival.ticket != ticket)
@@ -110,6 +136,7 @@ pub fn Desk.has_arrivals(self) -> Bool { not @arrivals.is_empty() }
 
 pub fn Desk.take_arrivals(edit self) -> List<Arrival> {
   claim never panics
+  claim identical(result, old @arrivals) and @arrivals.is_empty() and identical(@calls, old @calls)
 
   replace(edit @arrivals, [])
 }
@@ -117,6 +144,26 @@ pub fn Desk.take_arrivals(edit self) -> List<Arrival> {
 // Replaces each rider's picture.
 pub fn Desk.publish(edit self, edit tx: Tx, riders: [Rider], now: MonotonicTime) {
   claim never panics
+
+  // A call gets the lap that rode under its ticket, and never another's. None is dropped.
+  claim every ticket: Text {
+    if (old @calls).has(ticket) and riders.any(rider => rider.ticket == ticket) {
+      @calls.get(ticket)?.lap is some(lap)
+        and any rider in riders { rider.ticket == ticket and identical(rider.lap, lap.value) }
+    } else {
+      identical(@calls.get(ticket), (old @calls).get(ticket))
+    }
+  }
+
+  // Its hour doesn't start until its lap is finished.
+  claim every ticket: Text {
+    if @calls.get(ticket) is some(call)
+        and (old @calls).get(ticket) is some(before)
+        and call.finished_at != before.finished_at {
+      call.finished_at == now
+        and riders.any(rider => rider.ticket == ticket and rider.lap.is_finished())
+    }
+  }
 
   for rider in riders {
     edit call = @calls.get_to_edit(rider.ticket) else continue  // It was forgotten on the way.

@@ -82,6 +82,6 @@ fn status_of(circuit: Circuit) -> Status {
     position: circuit.position,
     aboard: circuit.riders.size,
     calculations: circuit.plan.calculation_count(),
-    unshared: circuit.riders.sum(rider => rider.query.graph.size()),
+    unshared: circuit.riders.sum(rider => rider.lap.query.graph.size()),
   }
 }

@@ -1,17 +1,16 @@
 // The lines that the server sends.
 import ./circuits { Lap }
 import ./desk { Status }
-import ./queries { Query }
 import ./tallies { Histogram }
 
 pub fn partial_result(lap: Lap) -> Text { "partial {picture(lap)}\n" }
 
 // Returns the whole histogram, and then the table of how many events survived each condition.
-pub fn final_result(query: Query, lap: Lap) -> Text {
+pub fn final_result(lap: Lap) -> Text {
   proved require lap.is_finished()
 
   var text = "final {picture(lap)}\nsurvived {lap.tally.seen()} all events\n"
-  for index, condition in query.conditions {
+  for index, condition in lap.query.conditions {
     text.add("survived {lap.tally.survivors[index + 1]} {condition.text}\n")
   }
 

@@ -83,9 +83,7 @@ fn watch(edit connection: listener.Connection, ticket: Str) {
   loop {
     call = find_call(ticket) else return connection.send(no_such_call)
     if call.lap is some(lap) and lap.tally.seen() > last_seen {
-      if lap.is_finished() {
-        return connection.send(replies.final_result(call.query.value, lap.value))
-      }
+      if lap.is_finished() { return connection.send(replies.final_result(lap.value)) }
 
       connection.send(replies.partial_result(lap.value))
       last_seen = lap.tally.seen()
