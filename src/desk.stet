@@ -22,8 +22,13 @@ pub fn call_ended(ticket: Str) -> tasks.Notify { any_call_ended.derive_from_text
 pub shared port Shared = SharedState<Desk>
 
 // `lap` is the latest picture, or none until the scan has counted something for this call.
-// `source` stands for the caller's address.
-pub data Call { source: u64, lap: Frozen<Lap>? = none, finished_at: MonotonicTime? = none }
+// `source` stands for the caller's address, and `memory` is what the scan may need for it.
+pub data Call {
+  source: u64,
+  memory: Size,
+  lap: Frozen<Lap>? = none,
+  finished_at: MonotonicTime? = none,
+}
 
 pub fn Call.is_finished(self) -> Bool { @lap is some(lap) and lap.is_finished() }
 
@@ -70,8 +75,14 @@ spec fn Desk.keeps_all_but(self, ticket: Str, before: Desk) -> Bool {
 }
 
 // When there's no room, the new call is refused. No result is dropped early to make some.
-pub fn Desk.submit(edit self, edit tx: Tx, ticket: Str, source: u64, query: Frozen<Query>)
-    fails Refusal {
+pub fn Desk.submit(
+  edit self,
+  edit tx: Tx,
+  ticket: Str,
+  source: u64,
+  query: Frozen<Query>,
+  memory: Size,
+) fails Refusal {
   claim @keeps_all_but(ticket, old self)
   claim if succeeds {
     @calls.has(ticket) and identical(@arrivals, old @arrivals + [Arrival { ticket, query }])
@@ -84,7 +95,7 @@ pub fn Desk.submit(edit self, edit tx: Tx, ticket: Str, source: u64, query: Froz
   }
 
   if not @has_room(source, max_calls, _ => true) { fail Refusal.too_many_kept }
-  @calls.put(ticket, Call { source })
+  @calls.put(ticket, Call { source, memory })
   @arrivals.push(Arrival { ticket, query })
   tx.wake_all(call_arrived)
 }
@@ -92,6 +103,16 @@ pub fn Desk.submit(edit self, edit tx: Tx, ticket: Str, source: u64, query: Froz
 fn Desk.has_room(self, source: u64, limit: Int, counts: fn(Call) -> Bool) -> Bool {
   @calls.count((_, call) => counts(call)) < limit
     and @calls.count((_, call) => counts(call) and call.source == source) < limit / 2
+}
+
+// Returns how much memory the scan may need for the calls that are running.
+pub fn Desk.promised_memory(self) -> Int {
+  var total = 0
+  @calls.each((_, call) => if not call.is_finished() {
+    total = total.checked_add(call.memory) else panic("more was promised than any machine has")
+  })
+
+  total
 }
 
 pub fn Desk.drop_expired(edit self, now: MonotonicTime) {

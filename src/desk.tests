@@ -8,7 +8,7 @@ fn Desk.submit_many(edit self, source: u64, count: Int) {
   var tx = Tx.for_test()
   jets = Frozen.of(query("jets bins 1 from 0 to 1"))
   first = @calls.count((_, call) => call.source == source)
-  for n in first..first + count { @submit(edit tx, "{source}-{n}", source, jets) }
+  for n in first..first + count { @submit(edit tx, "{source}-{n}", source, jets, memory: 1000) }
 }
 
 // Takes the calls that have arrived round a scan of one event.
@@ -53,6 +53,16 @@ test "a full desk refuses new calls, and drops no result until its hour is over"
   // Only the call that's still running outlasts the hour.
   desk.drop_expired(now + 1h + 1ms)
   expect desk.calls.keys() == ["3-0"]
+}
+
+test "memory is promised to a call until it finishes or is forgotten" {
+  var desk = empty_desk(), tx = Tx.for_test()
+  desk.submit_many(1, 3)
+  expect desk.promised_memory() == 3000
+  expect desk.forget(edit tx, "1-0")
+  expect desk.promised_memory() == 2000
+  desk.finish_arrivals(Clock.monotonic())
+  expect desk.promised_memory() == 0
 }
 
 test "a call that's forgotten before it boards never does" {

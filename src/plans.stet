@@ -13,6 +13,16 @@ const batch_size = 256
 // The cores share this many pieces of each stretch.
 const piece_count = 16
 
+// Returns about the most memory that counting a query takes, if it shares nothing. Each core has a
+// column for each calculation, and each piece has a tally, which is copied back from its core.
+pub fn memory_for(query: Query, core_count: Int) -> Size {
+  require core_count >= 1
+
+  column_bytes = 8 * batch_size + 256
+  tally_bytes = 8 * query.binning.count + 1024
+  min(core_count, piece_count) * query.graph.size() * column_bytes + 2 * piece_count * tally_bytes
+}
+
 // A query, in the nodes of the plan's graph.
 data Question { quantity: Node, binning: Binning, conditions: List<Node>, query: ProofOnly<Query> }
 

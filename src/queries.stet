@@ -51,6 +51,7 @@ fn read_query(edit input: Scanner) -> Query {
     fail input.error("a call may have {max_calculations} calculations, and this has {graph.size()}")
   }
 
+  // allow(slow-guard): it runs once for each call, on at most 32 conditions.
   Query { graph, quantity, binning, conditions }
 }
 

@@ -1,5 +1,6 @@
 // Handles one connection: it reads each line, and sends the replies.
 import codec
+import cores
 import net
 import scan
 import shared_state
@@ -7,6 +8,7 @@ import tasks
 import server/config
 import server/listener
 import ./desk { Call, Shared }
+import ./plans
 import ./queries
 import ./replies
 
@@ -50,14 +52,20 @@ fn start_call(edit connection: listener.Connection, line: Str) {
   })
 
   shared_state.change(Shared, (state, _) => state.drop_expired(Clock.monotonic()))
-  if not config.has_memory_for_growth() { return connection.send("error busy: memory is short\n") }
+
+  // The scan takes its memory later, and running out then would end the server.
+  memory = plans.memory_for(query.value, cores.count())
+  promised = shared_state.read(Shared, state => state.promised_memory())
+  if not config.has_memory_for_growth(promised + memory) {
+    return connection.send("error busy: memory is short\n")
+  }
 
   // Whoever has the ticket can read or cancel the call, so it mustn't be guessable.
   ticket = codec.hex(Random.bytes(16))
   source = connection.source()
   shared_state.change(
     Shared,
-    (state, tx) => state.submit(edit tx, ticket, source, query),
+    (state, tx) => state.submit(edit tx, ticket, source, query, memory),
   ) catch refusal {
     return connection.send("error busy: {refusal.reason}\n")
   }

@@ -8,13 +8,28 @@ fn main() {
   port = settings.port("PORT") else panic("PORT isn't set")
   with_server(port, [], () => dozens_share_the_full_scan(port))
   with_server(port, ["--events", "20000", "--min-lap", "10s"], () => largest_calls_finish(port))
+  with_server(
+    port,
+    ["--events", "100000", "--min-lap", "3s"],
+    [exec.EnvVar { name: "STET_MEMORY", value: "64M" }],
+    () => short_memory_refuses_calls(port),
+  )
 }
 
-fn with_server<E>(port: net.Port, options: [Text], check: fn() fails E) {
+fn with_server<E>(
+  port: net.Port,
+  options: [Text],
+  variables: List<exec.EnvVar> = [],
+  check: fn() fails E,
+) {
   program = Env.get("PROGRAM") else panic("PROGRAM isn't set")
   command = exec.any_program(program, ["--listen", "127.0.0.1:{port}"] + options)
-  :started(server) = exec.start(command, exec.Start { output: :pipe, error: :inherit })
-    else panic("the server didn't start")
+  :started(server) = exec.start(command, exec.Start {
+    output: :pipe,
+    error: :inherit,
+    settings: variables,
+  }) else panic("the server didn't start")
+
   if Exec.stream(server, :output)?.next() is none { panic("the server didn't start") }
 
   check()
@@ -51,10 +66,7 @@ fn dozens_share_the_full_scan(port: net.Port) {
 fn largest_calls_finish(port: net.Port) {
   var clients = List<net.Conn>()
   for i in 0..128 {
-    quantity = "sin(".repeat(255) + "met + {i + 1}" + ")".repeat(255) + " * met".repeat(235)
-    conditions = List.filled(32, "met > 0").join("; ")
-    line = "histogram {quantity} bins 1000 from -1 to 1 where {conditions}".pad_end(4096)
-    client = send(port, line)
+    client = send(port, largest_call(i))
     if not (client.next() else []).starts_with("ticket ") { panic("call {i} was refused") }
     clients.push(client)
   }
@@ -65,6 +77,34 @@ fn largest_calls_finish(port: net.Port) {
   for client in clients {
     if not read_result(client).ends_with("survived 20000 met > 0\nend\n") { panic("wrong table") }
   }
+}
+
+// These calls are within the quotas, but together they'd need several times the server's memory.
+fn short_memory_refuses_calls(port: net.Port) {
+  var clients = List<net.Conn>()
+  for i in 0..128 {
+    client = send(port, largest_call(i))
+    reply = client.next() else panic("the server ended")
+    if reply.starts_with("ticket ") {
+      clients.push(client)
+    } else if reply != "error busy: memory is short\n" {
+      panic("call {i} was refused for another reason")
+    }
+  }
+
+  if not (5 <= clients.size < 128) { panic("{clients.size} calls were let in") }
+  for client in clients {
+    if not read_result(client).ends_with("survived 100000 met > 0\nend\n") { panic("wrong table") }
+  }
+
+  // Their memory is free again.
+  _ = read_result(send(port, largest_call(0)))
+}
+
+fn largest_call(i: Int) -> Text {
+  quantity = "sin(".repeat(255) + "met + {i + 1}" + ")".repeat(255) + " * met".repeat(235)
+  conditions = List.filled(32, "met > 0").join("; ")
+  "histogram {quantity} bins 1000 from -1 to 1 where {conditions}".pad_end(4096)
 }
 
 fn send(port: net.Port, line: Str) -> net.Conn {
