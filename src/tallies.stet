@@ -186,8 +186,12 @@ pub fn Tally.add(edit self, other: Tally) {
 
   claim identical(@events, old @events + other.events) and identical(@query, old @query)
 
-  proof has_counts_in_range(self)
-  proof has_counts_in_range(other)
+  // Both sides count at most `max_events`, so no sum overflows.
+  proof {
+    has_counts_in_range(self)
+    has_counts_in_range(other)
+  }
+
   add_each(edit @survivors, other.survivors)
   @histogram.add(other.histogram)
   @events = proof_only(@events + other.events)

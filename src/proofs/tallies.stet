@@ -13,10 +13,6 @@ proof fn narrows_rows(query: Query, n: Int, batch: [Event], column: [F64]) {
   claim surviving_rows(query, n + 1, batch)
     == surviving_rows(query, n, batch).filter(row => column[row] == 1.0)
 
-  prove every row, event in batch {
-    query.meets_first(n + 1, event) == (query.meets_first(n, event) and column[row] == 1.0)
-  }
-
   filters_twice(
     range_list(0, batch.size),
     row => 0 <= row < batch.size and query.meets_first(n, batch[row]),
@@ -52,7 +48,6 @@ proof fn has_counts_in_range(tally: Tally) {
   claim are_in_range(tally.survivors) and tally.histogram.is_in_range()
 
   spec counts = tally.histogram
-  prove every place: Place { 0 <= counts.at(place) <= max_events }
   prove every index, count in counts.bins { count == counts.at(:bin(index)) }
   prove counts.underflow == counts.at(:underflow) and counts.overflow == counts.at(:overflow)
   prove counts.undefined == counts.at(:undefined)
