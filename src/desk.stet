@@ -133,7 +133,7 @@ pub fn Desk.drop_expired(edit self, now: MonotonicTime) {
 // Returns the tickets of those riders whose calls have been forgotten.
 pub fn Desk.forgotten(self, riders: [Rider]) -> List<Text> {
   claim never panics
-  claim every ticket in result { not @calls.has(ticket) }
+  claim every rider in riders { result.has(rider.ticket) == not @calls.has(rider.ticket) }
 
   riders.map(rider => rider.ticket).filter(ticket => not @calls.has(ticket))
 }
