@@ -161,12 +161,11 @@ test "a reader that stalls holds up nobody, misses pictures, and still gets its 
   })
 }
 
-test "a reader that stalls until it's cut off can fetch its result by its ticket" {
+test "a reader that stalls for minutes still gets its result, which its ticket also fetches" {
   with_server(min_lap: "100s", () => {
     ticket = start_call("slow")
     wait(3m)
-    cut_off = write_bytes_until("slow", "", 10s, _ => false)
-    expect cut_off.is_closed() and not cut_off.bytes().contains("final ")
+    expect ask("slow", "").last_items(2) == ["survived 1000 all events", "end"]
 
     expect bins(final_line(ask("again", "watch {ticket}\n"))) == List.filled(1000, 1)
   })
