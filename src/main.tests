@@ -171,6 +171,38 @@ test "a reader that stalls for minutes still gets its result, which its ticket a
   })
 }
 
+// Reads at this pace until the server closes the connection, and returns the lines.
+fn read_slowly(client: net.Conn, bytes_a_minute: Int) -> List<Text> {
+  var received = List<u8>()
+  while Net.read(client, edit received, bytes_a_minute) is :ok(_) { _ = tasks.sleep(1m) }
+
+  received.utf8_lossy().lines().map(line => "{line}")
+}
+
+// Forty results are more than a connection holds, and two hours is longer than a result is kept.
+test "however late and slowly a client reads, it gets every result that it asked for" {
+  (min_lap, call_count) = each(("0s", 40), ("20s", 1), ("100s", 2))
+  (stall, bytes_a_minute) = each((0s, 20_000), (2h, 1_000_000))
+  closes_its_side = each(false, true)
+  with_server(min_lap, () => {
+    client = host("slow").run_function(() => {
+      opened = net.connect("server", 8090) catch e { panic("can't connect: {e}") }
+      opened.add(each_event.repeat(call_count).bytes) catch e { panic("can't send: {e}") }
+      if closes_its_side { Net.shutdown(opened) }
+      opened
+    })
+
+    wait(min(stall, 2m))
+    wait(stall, jumps: 5)
+    _ = start_call("other")  // This clears out the expired results.
+
+    lines = host("slow").run_function(() => read_slowly(client, bytes_a_minute))
+    expect lines.filter(line => line.starts_with("final ")).map(line => bins(line))
+      == List.filled(call_count, List.filled(1000, 1))
+    expect lines.last() == "end"
+  })
+}
+
 test "a result is kept for an hour after its lap ends, and then goes when a call is made" {
   with_server(() => {
     ticket = start_call("ann")

@@ -87,6 +87,14 @@ fn watch(edit connection: listener.Connection, ticket: Str) {
 
   claim after replies.final_result returned text { listener.Connection.send(_, text) called }
 
+  // Sending isn't enough, since the system gives up on a slow reader once its connection is closed.
+  // So only a shutdown lets this return before the reader's machine has the whole result.
+  claim if succeeds {
+    after replies.final_result returned _ {
+      last Net.unacked_bytes returned 0 or listener.is_draining returned true
+    }
+  }
+
   var last_seen = 0
   loop {
     call = find_call(ticket) else return connection.send(no_such_call)
