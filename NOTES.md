@@ -2,10 +2,9 @@
 
 ## Open questions about the spec
 
-- **How slow may a reader be?** The spec says that it never loses its final result, but a server can't
-  hold a socket or a result forever. A connection that reads nothing for a minute is closed. Its call
-  goes on, and the result can be fetched by its ticket for at least an hour. A restart forgets all
-  results, but the same call then gives the same answer.
+- **How long is a result kept for a client that has disconnected?** Here it can be fetched by its
+  ticket for at least an hour. A restart forgets all results, but the same call then gives the same
+  answer.
 - **Does the scan circle with nobody aboard?** Here it rests where it is, and the next call boards there.
 - **What about a value below the first bin?** The spec names only overflow. It's counted separately,
   as underflow, and is part of the same sum.
@@ -35,6 +34,9 @@
 - `delta_phi` is from 0 to pi. Photons and jets have no charge.
 - A histogram's edges have to be within 1e15 of 0, and a formula may be nested 255 deep.
 - A bin is chosen in floating point, so a value within rounding of an inner edge may fall on either side.
+- A connection is never closed for reading slowly. Its next command, and its minute of silence, wait
+  until its machine has received the whole result.
 - A line that isn't a command, or is too long, closes the connection, and so does a minute of silence
   between calls. Other errors leave it open.
-- A shutdown doesn't wait for laps. An unfinished call gets `error stopping`.
+- A shutdown doesn't wait for laps, and gives a slow reader only a few seconds. An unfinished call
+  gets `error stopping`.

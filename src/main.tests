@@ -365,3 +365,14 @@ test "a shutdown tells a caller that its lap won't finish" {
     expect ask("ann", "").last() == "error stopping: the server is shutting down"
   })
 }
+
+test "a stalled reader delays a shutdown by seconds at most, whether or not its lap has ended" {
+  with_server(min_lap: each("30s", "1h"), () => {
+    _ = send("slow", each_event)
+    wait(2m)
+    since = checkpoint()
+    send_sigterm()
+    expect since.exit_codes() == [0]
+    expect checkpoint().at - since.at < 5000
+  })
+}

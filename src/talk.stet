@@ -18,6 +18,7 @@ const no_such_call = "error ticket: there's no such call\n"
 
 pub const options: listener.Options = listener.Options {
   shutdown_timeout: 4s,
+  write_timeout: forever,  // A reader may take any time. TCP drops one whose machine has gone.
   files_per_connection: 0,
   memory_per_connection: 128 << 10,
   limits: tasks.Limits { cpu: :per_slice(10s), memory: 4 << 20 },
@@ -74,8 +75,8 @@ fn start_call(edit connection: listener.Connection, line: Str) {
   watch(edit connection, ticket)
 }
 
-// Sends a call's pictures, and then its result. Each is fetched only when the last has been sent,
-// so a slow reader skips pictures, and holds up only this task.
+// Sends a call's pictures, and then its result. A reader that hasn't received the last picture
+// skips the next, so none pile up, and this task is free to take the result before it expires.
 fn watch(edit connection: listener.Connection, ticket: Str) {
   // However slow the reader is, this changes nothing that the scan or another reader sees.
   claim never uses shared_state.change
@@ -97,12 +98,19 @@ fn watch(edit connection: listener.Connection, ticket: Str) {
 
   var last_seen = 0
   loop {
+    invariant replies.final_result never called
+
     call = find_call(ticket) else return connection.send(no_such_call)
     if call.lap is some(lap) and lap.tally.seen() > last_seen {
-      if lap.is_finished() { return connection.send(replies.final_result(lap.value)) }
+      if lap.is_finished() {
+        connection.send(replies.final_result(lap.value))
+        return wait_until_received(edit connection)
+      }
 
-      connection.send(replies.partial_result(lap.value))
-      last_seen = lap.tally.seen()
+      if not is_behind(connection) {
+        connection.send(replies.partial_result(lap.value))
+        last_seen = lap.tally.seen()
+      }
     }
 
     connection.flush()
@@ -114,6 +122,28 @@ fn watch(edit connection: listener.Connection, ticket: Str) {
     // A client that has closed its sending side may still be reading, so that isn't an end.
     _ = connection.wait_for(desk.call_ended(ticket), picture_interval, () => has_ended(ticket))
   }
+}
+
+// Waits until the reader's machine has all that was sent, or a shutdown begins.
+fn wait_until_received(edit connection: listener.Connection) {
+  claim if succeeds {
+    last Net.unacked_bytes returned 0 or listener.is_draining returned true
+  }
+
+  connection.flush()
+
+  // Nothing announces that, so this polls, and quickly at first for a prompt reader's sake.
+  var interval = 1ms
+  while is_behind(connection) and not listener.is_draining() {
+    if tasks.sleep(interval) is not :woke { fail listener.EndReason.aborted }
+    interval = min(interval * 2, picture_interval)
+  }
+}
+
+// Returns whether the reader's machine has yet to receive something, and fails if it never will.
+fn is_behind(connection: listener.Connection) -> Bool {
+  if Net.peek(connection.socket) is :broken { fail listener.EndReason.aborted }
+  Net.unacked_bytes(connection.socket) > 0
 }
 
 fn find_call(ticket: Str) -> Call? { shared_state.read(Shared, state => state.call(ticket)) }
