@@ -79,6 +79,19 @@ test "a call gets a ticket, its histogram and then its table" {
   })
 }
 
+test "a value on an edge that's a decimal is in the bin that starts there" {
+  with_server(min_lap: "0s", () => {
+    tenths = ask("ann", "histogram (event - 25) / 10 bins 50 from -2.5 to 2.5\n")
+    expect bins(final_line(tenths)) == List.filled(50, 1)
+
+    three = ask("ann", "histogram 3 bins 44 from 0 to 4.4\n")
+    expect bins(final_line(three)).find(1000) == 30
+
+    negative = ask("ann", "histogram -1e-20 bins 2 from -1 to 1\n")
+    expect bins(final_line(negative)) == [1000, 0]
+  })
+}
+
 test "a call's answer is the model's, for the server's seed" {
   request = Request {
     quantity: :leaf(:pair_mass(:muon)),
