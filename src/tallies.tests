@@ -31,6 +31,37 @@ test "each whole number has its own bin, when the bins are one wide" {
   }
 }
 
+type Count = Int where 1 <= it <= max_bins
+type Start = Int where -999_999_999 <= it <= 999_999_999
+type Width = Int where 1 <= it <= 999_999_999
+type Exponent = Int where -18 <= it <= 0
+
+fn binning_for(range: Str) -> Binning { query("met bins {range}").binning }
+
+// So a bin has the events that `where EDGE <= x < NEXT_EDGE` selects.
+test "each edge, as it would be written, is the least value in its bin" (
+  count: Count,
+  start: Start,
+  width: Width,
+  exponent: Exponent,
+) {
+  binning = binning_for("{count} from {start}e{exponent} to {start + count * width}e{exponent}")
+  for index in 1..count {
+    edge = "{start + index * width}e{exponent}".to_float() else panic("not a number")
+    expect binning.place(edge) == :bin(index)
+    expect binning.place(edge.nextafter(-max_edge)) == :bin(index - 1)
+  }
+}
+
+test "so is an edge that's a fraction, such as a third" (count: Count) {
+  binning = binning_for("{count} from -1 to 1")
+  for index in 1..count {
+    edge = F64(2 * index - count) / F64(count)
+    expect binning.place(edge) == :bin(index)
+    expect binning.place(edge.nextafter(-1.0)) == :bin(index - 1)
+  }
+}
+
 test "the widest and narrowest ranges have working bins" {
   widest = Binning { count: 1000, low: -max_edge, high: max_edge }
   expect widest.place(0.0) == :bin(500)
