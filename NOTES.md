@@ -33,7 +33,9 @@
   undefined value is undefined.
 - `delta_phi` is from 0 to pi. Photons and jets have no charge.
 - A histogram's edges have to be within 1e15 of 0, and a formula may be nested 255 deep.
-- A bin is chosen in floating point, so a value within rounding of an inner edge may fall on either side.
+- A bin has just the values that `EDGE <= x < NEXT_EDGE` selects, if the range's ends can be written
+  with the same number of decimal places, at most 18, in at most 12 digits after any leading zeros.
+  Otherwise an inner edge may be off by rounding.
 - A connection is never closed for reading slowly. Its next command, and its minute of silence, wait
   until its machine has received the whole result.
 - A line that isn't a command, or is too long, closes the connection, and so does a minute of silence

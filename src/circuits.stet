@@ -1,10 +1,11 @@
 // The circling scan. A call boards wherever the scan is, and gets off after exactly one lap.
 must only panic explicitly
 
+import ./binnings { Place }
 import ./events { Event, EventCount, Stretch, are_consecutive }
 import ./plans { Plan }
 import ./queries { Query }
-import ./tallies { Place, Tally }
+import ./tallies { Tally }
 
 // What a call has counted so far, on its way from event `start` round to the one before it.
 pub type Lap {

@@ -2,10 +2,11 @@
 must only panic explicitly
 
 import cores
+import ./binnings { Binning }
 import ./events { Event, Stretch, are_consecutive, max_events }
 import ./formulas { Calculation, Graph, Node }
 import ./queries { Query }
-import ./tallies { Binning, Tally }
+import ./tallies { Tally }
 
 // Events are evaluated this many at a time, which keeps the columns in the processor's cache.
 const batch_size = 256

@@ -1,9 +1,9 @@
 // What a call asks for: `QUANTITY bins COUNT from LOW to HIGH where CONDITION; CONDITION`.
 import scan { Scanner }
+import ./binnings { Binning, Place, max_bins, max_edge }
 import ./events { Event }
 import ./expressions { next_offset, word_bytes }
 import ./formulas { Graph, Node }
-import ./tallies { Binning, Place, max_bins, max_edge }
 
 pub const max_conditions = 32
 pub const max_calculations = 500
@@ -73,7 +73,7 @@ fn read_binning(edit input: Scanner) -> Binning {
     fail input.error_at(high_start, "the range has to end above its start")
   }
 
-  Binning { count, low, high }
+  Binning.new(count, low, high)
 }
 
 fn read_edge(edit input: Scanner) -> F64 {

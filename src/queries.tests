@@ -7,7 +7,7 @@ fn error_in(text: Str) -> Text {
 
 test "a query has a range, and conditions in the order given" {
   parsed = query("eta(jet1) bins 50 from -2.5 to 2.5 where jets >= 1 ;  met\t<\r30 ")
-  expect parsed.binning == Binning { count: 50, low: -2.5, high: 2.5 }
+  expect parsed.binning == Binning.new(50, -2.5, 2.5)
   expect parsed.conditions.map(condition => condition.text) == ["jets >= 1", "met < 30"]
   expect query("met bins 1 from 0 to 1").conditions.is_empty()
 }

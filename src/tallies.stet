@@ -3,38 +3,9 @@ must only panic explicitly
 
 part proofs/tallies
 
+import ./binnings { Binning, Place }
 import ./events { Event, max_events }
 import ./queries { Query }
-
-pub const max_bins = 1000
-pub const max_edge = 1e15  // This keeps the arithmetic on a bin's edges finite.
-
-// Equal bins from `low` up to `high`. A bin has its lower edge, and not its upper one.
-pub data Binning { count: Int, low: F64, high: F64 }
-  where 1 <= count <= max_bins and -max_edge <= low < high <= max_edge
-
-pub type Place = underflow | bin(Int) | overflow | undefined
-
-pub fn Binning.place(self, value: F64) -> Place {
-  claim (result is :undefined) == value.is_nan()
-  claim (result is :underflow) == (value < @low)
-  claim (result is :overflow) == (value >= @high)
-  claim if result is :bin(index) { 0 <= index < @count }
-
-  // The value is between its bin's edges, give or take a billionth of a bin for rounding.
-  claim if result is :bin(index) and @high - @low >= 1e-30 {
-    width = (@high - @low) / F64(@count)
-    (F64(index) - 1e-9) * width <= value - @low <= (F64(index + 1) + 1e-9) * width
-  }
-
-  if value.is_nan() { return :undefined }
-  if value < @low { return :underflow }
-  if value >= @high { return :overflow }
-
-  // Multiplying first keeps whole numbers exact. Rounding can carry a value that's just under
-  // `high` up to `count`, and the clamp keeps that in the last bin.
-  :bin(((value - @low) * F64(@count) / (@high - @low)).to_int_clamped(0, @count - 1))
-}
 
 pub data Histogram { bins: List<Int>, underflow: Int = 0, overflow: Int = 0, undefined: Int = 0 }
 
