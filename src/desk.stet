@@ -65,7 +65,11 @@ pub fn new(event_count: Int) -> SharedState<Desk> {
   shared_state.new(Desk { status: Status { events: event_count } }, Desk.visit_tables)
 }
 
-pub fn Desk.call(self, ticket: Str) -> Call? { @calls.get(ticket) }
+pub fn Desk.call(self, ticket: Str) -> Call? {
+  claim identical(result, @calls.get(ticket))
+
+  @calls.get(ticket)
+}
 
 // Every other call is just as it was.
 spec fn Desk.keeps_all_but(self, ticket: Str, before: Desk) -> Bool {
@@ -85,7 +89,10 @@ pub fn Desk.submit(
 ) fails Refusal {
   claim @keeps_all_but(ticket, old self)
   claim if succeeds {
-    @calls.has(ticket) and identical(@arrivals, old @arrivals + [Arrival { ticket, query }])
+    @calls.get(ticket) is some(call)
+      and call.lap is none
+      and call.finished_at is none
+      and identical(@arrivals, old @arrivals + [Arrival { ticket, query }])
   } else {
     identical(self, old self)
   }

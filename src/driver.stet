@@ -7,7 +7,7 @@ import cores
 import shared_state
 import tasks
 import ./circuits { Circuit }
-import ./desk { Shared, Status, call_arrived }
+import ./desk { Desk, Shared, Status, call_arrived }
 import ./events { EventCount }
 import ./formulas { Calculation }
 import ./plans { Plan }
@@ -34,6 +34,11 @@ pub fn run(seed: Int, event_count: EventCount, min_lap: Duration) {
   ]
   claim never uses Timer except [pause]
   claim before pause(time) { time <= max(min_lap, 0s) }
+
+  // Nobody gets off until their latest counts have been given to the desk.
+  claim before Circuit.let_off(leaving, _) {
+    last Desk.publish(_, _, riders, _) returned _ and identical(riders, leaving.riders)
+  }
 
   // All of its calculating is done where that's proved to be shared.
   claim never uses Calculation.column except [Plan.count_piece]

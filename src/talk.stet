@@ -86,6 +86,13 @@ fn watch(edit connection: listener.Connection, ticket: Str) {
     replies.final_result called or last find_call(ticket) returned none
   }
 
+  // The result is that of the call that was asked for.
+  claim before replies.final_result(lap) {
+    last find_call(ticket) returned some(call)
+      and call.lap is some(kept)
+      and identical(kept.value, lap)
+  }
+
   claim after replies.final_result returned text { listener.Connection.send(_, text) called }
 
   // Sending isn't enough, since the system gives up on a slow reader once its connection is closed.
