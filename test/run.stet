@@ -14,6 +14,12 @@ fn main() {
     [exec.EnvVar { name: "STET_MEMORY", value: "64M" }],
     () => short_memory_refuses_calls(port),
   )
+  with_server(
+    port,
+    [],
+    [exec.EnvVar { name: "STET_MEMORY", value: "128M" }],
+    () => full_connections_leave_the_scan_running(port),
+  )
 }
 
 fn with_server<E>(
@@ -99,6 +105,48 @@ fn short_memory_refuses_calls(port: net.Port) {
 
   // Their memory is free again.
   _ = read_result(send(port, largest_call(0)))
+}
+
+// Takes all the calls that the server allows, and then all the connections, with their buffers
+// full.
+fn full_connections_leave_the_scan_running(port: net.Port) {
+  var ticket_line = "", count = 0
+  loop {
+    line = first_line(send(port, largest_call(count)))
+    if not line.starts_with("ticket ") { break }
+    ticket_line = line
+    count += 1
+  }
+
+  if count < 5 { panic("only {count} calls were let in") }
+  observer = net.connect("127.0.0.1", port)
+  while not next_status(observer).contains(" aboard={count} ") {}
+
+  // No limit allows more than four connections for each megabyte.
+  input = ticket_line.replace("ticket", "watch") + "\n" + "x".repeat(100_000)
+  var clients = List<net.Conn>()
+  for _ in 0..4 * 128 {
+    client = net.connect("127.0.0.1", port)
+    _ = Net.write_some(client, input.bytes)
+    clients.push(client)
+  }
+
+  var statuses = Set<Text>()
+  while statuses.size < 6 {
+    status = next_status(observer)
+    if not status.contains(" aboard={count} ") { panic("the scan lost a call: {status}") }
+    statuses.add(status)
+  }
+}
+
+fn next_status(client: net.Conn) -> Text {
+  _ = tasks.sleep(50ms)
+  client.add("status\n".bytes)
+  first_line(client)
+}
+
+fn first_line(client: net.Conn) -> Text {
+  "{(client.next() else panic("the server ended")).utf8_lossy().lines()[0]}"
 }
 
 fn largest_call(i: Int) -> Text {
