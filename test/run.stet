@@ -14,12 +14,17 @@ fn main() {
     [exec.EnvVar { name: "STET_MEMORY", value: "64M" }],
     () => short_memory_refuses_calls(port),
   )
-  with_server(
-    port,
-    [],
-    [exec.EnvVar { name: "STET_MEMORY", value: "128M" }],
-    () => full_connections_leave_the_scan_running(port),
-  )
+
+  // These allow the scan one, two, three and four cores.
+  limits: List<(Setting, Int)> = [("32M", 32), ("128M", 128), ("150M", 150), ("200M", 200)]
+  for (limit, megabytes) in limits {
+    with_server(
+      port,
+      [],
+      [exec.EnvVar { name: "STET_MEMORY", value: limit }],
+      () => full_connections_leave_the_scan_running(port, megabytes),
+    )
+  }
 }
 
 fn with_server<E>(
@@ -109,7 +114,7 @@ fn short_memory_refuses_calls(port: net.Port) {
 
 // Takes all the calls that the server allows, and then all the connections, with their buffers
 // full.
-fn full_connections_leave_the_scan_running(port: net.Port) {
+fn full_connections_leave_the_scan_running(port: net.Port, megabytes: Int) {
   var ticket_line = "", count = 0
   loop {
     line = first_line(send(port, largest_call(count)))
@@ -122,10 +127,12 @@ fn full_connections_leave_the_scan_running(port: net.Port) {
   observer = net.connect("127.0.0.1", port)
   while not next_status(observer).contains(" aboard={count} ") {}
 
-  // No limit allows more than four connections for each megabyte.
-  input = ticket_line.replace("ticket", "watch") + "\n" + "x".repeat(100_000)
+  // Each grows its stack by a deep formula, and then watches while its input piles up. Together
+  // they send half of the server's memory.
+  input = "histogram {"sin(".repeat(255)}\n{ticket_line.replace("ticket", "watch")}\n"
+    + "x".repeat(128 << 10)
   var clients = List<net.Conn>()
-  for _ in 0..4 * 128 {
+  for _ in 0..4 * megabytes {
     client = net.connect("127.0.0.1", port)
     _ = Net.write_some(client, input.bytes)
     clients.push(client)
