@@ -28,7 +28,8 @@
 - Anyone who has a ticket may watch or forget its call.
 - When the server is full, a new call is refused. No result is dropped early to make room.
 - A call is also refused unless there's memory to scan it and all the running calls as if they shared
-  nothing. On four cores that's about 5 MB for one of the largest.
+  nothing. On four cores that's about 5 MB for one of the largest. A quarter of memory is set aside
+  for connections, so about 95 of those calls fit in 1G.
 - `false and undefined` is false, and `true or undefined` is true. Anything else that uses an
   undefined value is undefined.
 - `delta_phi` is from 0 to pi. Photons and jets have no charge.

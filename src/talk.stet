@@ -16,11 +16,16 @@ const max_line_size = 4096
 const picture_interval = 200ms
 const no_such_call = "error ticket: there's no such call\n"
 
+// The most that a connection holds while it waits: its stack, both buffers and one result.
+const connection_memory = 256 << 10
+
 pub const options: listener.Options = listener.Options {
   shutdown_timeout: 4s,
   write_timeout: forever,  // A reader may take any time. TCP drops one whose machine has gone.
   files_per_connection: 0,
-  memory_per_connection: 128 << 10,
+
+  // The listener gives half of memory to connections, so doubling this keeps them to a quarter.
+  memory_per_connection: 2 * connection_memory,
   limits: tasks.Limits { cpu: :per_slice(10s), memory: 4 << 20 },
 }
 
@@ -54,10 +59,12 @@ fn start_call(edit connection: listener.Connection, line: Str) {
 
   shared_state.change(Shared, (state, _) => state.drop_expired(Clock.monotonic()))
 
-  // The scan takes its memory later, and running out then would end the server.
+  // The scan takes its memory later, and running out then would end the server. By then there may
+  // be any number of connections, up to the listener's limit.
   memory = plans.memory_for(query.value, cores.count())
   promised = shared_state.read(Shared, state => state.promised_memory())
-  if not config.has_memory_for_growth(promised + memory) {
+  for_connections = options.effective_max_connections() * connection_memory
+  if not config.has_memory_for_growth(promised + memory + for_connections) {
     return connection.send("error busy: memory is short\n")
   }
 
