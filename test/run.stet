@@ -2,6 +2,7 @@
 import exec
 import net
 import settings
+import sockets { Sockets }
 import tasks
 
 fn main() {
@@ -13,6 +14,12 @@ fn main() {
     ["--events", "100000", "--min-lap", "3s"],
     [exec.EnvVar { name: "STET_MEMORY", value: "64M" }],
     () => short_memory_refuses_calls(port),
+  )
+  with_server(
+    port,
+    [],
+    [exec.EnvVar { name: "STET_MEMORY", value: "256M" }],
+    () => one_address_leaves_connections_for_others(port),
   )
 
   // These allow the scan one, two, three and four cores.
@@ -143,6 +150,28 @@ fn full_connections_leave_the_scan_running(port: net.Port, megabytes: Int) {
     status = next_status(observer)
     if not status.contains(" aboard={count} ") { panic("the scan lost a call: {status}") }
     statuses.add(status)
+  }
+}
+
+fn one_address_leaves_connections_for_others(port: net.Port) {
+  var clients = List<net.Conn>()
+  loop {
+    client = send(port, "status")
+    if first_line(client) == "error busy: too many connections" { break }
+    clients.push(client)
+  }
+
+  if clients.size < 128 {
+    panic("an address can't have a connection for each of its calls")
+  }
+
+  for i in 0..24 {
+    :ok(client) = Sockets.open(:ipv4) else panic("can't open a socket")
+    if Sockets.bind(client, "127.0.0.2", 0) is not :done { panic("can't be another address") }
+    if Sockets.connect(client, "127.0.0.1", port) is not :connected { panic("can't connect") }
+    client.add("status\n".bytes)
+    if not first_line(client).starts_with("status ") { panic("the other address only got {i}") }
+    clients.push(client)
   }
 }
 
