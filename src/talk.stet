@@ -24,6 +24,9 @@ pub const options: listener.Options = listener.Options {
   write_timeout: forever,  // A reader may take any time. TCP drops one whose machine has gone.
   files_per_connection: 0,
 
+  // When connections are short, an address may still have one for each call that it can run.
+  max_per_address: 128,
+
   // The listener gives half of memory to connections, so doubling this keeps them to a quarter.
   memory_per_connection: 2 * connection_memory,
   limits: tasks.Limits { cpu: :per_slice(10s), memory: 4 << 20 },

@@ -5,6 +5,11 @@ import settings
 import sockets { Sockets }
 import tasks
 
+// It takes this many to fill a listener.
+const addresses: List<net.Host> = [
+  "127.0.0.1", "127.0.0.2", "127.0.0.3", "127.0.0.4", "127.0.0.5", "127.0.0.6",
+]
+
 fn main() {
   port = settings.port("PORT") else panic("PORT isn't set")
   with_server(port, [], () => dozens_share_the_full_scan(port))
@@ -135,14 +140,17 @@ fn full_connections_leave_the_scan_running(port: net.Port, megabytes: Int) {
   while not next_status(observer).contains(" aboard={count} ") {}
 
   // Each grows its stack by a deep formula, and then watches while its input piles up. Together
-  // they send half of the server's memory.
+  // they send most of the server's memory.
   input = "histogram {"sin(".repeat(255)}\n{ticket_line.replace("ticket", "watch")}\n"
     + "x".repeat(128 << 10)
   var clients = List<net.Conn>()
-  for _ in 0..4 * megabytes {
-    client = net.connect("127.0.0.1", port)
-    _ = Net.write_some(client, input.bytes)
-    clients.push(client)
+  for address in addresses {
+    for _ in 0..megabytes {
+      // A full listener may reset a client before its connect returns.
+      client = connect_from(address, port) else continue
+      _ = Net.write_some(client, input.bytes)
+      clients.push(client)
+    }
   }
 
   var statuses = Set<Text>()
@@ -166,13 +174,17 @@ fn one_address_leaves_connections_for_others(port: net.Port) {
   }
 
   for i in 0..24 {
-    :ok(client) = Sockets.open(:ipv4) else panic("can't open a socket")
-    if Sockets.bind(client, "127.0.0.2", 0) is not :done { panic("can't be another address") }
-    if Sockets.connect(client, "127.0.0.1", port) is not :connected { panic("can't connect") }
+    client = connect_from(addresses[1], port) else panic("can't connect")
     client.add("status\n".bytes)
     if not first_line(client).starts_with("status ") { panic("the other address only got {i}") }
     clients.push(client)
   }
+}
+
+fn connect_from(address: net.Host, port: net.Port) -> net.Conn? {
+  :ok(client) = Sockets.open(:ipv4) else panic("can't open a socket")
+  if Sockets.bind(client, address, 0) is not :done { panic("can't use that address") }
+  if Sockets.connect(client, "127.0.0.1", port) is :connected { client } else { none }
 }
 
 fn next_status(client: net.Conn) -> Text {
