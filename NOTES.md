@@ -5,6 +5,13 @@
 - **How long is a result kept for a client that has disconnected?** Here it can be fetched by its
   ticket for at least an hour. A restart forgets all results, but the same call then gives the same
   answer.
+- **May one physicist slow everyone?** Everyone rides at the same speed, so 128 of the largest calls
+  from one address take a lap from 1 s to about 10 minutes, even after that client disconnects. A
+  budget of calculations for each address would stop that, and would refuse some valid calls.
+- **Should a result that has been delivered still be kept?** Here it is, so an address that makes 2048
+  calls in an hour without `forget` is refused, and two such addresses shut out everyone until their
+  results expire. Dropping delivered results would stop that, but a client that crashed before it read
+  one couldn't fetch it again.
 - **Does the scan circle with nobody aboard?** Here it rests where it is, and the next call boards there.
 - **What about a value below the first bin?** The spec names only overflow. It's counted separately,
   as underflow, and is part of the same sum.
@@ -25,6 +32,7 @@
 
 - A call goes on when its connection closes. Only `forget` cancels it, and its watchers are then told
   that there's no such call.
+- `status` is as of the scan's last stretch, so with `--min-lap` it can be a hundredth of a lap behind.
 - Anyone who has a ticket may watch or forget its call.
 - When the server is full, a new call is refused. No result is dropped early to make room.
 - A call is also refused unless there's memory to scan it and all the running calls as if they shared

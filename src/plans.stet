@@ -106,6 +106,7 @@ fn Plan.count_piece(self, seed: Int, piece: Stretch) -> List<Tally> {
   for done, batch in batches {
     spec reached = if done == 0 { piece.from } else { batches[done - 1].to }
 
+    // Each query's tally has the piece's events up to this batch.
     invariant @is_asked_by(counts)
     invariant every tally in counts { are_consecutive(tally.events, seed, piece.from, reached) }
     invariant events.generate.calls.size == reached - piece.from
