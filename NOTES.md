@@ -2,21 +2,7 @@
 
 ## Open questions about the spec
 
-- **How long is a result kept for a client that has disconnected?** Here it can be fetched by its
-  ticket for at least an hour. A restart forgets all results, but the same call then gives the same
-  answer.
-- **May one physicist slow everyone?** Everyone rides at the same speed, so 128 of the largest calls
-  from one address take a lap from 1 s to about 10 minutes, even after that client disconnects. A
-  budget of calculations for each address would stop that, and would refuse some valid calls.
-- **Should a result that has been delivered still be kept?** Here it is, so an address that makes 2048
-  calls in an hour without `forget` is refused, and two such addresses shut out everyone until their
-  results expire. Dropping delivered results would stop that, but a client that crashed before it read
-  one couldn't fetch it again.
-- **Does the scan circle with nobody aboard?** Here it rests where it is, and the next call boards there.
-- **What about a value below the first bin?** The spec names only overflow. It's counted separately,
-  as underflow, and is part of the same sum.
-- **Does an event survive a condition that's undefined for it,** such as `pt(muon2) > 20` with only
-  one muon? Here it doesn't, and it doesn't survive that condition's `not` either.
+None.
 
 ## Rules that must always hold
 
@@ -27,14 +13,28 @@
 4. My answer is the same whoever else is aboard.
 5. A calculation that several calls need is done once for each event.
 6. A slow reader holds up nobody, and still gets its final result.
+7. A result that no reader has received is kept for its hour, whatever anyone else calls for.
+8. A reader that's already watching a call gets its result, even if another reader has had it and its
+   place is needed.
+9. One address's running calls never need more than 2000 calculations, even when they arrive at once.
 
 ## Other rules
 
+- A restart forgets all results, but the same call then gives the same answer.
+- With nobody aboard, the scan rests where it is, and the next call boards there.
+- An event doesn't survive the `not` of a condition that's undefined for it.
 - A call goes on when its connection closes. Only `forget` cancels it, and its watchers are then told
   that there's no such call.
 - `status` is as of the scan's last stretch, so with `--min-lap` it can be a hundredth of a lap behind.
 - Anyone who has a ticket may watch or forget its call.
-- When the server is full, a new call is refused. No result is dropped early to make room.
+- A result is delivered once some reader's machine has received all of it, by `histogram` or `watch`.
+- If a caller's address has its 2048 calls, its oldest delivered result gives way to the new call.
+  Otherwise, if the server has its 4096, the oldest of any address does. The oldest is the one that
+  finished first, and its ticket then acts as a forgotten one. With no such result, the call is
+  refused. A refused call drops nothing.
+- An address's calculations are counted as `status` would count them with only its running calls
+  aboard. A call that's over that budget and over another limit gets the other limit's error.
+- When a reader hangs up before it has its result, the server lets go of the connection.
 - A call is also refused unless there's memory to scan it and all the running calls as if they shared
   nothing. On four cores that's about 5 MB for one of the largest. A quarter of memory is set aside
   for connections, so about 95 of those calls fit in 1G.
