@@ -12,7 +12,7 @@ with scenarios
 // A call that gives each of the 1000 events a bin of its own.
 const each_event = "histogram event bins 1000 from 0 to 1000\n"
 
-fn with_server(min_lap: Str = "2s", event_count: Str = "1000", scenario: fn()) {
+fn with_server(min_lap: Str = "2s", event_count: Str = "1000", seed: Str = "7", scenario: fn()) {
   scenarios.run(
     main,
     settings: [
@@ -21,7 +21,7 @@ fn with_server(min_lap: Str = "2s", event_count: Str = "1000", scenario: fn()) {
       "--events",
       event_count,
       "--seed",
-      "7",
+      seed,
       "--min-lap",
       min_lap,
     ],
@@ -89,6 +89,23 @@ test "a value on an edge that's a decimal is in the bin that starts there" {
 
     negative = ask("ann", "histogram -1e-20 bins 2 from -1 to 1\n")
     expect bins(final_line(negative)) == [1000, 0]
+  })
+}
+
+test "a single particle has exactly the mass of its kind" {
+  with_server(min_lap: "0s", seed: "1", () => {
+    expect final_line(ask("ann", "histogram mass(jet1) bins 2 from 4 to 6\n"))
+      .ends_with(" selected=1000 underflow=0 overflow=0 undefined=767 bins=0,233")
+
+    start = "histogram met bins 1 from 0 to 1 where"
+    expect ask("ann", "{start} photons >= 1; mass(photon1) == 0\n").last_items(4) == [
+      "survived 1000 all events",
+      "survived 123 photons >= 1",
+      "survived 123 mass(photon1) == 0",
+      "end",
+    ]
+    expect ask("ann", "{start} mass(muon1) == 0.10566\n").last_items(3)
+      == ["survived 1000 all events", "survived 376 mass(muon1) == 0.10566", "end"]
   })
 }
 
