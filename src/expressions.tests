@@ -37,6 +37,19 @@ test "a missing particle makes a formula undefined, unless the rest settles it" 
   expect value_of("not (pt(muon99) > 1 and event == 8)") == 1.0
 }
 
+test "a particle's mass equals the number that's written for its kind, wherever it's present" {
+  (kind, mass) = each(("muon", "0.10566"), ("electron", "0.000511"), ("photon", "0"), ("jet", "5"))
+  place = each(1, 2)
+  var graph = Graph.new()
+  var has_mass = scan.new("mass({kind}{place}) == {mass}")
+  var is_present = scan.new("{kind}s >= {place}")
+  nodes = [parse_condition(edit has_mass, edit graph), parse_condition(edit is_present, edit graph)]
+  columns = graph.evaluate(List.filled_by(1000, number => events.generate(1, number)))
+  for row, value in columns[nodes[0]] {
+    expect if columns[nodes[1]][row] == 1.0 { value == 1.0 } else { value.is_nan() }
+  }
+}
+
 test "an error says what is wrong, and in which column" {
   expect error_in("1 + ") == "5: expected a number, a name or ("
   expect error_in("pt(quark1)") == "4: unknown name quark1"

@@ -5,7 +5,14 @@ import ./events { Event, Kind, Momentum }
 pub type Small = Int where 0 <= it <= 40
 pub type Place = Int where 1 <= it <= 2
 
-pub type Leaf = pt(Kind, Place) | pair_mass(Kind) | count(Kind) | number(Small) | met | event
+pub type Leaf =
+  | pt(Kind, Place)
+  | mass(Kind, Place)
+  | pair_mass(Kind)
+  | count(Kind)
+  | number(Small)
+  | met
+  | event
 
 pub type Formula =
   | leaf(Leaf)
@@ -47,6 +54,7 @@ fn Leaf.written(self) -> Text {
     :met => "met"
     :count(kind) => "{kind.name}s"
     :pt(kind, place) => "pt({kind.name}{place})"
+    :mass(kind, place) => "mass({kind.name}{place})"
     :pair_mass(kind) => "mass({kind.name}2 + {kind.name}1)"
   }
 }
@@ -106,6 +114,15 @@ fn Leaf.value(self, event: Event) -> F64? {
     :pt(kind, place) => {
       p = try momentum(event, kind, place)
       (p.x * p.x + p.y * p.y).sqrt()
+    }
+    :mass(kind, place) => {
+      _ = try momentum(event, kind, place)
+      match kind {
+        :muon => 0.10566
+        :electron => 0.000511
+        :photon => 0.0
+        :jet => 5.0
+      }
     }
     :pair_mass(kind) => {
       (a, b) = (try momentum(event, kind, 1), try momentum(event, kind, 2))

@@ -1,6 +1,7 @@
 // The quantities that a formula can name, each built from the graph's basic calculations. So the
 // mass and the pt of one pair share the sums of its momenta.
 import math
+import ./events { Event, Kind }
 import ./formulas { Component, Graph, Node, Slot }
 
 // One particle, or the sum of several.
@@ -16,6 +17,17 @@ pub fn missing_pt(edit graph: Graph) -> Node {
 }
 
 pub fn Property.of(self, edit graph: Graph, group: Group) -> Node {
+  // In any event, one particle's mass is exactly that of its kind, or undefined if it's missing.
+  claim if self is :mass and group.size == 1 {
+    result < graph.size() and every event: Event {
+      if event.particle(group[0].kind, group[0].rank) is none {
+        graph.value(result, event).is_nan()
+      } else {
+        graph.value(result, event) == mass_in_gev(group[0].kind)
+      }
+    }
+  }
+
   match self {
     :pt => pt(edit graph, group)
     :eta => {
@@ -26,6 +38,15 @@ pub fn Property.of(self, edit graph: Graph, group: Group) -> Node {
     :mass => mass(edit graph, group)
     :energy => total(edit graph, group, :energy)
     :charge => total(edit graph, group, :charge)
+  }
+}
+
+spec fn mass_in_gev(kind: Kind) -> F64 {
+  match kind {
+    :muon => 0.10566
+    :electron => 0.000511
+    :photon => 0.0
+    :jet => 5.0
   }
 }
 
