@@ -14,7 +14,14 @@ pub type Node = Size
 pub data Slot { kind: Kind, rank: Int }
 pub type Component = energy | x | y | z | charge
 
-pub type Input = number | missing_x | missing_y | count(Kind) | component(Slot, Component)
+pub type Input =
+  | number
+  | missing_x
+  | missing_y
+  | count(Kind)
+  | mass(Slot)
+  | component(Slot, Component)
+
 pub type Unary = negate | abs | sqrt | log | exp | sin | cos | asinh | invert
 
 pub table Binary | is_commutative: Bool {
@@ -149,6 +156,7 @@ fn Input.read_from(self, event: Event) -> F64 {
     :missing_x => event.missing_x
     :missing_y => event.missing_y
     :count(kind) => F64(event.particles.count(particle => particle.kind == kind))
+    :mass(slot) => event.particle(slot.kind, slot.rank)?.kind.mass else F64.nan()
     :component(slot, component) => {
       particle = event.particle(slot.kind, slot.rank) else return F64.nan()
       match component {

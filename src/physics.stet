@@ -71,13 +71,16 @@ fn pt(edit graph: Graph, group: Group) -> Node {
 }
 
 fn mass(edit graph: Graph, group: Group) -> Node {
+  // Working out one particle's mass from its momentum would leave it off by rounding.
+  if group is [slot] { return graph.add(:input(:mass(slot))) }
+
   transverse =
     sum_of_squares(edit graph, total(edit graph, group, :x), total(edit graph, group, :y))
   momentum = graph.add(:binary(:add, transverse, square(edit graph, total(edit graph, group, :z))))
   energy = square(edit graph, total(edit graph, group, :energy))
   squared = graph.add(:binary(:subtract, energy, momentum))
 
-  // Rounding can make a massless particle's square slightly negative.
+  // Rounding can make a nearly massless sum's square slightly negative.
   graph.add(:unary(:sqrt, graph.add(:binary(:max, squared, constant(edit graph, 0.0)))))
 }
 

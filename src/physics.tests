@@ -4,7 +4,7 @@ const muon1: Group = [Slot { kind: :muon, rank: 0 }]
 const muon2: Group = [Slot { kind: :muon, rank: 1 }]
 const muon3: Group = [Slot { kind: :muon, rank: 2 }]
 
-// A massless muon, from the coordinates that physicists use.
+// A muon, from the coordinates that physicists use. Its momentum leaves out its mass.
 fn muon(pt: F64, eta: F64, phi: F64, charge: F64) -> Particle {
   momentum = Momentum {
     energy: pt * eta.cosh(),
@@ -33,7 +33,7 @@ test "a particle's properties are the ones it was made from" {
   expect property(:eta, muon2).is_near(-0.5, 1e-9)
   expect property(:phi, muon2).is_near(-2.5, 1e-9)
   expect property(:energy, muon1).is_near(50.0 * 1.0.cosh(), 1e-9)
-  expect property(:mass, each(muon1, muon2)).is_near(0.0, 1e-5)
+  expect property(:mass, each(muon1, muon2)) == 0.10566
   expect property(:charge, muon2) == -1.0
   expect value_of(graph => missing_pt(edit graph)) == 5.0
 }
@@ -42,6 +42,7 @@ test "a pair's mass agrees with the textbook formula" {
   expected = (2.0 * 50.0 * 40.0 * (1.5.cosh() - 5.5.cos())).sqrt()
   expect property(:mass, muon1 + muon2).is_near(expected, 1e-9)
   expect property(:charge, muon1 + muon2) == 0.0
+  expect property(:mass, each(muon1 + muon1, muon2 + muon2)).is_near(0.0, 1e-5)
 }
 
 test "an angle is measured the short way round" {
