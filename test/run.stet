@@ -2,8 +2,8 @@
 import exec
 import net
 import settings
-import sockets { Sockets }
 import tasks
+import ./harness { connect_from, first_line, read_result, send, with_server }
 
 // It takes this many to fill a listener.
 const addresses: List<net.Host> = [
@@ -37,26 +37,6 @@ fn main() {
       () => full_connections_leave_the_scan_running(port, megabytes),
     )
   }
-}
-
-fn with_server<E>(
-  port: net.Port,
-  options: [Text],
-  variables: List<exec.EnvVar> = [],
-  check: fn() fails E,
-) {
-  program = Env.get("PROGRAM") else panic("PROGRAM isn't set")
-  command = exec.any_program(program, ["--listen", "127.0.0.1:{port}"] + options)
-  :started(server) = exec.start(command, exec.Start {
-    output: :pipe,
-    error: :inherit,
-    settings: variables,
-  }) else panic("the server didn't start")
-
-  if Exec.stream(server, :output)?.next() is none { panic("the server didn't start") }
-
-  check()
-  if exec.stop(server, :term, 10s) is not :exited(0) { panic("the server didn't stop cleanly") }
 }
 
 fn dozens_share_the_full_scan(port: net.Port) {
@@ -181,42 +161,16 @@ fn one_address_leaves_connections_for_others(port: net.Port) {
   }
 }
 
-fn connect_from(address: net.Host, port: net.Port) -> net.Conn? {
-  :ok(client) = Sockets.open(:ipv4) else panic("can't open a socket")
-  if Sockets.bind(client, address, 0) is not :done { panic("can't use that address") }
-  if Sockets.connect(client, "127.0.0.1", port) is :connected { client } else { none }
-}
-
 fn next_status(client: net.Conn) -> Text {
   _ = tasks.sleep(50ms)
   client.add("status\n".bytes)
   first_line(client)
 }
 
-fn first_line(client: net.Conn) -> Text {
-  "{(client.next() else panic("the server ended")).utf8_lossy().lines()[0]}"
-}
-
 fn largest_call(i: Int) -> Text {
   quantity = "sin(".repeat(255) + "met + {i + 1}" + ")".repeat(255) + " * met".repeat(235)
   conditions = List.filled(32, "met > 0").join("; ")
   "histogram {quantity} bins 1000 from -1 to 1 where {conditions}".pad_end(4096)
-}
-
-fn send(port: net.Port, line: Str) -> net.Conn {
-  client = net.connect("127.0.0.1", port)
-  client.add("{line}\n".bytes)
-  client
-}
-
-// Reads to the end of a call, and returns its final line and its table.
-fn read_result(client: net.Conn) -> Text {
-  var received = List<u8>()
-  while not received.ends_with("\nend\n") {
-    received.extend(client.next() else panic("the connection closed before the result"))
-  }
-
-  received[(received.find_bytes("final ") else panic("there's no result"))..].utf8_lossy()
 }
 
 fn after_start(result: Str) -> Str { result.cut_text(" seen=").1 else panic("there's no count") }

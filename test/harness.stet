@@ -1,0 +1,50 @@
+// What the scripts share: starting the built server, and calling it.
+import exec
+import net
+import sockets { Sockets }
+
+pub fn with_server<E>(
+  port: net.Port,
+  options: [Text],
+  variables: List<exec.EnvVar> = [],
+  check: fn() fails E,
+) {
+  program = Env.get("PROGRAM") else panic("PROGRAM isn't set")
+  command = exec.any_program(program, ["--listen", "127.0.0.1:{port}"] + options)
+  :started(server) = exec.start(command, exec.Start {
+    output: :pipe,
+    error: :inherit,
+    settings: variables,
+  }) else panic("the server didn't start")
+
+  if Exec.stream(server, :output)?.next() is none { panic("the server didn't start") }
+
+  check()
+  if exec.stop(server, :term, 10s) is not :exited(0) { panic("the server didn't stop cleanly") }
+}
+
+pub fn connect_from(address: net.Host, port: net.Port) -> net.Conn? {
+  :ok(client) = Sockets.open(:ipv4) else panic("can't open a socket")
+  if Sockets.bind(client, address, 0) is not :done { panic("can't use that address") }
+  if Sockets.connect(client, "127.0.0.1", port) is :connected { client } else { none }
+}
+
+pub fn first_line(client: net.Conn) -> Text {
+  "{(client.next() else panic("the server ended")).utf8_lossy().lines()[0]}"
+}
+
+pub fn send(port: net.Port, line: Str) -> net.Conn {
+  client = net.connect("127.0.0.1", port)
+  client.add("{line}\n".bytes)
+  client
+}
+
+// Reads to the end of a call, and returns its final line and its table.
+pub fn read_result(client: net.Conn) -> Text {
+  var received = List<u8>()
+  while not received.ends_with("\nend\n") {
+    received.extend(client.next() else panic("the connection closed before the result"))
+  }
+
+  received[(received.find_bytes("final ") else panic("there's no result"))..].utf8_lossy()
+}
