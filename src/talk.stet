@@ -159,6 +159,9 @@ fn wait_until_received(edit connection: listener.Connection) {
 
 // Returns whether the reader's machine has yet to receive something, and fails if it never will.
 fn is_behind(connection: listener.Connection) -> Bool {
+  // Nobody goes on waiting for a reader that has hung up.
+  claim if succeeds { last Net.peek returned state and state is not :broken }
+
   if Net.peek(connection.socket) is :broken { fail listener.EndReason.aborted }
   Net.unacked_bytes(connection.socket) > 0
 }

@@ -3,11 +3,12 @@ import exec
 import net
 import sockets { Sockets }
 
+// `check` is given the server's process id.
 pub fn with_server<E>(
   port: net.Port,
   options: [Text],
   variables: List<exec.EnvVar> = [],
-  check: fn() fails E,
+  check: fn(Int) fails E,
 ) {
   program = Env.get("PROGRAM") else panic("PROGRAM isn't set")
   command = exec.any_program(program, ["--listen", "127.0.0.1:{port}"] + options)
@@ -19,7 +20,7 @@ pub fn with_server<E>(
 
   if Exec.stream(server, :output)?.next() is none { panic("the server didn't start") }
 
-  check()
+  check(Exec.pid(server))
   if exec.stop(server, :term, 10s) is not :exited(0) { panic("the server didn't stop cleanly") }
 }
 

@@ -12,19 +12,19 @@ const addresses: List<net.Host> = [
 
 fn main() {
   port = settings.port("PORT") else panic("PORT isn't set")
-  with_server(port, [], () => dozens_share_the_full_scan(port))
-  with_server(port, ["--events", "20000", "--min-lap", "10s"], () => largest_calls_finish(port))
+  with_server(port, [], _ => dozens_share_the_full_scan(port))
+  with_server(port, ["--events", "20000", "--min-lap", "10s"], _ => largest_calls_finish(port))
   with_server(
     port,
     ["--events", "100000", "--min-lap", "3s"],
     [exec.EnvVar { name: "STET_MEMORY", value: "64M" }],
-    () => short_memory_refuses_calls(port),
+    _ => short_memory_refuses_calls(port),
   )
   with_server(
     port,
     [],
     [exec.EnvVar { name: "STET_MEMORY", value: "256M" }],
-    () => one_address_leaves_connections_for_others(port),
+    _ => one_address_leaves_connections_for_others(port),
   )
 
   // These allow the scan one, two, three and four cores.
@@ -34,7 +34,7 @@ fn main() {
       port,
       [],
       [exec.EnvVar { name: "STET_MEMORY", value: limit }],
-      () => full_connections_leave_the_scan_running(port, megabytes),
+      _ => full_connections_leave_the_scan_running(port, megabytes),
     )
   }
 }

@@ -1,0 +1,51 @@
+// Checks that the built server lets go of stalled readers that hang up.
+import io
+import net
+import settings
+import sockets { Sockets }
+import tasks
+import ./harness { with_server }
+
+const reader_count = 20
+
+fn main() {
+  port = settings.port("PORT") else panic("PORT isn't set")
+
+  // They hang up after their laps have ended, and then before.
+  for min_lap in ["0s", "100s"] {
+    with_server(
+      port,
+      ["--events", "100000", "--min-lap", min_lap],
+      process => stalled_readers_are_let_go(port, process),
+    )
+  }
+}
+
+fn stalled_readers_are_let_go(port: net.Port, process: Int) {
+  var readers = List<net.Conn>()
+  for _ in 0..reader_count { readers.push(stalled_reader(port)) }
+
+  _ = tasks.sleep(2s)
+  without_readers = open_file_count(process) - reader_count
+  readers.clear()
+
+  hung_up_at = Clock.monotonic()
+  while open_file_count(process) > without_readers {
+    if Clock.monotonic() - hung_up_at > 70s { panic("the server still holds their connections") }
+    _ = tasks.sleep(100ms)
+  }
+}
+
+// Makes a call whose result is more than the reader's machine can take in.
+fn stalled_reader(port: net.Port) -> net.Conn {
+  :ok(reader) = Sockets.open(:ipv4) else panic("can't open a socket")
+  if Sockets.set_option(reader, :receive_buffer, :number(1024)) is not :done {
+    panic("can't shrink the buffer")
+  }
+
+  if Sockets.connect(reader, "127.0.0.1", port) is not :connected { panic("can't connect") }
+  reader.add("histogram event bins 1000 from 0 to 1e5\n".bytes)
+  reader
+}
+
+fn open_file_count(process: Int) -> Int { io.list_names("/proc/{process}/fd").size }
