@@ -6,11 +6,15 @@ must only panic explicitly
 import shared_state { SharedState, Table, Tx, Visitor }
 import tasks
 import ./circuits { Lap, Rider }
+import ./plans { Plan }
 import ./queries { Query }
 
 // One address may use half of each of these.
 const max_running = 256
 const max_calls = 4096  // This counts the results that are being kept too.
+
+// Everyone rides at the same speed, so this limits how much one address can slow the others.
+const max_calculations_per_address = 2000
 
 const keep_results_for = 1h
 
@@ -25,6 +29,7 @@ pub shared port Shared = SharedState<Desk>
 // `source` stands for the caller's address, and `memory` is what the scan may need for it.
 pub data Call {
   source: u64,
+  query: Frozen<Query>,
   memory: Size,
   lap: Frozen<Lap>? = none,
   finished_at: MonotonicTime? = none,
@@ -39,6 +44,7 @@ fn Call.has_expired(self, now: MonotonicTime) -> Bool {
 pub table Refusal  | reason: Str {
   too_many_running | "too many calls are running"
   too_many_kept    | "too many results are being kept, so forget those that you have"
+  over_budget      | "your running calls need too many calculations"
 }
 
 // What the scan is doing. `unshared` is how many calculations its calls would need separately.
@@ -97,12 +103,19 @@ pub fn Desk.submit(
     identical(self, old self)
   }
 
+  // Nothing else starts a call, so nothing else adds to what an address needs.
+  claim if succeeds { (old self).calculations_with(source, query.value) <= 2000 }
+
   if not @has_room(source, max_running, call => not call.is_finished()) {
     fail Refusal.too_many_running
   }
 
   if not @has_room(source, max_calls, _ => true) { fail Refusal.too_many_kept }
-  @calls.put(ticket, Call { source, memory })
+  if @calculations_with(source, query.value) > max_calculations_per_address {
+    fail Refusal.over_budget
+  }
+
+  @calls.put(ticket, Call { source, query, memory })
   @arrivals.push(Arrival { ticket, query })
   tx.wake_all(call_arrived)
 }
@@ -110,6 +123,18 @@ pub fn Desk.submit(
 fn Desk.has_room(self, source: u64, limit: Int, counts: fn(Call) -> Bool) -> Bool {
   @calls.count((_, call) => counts(call)) < limit
     and @calls.count((_, call) => counts(call) and call.source == source) < limit / 2
+}
+
+// Returns how many calculations the scan would do for just this query and the address's running
+// calls.
+fn Desk.calculations_with(self, source: u64, query: Query) -> Size {
+  var plan = Plan.new()
+  plan.add(query)
+  @calls.each((_, call) => if call.source == source and not call.is_finished() {
+    plan.add(call.query.value)
+  })
+
+  plan.calculation_count()
 }
 
 // Returns how much memory the scan may need for the calls that are running.

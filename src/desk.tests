@@ -1,5 +1,5 @@
 import ./circuits { Circuit }
-import ./helpers { query }
+import ./helpers { heavy, query }
 
 fn empty_desk() -> Desk { Desk { status: Status { events: 1 } } }
 
@@ -9,6 +9,11 @@ fn Desk.submit_many(edit self, source: u64, count: Int) {
   jets = Frozen.of(query("jets bins 1 from 0 to 1"))
   first = @calls.count((_, call) => call.source == source)
   for n in first..first + count { @submit(edit tx, "{source}-{n}", source, jets, memory: 1000) }
+}
+
+fn Desk.submit_one(edit self, ticket: Str, source: u64, text: Str) {
+  var tx = Tx.for_test()
+  @submit(edit tx, ticket, source, Frozen.of(query(text)), memory: 1000)
 }
 
 // Takes the calls that have arrived round a scan of one event.
@@ -70,4 +75,30 @@ test "a call that's forgotten before it boards never does" {
   desk.submit_many(1, 2)
   expect desk.forget(edit tx, "1-0")
   expect desk.take_arrivals().map(arrival => arrival.ticket) == ["1-1"]
+}
+
+test "an address's running calls may need 2000 calculations, and no more" {
+  var desk = empty_desk()
+  for i in 1..=7 { desk.submit_one("{i}", 1, heavy(i)) }
+
+  // Those need 1765.
+  expect desk.submit_one("2001", 1, heavy(8, sine_count: 234)) fails :over_budget
+  desk.submit_one("2000", 1, heavy(8, sine_count: 233))
+  expect desk.submit_one("one more", 1, "jets bins 1 from 0 to 1") fails :over_budget
+  desk.submit_one("shared", 1, "1 + event bins 1 from 0 to 1")
+
+  // It makes no difference that another address's call needs the same.
+  desk.submit_one("other", 2, heavy(9))
+  expect desk.submit_one("same", 1, heavy(9)) fails :over_budget
+
+  desk.finish_arrivals(Clock.monotonic())
+  desk.submit_one("later", 1, heavy(9))
+}
+
+test "a call that's over the budget and over the quota of running calls is told of the quota" {
+  var desk = empty_desk()
+  for i in 1..=7 { desk.submit_one("{i}", 1, heavy(i)) }
+
+  desk.submit_many(1, 121)
+  expect desk.submit_one("8", 1, heavy(8)) fails :too_many_running
 }

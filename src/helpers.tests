@@ -12,3 +12,8 @@ pub fn as_answer(tally: Tally) -> Answer {
   Histogram { bins, underflow, overflow, undefined } = tally.histogram
   Answer { survivors: tally.survivors, bins, underflow, overflow, undefined }
 }
+
+// Returns a query of `sine_count` + 3 calculations, of which only `event` is shared with another i.
+pub fn heavy(i: Int, sine_count: Int = 250) -> Text {
+  "{"sin(".repeat(sine_count)}event + {i}{")".repeat(sine_count)} bins 2 from -1 to 1"
+}

@@ -5,6 +5,7 @@ import tasks
 import server/scenarios {
   checkpoint, close, host, send_sigterm, wait, write_bytes, write_bytes_until,
 }
+import ./helpers { heavy }
 import ./model { Request }
 
 with scenarios
@@ -323,14 +324,23 @@ test "status shows the calls aboard, and the calculations that they share" {
   })
 }
 
-// Makes a call from the named machine, hangs up, and returns the first line of the reply.
-fn call_from(machine: Str) -> Text {
+// Opens a connection from the named machine, which has an address of its own.
+fn connect_from(machine: Str) -> net.Conn {
   host(machine).run_function(() => {
-    client = net.connect("server", 8090) catch e { panic("can't connect: {e}") }
-    client.add("histogram jets bins 1 from 0 to 1\n".bytes) catch e { panic("can't send: {e}") }
-    reply = client.next() catch e { panic("can't read: {e}") }
-    "{(reply else panic("there's no reply")).utf8_lossy().lines()[0]}"
+    net.connect("server", 8090) catch e { panic("can't connect: {e}") }
   })
+}
+
+// Sends a command, and returns the first line of the reply.
+fn first_reply(client: net.Conn, command: Str) -> Text {
+  client.add("{command}\n".bytes) catch e { panic("can't send: {e}") }
+  reply = client.next() catch e { panic("can't read: {e}") }
+  "{(reply else panic("there's no reply")).utf8_lossy().lines()[0]}"
+}
+
+// Makes a call from the named machine, hangs up, and returns the first line of the reply.
+fn call_from(machine: Str, query: Str = "jets bins 1 from 0 to 1") -> Text {
+  first_reply(connect_from(machine), "histogram {query}")
 }
 
 test "one address can't lock out the others, however many connections it opens" {
@@ -339,6 +349,50 @@ test "one address can't lock out the others, however many connections it opens" 
 
     expect call_from("greedy") == "error busy: too many calls are running"
     expect call_from("other").starts_with("ticket ")
+  })
+}
+
+const over_budget = "error busy: your running calls need too many calculations"
+
+test "each address has a budget of calculations, which a forgotten call gives back" {
+  with_server(min_lap: "8s", () => {
+    replies = List.filled_by(7, i => call_from("ann", heavy(i + 1)))
+    expect replies.all(reply => reply.starts_with("ticket "))
+
+    client = connect_from("ann")
+    expect first_reply(client, "histogram {heavy(8)}") == over_budget
+    expect call_from("ann", heavy(1)).starts_with("ticket ")
+    expect call_from("bob", heavy(8)).starts_with("ticket ")
+    expect first_reply(client, "histogram {heavy(8)}") == over_budget
+
+    expect first_reply(client, replies[1].replace("ticket", "forget")) == "ok"
+    expect first_reply(client, "histogram {heavy(8)}").starts_with("ticket ")
+  })
+}
+
+test "calls that arrive at once can't go over the budget between them" {
+  with_server(min_lap: "1h", event_count: "1", () => {
+    for i in 1..=6 { expect call_from("ann", heavy(i)).starts_with("ticket ") }
+
+    replies = simulate(only: [], () => tasks.map_index(3, i => call_from("ann", heavy(7 + i))))
+    expect replies.count(reply => reply.starts_with("ticket ")) == 1
+    expect replies.count(reply => reply == over_budget) == 2
+  })
+}
+
+test "a scan of cuts is within the budget, since what its calls share counts once" {
+  with_server(min_lap: "8s", () => {
+    z_peak =
+      "mass(muon1 + muon2) bins 6 from 76 to 106 where muons >= 2; charge(muon1 + muon2) == 0"
+    for x in 20..=35 {
+      for y in 10..=17 {
+        expect call_from("ann", "{z_peak}; pt(muon1) > {x}; pt(muon2) > {y}").starts_with("ticket ")
+      }
+    }
+
+    wait(200ms)
+    status = send("cat", "status\n").trim()
+    expect number(status, "aboard") == 128 and number(status, "unshared") > 5000
   })
 }
 

@@ -30,12 +30,15 @@ pub fn connect_from(address: net.Host, port: net.Port) -> net.Conn? {
   if Sockets.connect(client, "127.0.0.1", port) is :connected { client } else { none }
 }
 
+// Returns one of this machine's addresses. Each number from 1 to 254 has its own.
+pub fn address(number: Int) -> net.Host { net.any_host("127.0.0.{number}") }
+
 pub fn first_line(client: net.Conn) -> Text {
   "{(client.next() else panic("the server ended")).utf8_lossy().lines()[0]}"
 }
 
-pub fn send(port: net.Port, line: Str) -> net.Conn {
-  client = net.connect("127.0.0.1", port)
+pub fn send(port: net.Port, line: Str, from: net.Host = "127.0.0.1") -> net.Conn {
+  client = connect_from(from, port) else panic("can't connect")
   client.add("{line}\n".bytes)
   client
 }

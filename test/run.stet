@@ -3,12 +3,10 @@ import exec
 import net
 import settings
 import tasks
-import ./harness { connect_from, first_line, read_result, send, with_server }
+import ./harness { address, connect_from, first_line, read_result, send, with_server }
 
 // It takes this many to fill a listener.
-const addresses: List<net.Host> = [
-  "127.0.0.1", "127.0.0.2", "127.0.0.3", "127.0.0.4", "127.0.0.5", "127.0.0.6",
-]
+const address_count = 6
 
 fn main() {
   port = settings.port("PORT") else panic("PORT isn't set")
@@ -65,17 +63,24 @@ fn dozens_share_the_full_scan(port: net.Port) {
   if not read_result(stalled).contains(even_bins) { panic("the stalled reader lost its result") }
 }
 
-// Fills one address's share of the scan with calls that are at every limit, and share little.
+// Fills the scan with calls that are at every limit. Half are one address's share, which has to be
+// four calls over and over, and the other half share little.
 fn largest_calls_finish(port: net.Port) {
   var clients = List<net.Conn>()
   for i in 0..128 {
-    client = send(port, largest_call(i))
+    client = send(port, largest_call(i % 4))
     if not (client.next() else []).starts_with("ticket ") { panic("call {i} was refused") }
     clients.push(client)
   }
 
   refusal = send(port, "histogram met bins 1 from 0 to 1").next() else []
   if not refusal.starts_with("error busy: too many calls are running") { panic("no quota") }
+
+  for i in 0..128 {
+    client = send_largest_call(port, i)
+    if not first_line(client).starts_with("ticket ") { panic("other call {i} was refused") }
+    clients.push(client)
+  }
 
   for client in clients {
     if not read_result(client).ends_with("survived 20000 met > 0\nend\n") { panic("wrong table") }
@@ -86,7 +91,7 @@ fn largest_calls_finish(port: net.Port) {
 fn short_memory_refuses_calls(port: net.Port) {
   var clients = List<net.Conn>()
   for i in 0..128 {
-    client = send(port, largest_call(i))
+    client = send_largest_call(port, i)
     reply = client.next() else panic("the server ended")
     if reply.starts_with("ticket ") {
       clients.push(client)
@@ -109,7 +114,7 @@ fn short_memory_refuses_calls(port: net.Port) {
 fn full_connections_leave_the_scan_running(port: net.Port, megabytes: Int) {
   var ticket_line = "", count = 0
   loop {
-    line = first_line(send(port, largest_call(count)))
+    line = first_line(send_largest_call(port, count))
     if not line.starts_with("ticket ") { break }
     ticket_line = line
     count += 1
@@ -124,10 +129,10 @@ fn full_connections_leave_the_scan_running(port: net.Port, megabytes: Int) {
   input = "histogram {"sin(".repeat(255)}\n{ticket_line.replace("ticket", "watch")}\n"
     + "x".repeat(128 << 10)
   var clients = List<net.Conn>()
-  for address in addresses {
+  for number in 1..=address_count {
     for _ in 0..megabytes {
       // A full listener may reset a client before its connect returns.
-      client = connect_from(address, port) else continue
+      client = connect_from(address(number), port) else continue
       _ = Net.write_some(client, input.bytes)
       clients.push(client)
     }
@@ -154,7 +159,7 @@ fn one_address_leaves_connections_for_others(port: net.Port) {
   }
 
   for i in 0..24 {
-    client = connect_from(addresses[1], port) else panic("can't connect")
+    client = connect_from(address(2), port) else panic("can't connect")
     client.add("status\n".bytes)
     if not first_line(client).starts_with("status ") { panic("the other address only got {i}") }
     clients.push(client)
@@ -165,6 +170,11 @@ fn next_status(client: net.Conn) -> Text {
   _ = tasks.sleep(50ms)
   client.add("status\n".bytes)
   first_line(client)
+}
+
+// An address's budget has room for four of these.
+fn send_largest_call(port: net.Port, i: Int) -> net.Conn {
+  send(port, largest_call(i), from: address(2 + i / 4))
 }
 
 fn largest_call(i: Int) -> Text {
