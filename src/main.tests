@@ -234,6 +234,28 @@ test "however late and slowly a client reads, it gets every result that it asked
   })
 }
 
+// Opens a connection, and leaves replies unread on it until it has about `room` bytes to spare.
+fn clogged_connection(machine: Str, room: Int = 0) -> net.Conn {
+  client = connect_from(machine)
+  error_count = ((64 << 10) - room) / "error query: column 11: unknown name x\n".size
+  send_on(client, "histogram x\n".repeat(error_count))
+  wait(1s)
+  client
+}
+
+test "a reader whose connection is full when it calls gets its result, even two hours later" {
+  with_server(() => {
+    client = clogged_connection("slow")
+    send_on(client, each_event)
+    wait(1m)
+    wait(2h, jumps: 5)
+    _ = start_call("other")  // This clears out the expired results.
+
+    lines = host("slow").run_function(() => read_slowly(client, 1_000_000))
+    expect bins(final_line(lines)) == List.filled(1000, 1)
+  })
+}
+
 test "a result is kept for an hour after its lap ends, and then goes when a call is made" {
   with_server(() => {
     ticket = start_call("ann")
@@ -331,9 +353,13 @@ fn connect_from(machine: Str) -> net.Conn {
   })
 }
 
+fn send_on(client: net.Conn, text: Str) {
+  client.add(text.bytes) catch e { panic("can't send: {e}") }
+}
+
 // Sends a command, and returns the first line of the reply.
 fn first_reply(client: net.Conn, command: Str) -> Text {
-  client.add("{command}\n".bytes) catch e { panic("can't send: {e}") }
+  send_on(client, "{command}\n")
   reply = client.next() catch e { panic("can't read: {e}") }
   "{(reply else panic("there's no reply")).utf8_lossy().lines()[0]}"
 }
