@@ -235,7 +235,7 @@ test "however late and slowly a client reads, it gets every result that it asked
 }
 
 // Opens a connection, and leaves replies unread on it until it has about `room` bytes to spare.
-fn clogged_connection(machine: Str, room: Int = 0) -> net.Conn {
+fn clogged_connection(machine: Str, room: Int) -> net.Conn {
   client = connect_from(machine)
   error_count = ((64 << 10) - room) / "error query: column 11: unknown name x\n".size
   send_on(client, "histogram x\n".repeat(error_count))
@@ -243,10 +243,13 @@ fn clogged_connection(machine: Str, room: Int = 0) -> net.Conn {
   client
 }
 
-test "a reader whose connection is full when it calls gets its result, even two hours later" {
-  with_server(() => {
-    client = clogged_connection("slow")
-    send_on(client, each_event)
+// The server is held up at the ticket, at the replies before a watch, or at the result itself.
+test "however full its connection is when it calls or watches, a reader gets its result hours later" {
+  room = each(0, 100, 3000)
+  is_caller = each(false, true)
+  with_server(min_lap: "10s", () => {
+    client = clogged_connection("slow", room)
+    send_on(client, if is_caller { each_event } else { "status\nwatch {start_call("ann")}\n" })
     wait(1m)
     wait(2h, jumps: 5)
     _ = start_call("other")  // This clears out the expired results.
