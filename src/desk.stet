@@ -27,12 +27,14 @@ pub shared port Shared = SharedState<Desk>
 
 // `lap` is the latest picture, or none until the scan has counted something for this call.
 // `source` stands for the caller's address, and `memory` is what the scan may need for it.
+// Watchers are counted here, because a table of them couldn't grow while memory is short.
 pub data Call {
   source: u64,
   query: Frozen<Query>,
   memory: Size,
   lap: Frozen<Lap>? = none,
   finished_at: MonotonicTime? = none,
+  watchers: Size = 0,
 }
 
 pub fn Call.is_finished(self) -> Bool { @lap is some(lap) and lap.is_finished() }
@@ -59,28 +61,83 @@ pub data Status {
 pub data Arrival { ticket: Text, query: Frozen<Query> }
 
 // `arrivals` has the calls that have yet to board, which are at most `max_running`.
+// `dropped` has the results that are gone, except for those who were already watching them.
 pub type Desk {
   calls: Table<Text, Call> = Table(),
+  dropped: Table<Text, Call> = Table(),
   arrivals: List<Arrival> = [],
   pub status: Status,
 }
 
-fn Desk.visit_tables(edit self, edit visitor: Visitor) { @calls.visit(edit visitor) }
+fn Desk.visit_tables(edit self, edit visitor: Visitor) {
+  @calls.visit(edit visitor)
+  @dropped.visit(edit visitor)
+}
 
 pub fn new(event_count: Int) -> SharedState<Desk> {
   shared_state.new(Desk { status: Status { events: event_count } }, Desk.visit_tables)
 }
 
-pub fn Desk.call(self, ticket: Str) -> Call? {
-  claim identical(result, @calls.get(ticket))
+// Finds a call for someone who has started to watch it.
+pub fn Desk.watched_call(self, ticket: Str) -> Call? {
+  claim identical(
+    result,
+    if @calls.has(ticket) { @calls.get(ticket) } else { @dropped.get(ticket) },
+  )
 
-  @calls.get(ticket)
+  @calls.get(ticket) else @dropped.get(ticket)
+}
+
+// Returns false if there's no such call.
+pub fn Desk.start_watch(edit self, ticket: Str) -> Bool {
+  claim result == (old @calls).has(ticket) and @keeps_all_but(ticket, old self)
+  claim if (old @calls).get(ticket) is some(call) {
+    identical(@calls.get(ticket), some(Call { ..call, watchers: call.watchers + 1 }))
+  }
+
+  edit call = @calls.get_to_edit(ticket) else return false
+  call.watchers += 1
+  true
+}
+
+pub fn Desk.end_watch(edit self, ticket: Str) {
+  claim @keeps_all_but(ticket, old self) and @calls.has(ticket) == (old @calls).has(ticket)
+
+  // The call is still there for its other watchers.
+  claim if (old self).watched_call(ticket) is some(call)
+      and (call.watchers > 1 or @calls.has(ticket)) {
+    identical(@watched_call(ticket), some(Call { ..call, watchers: call.watchers - 1 }))
+  }
+
+  var call = @watched_call(ticket) else return  // It was forgotten.
+  call.watchers = Size.of(call.watchers - 1) else panic("a watch ended twice")
+  if @calls.has(ticket) { @calls.put(ticket, call) } else { @keep_for_watchers(ticket, call) }
+}
+
+// Makes a ticket act as a forgotten one, for everyone who isn't already watching it.
+fn Desk.drop_result(edit self, ticket: Str) {
+  call = @calls.get(ticket) else return
+  @keep_for_watchers(ticket, call)
+  @calls.remove(ticket)
+}
+
+fn Desk.keep_for_watchers(edit self, ticket: Str, call: Call) {
+  if call.watchers > 0 { @dropped.put(ticket, call) } else { @dropped.remove(ticket) }
+}
+
+// Whoever was watching this ticket finds just the call that they did before.
+spec fn Desk.keeps_for_watchers(self, ticket: Str, before: Desk) -> Bool {
+  if before.watched_call(ticket) is some(call) and call.watchers > 0 {
+    identical(@watched_call(ticket), some(call))
+  }
 }
 
 // Every other call is just as it was.
 spec fn Desk.keeps_all_but(self, ticket: Str, before: Desk) -> Bool {
   every other: Text {
-    other == ticket or identical(@calls.get(other), before.calls.get(other))
+    other == ticket
+      or (identical(@calls.get(other), before.calls.get(other))
+        and identical(@dropped.get(other), before.dropped.get(other)))
   }
 }
 
@@ -156,9 +213,10 @@ pub fn Desk.drop_expired(edit self, now: MonotonicTime) {
     }
   }
 
-  // A proof can't see what `retain` would keep.
+  claim every ticket: Text { @keeps_for_watchers(ticket, old self) }
+
   for ticket in @calls.keys() {
-    if @calls.get(ticket) is some(call) and call.has_expired(now) { @calls.remove(ticket) }
+    if @calls.get(ticket) is some(call) and call.has_expired(now) { @drop_result(ticket) }
   }
 }
 

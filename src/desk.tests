@@ -102,3 +102,19 @@ test "a call that's over the budget and over the quota of running calls is told 
   desk.submit_many(1, 121)
   expect desk.submit_one("8", 1, heavy(8)) fails :too_many_running
 }
+
+test "a dropped result is kept for those who were watching it, until the last of them leaves" {
+  var desk = empty_desk()
+  now = Clock.monotonic()
+  desk.submit_many(1, 1)
+  for _ in 0..2 { expect desk.start_watch("1-0") }
+
+  desk.finish_arrivals(now)
+  desk.drop_expired(now + 2h)
+  expect not desk.start_watch("1-0")
+
+  desk.end_watch("1-0")
+  expect desk.watched_call("1-0")?.is_finished() == true
+  desk.end_watch("1-0")
+  expect desk.watched_call("1-0") is none
+}

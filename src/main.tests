@@ -430,12 +430,25 @@ test "when memory is short, a new call is refused, and one that's aboard still f
     ticket = start_call("ann")
     runtime.simulate_memory_shortage(true)
     expect send("bob", each_event) == "error busy: memory is short\n"
+    expect bins(final_line(ask("cat", "watch {ticket}\n"))) == List.filled(1000, 1)
     expect bins(final_line(ask("ann", ""))) == List.filled(1000, 1)
     expect ask("bob", "watch {ticket}\n").last() == "end"
     expect send("bob", "forget {ticket}\n") == "ok\n"
 
     runtime.simulate_memory_shortage(false)
     expect ask("bob", each_event).last() == "end"
+  })
+}
+
+test "when memory is short, an expired result is still kept for its watcher" {
+  with_server(() => {
+    client = clogged_connection("slow", room: 0)
+    send_on(client, each_event)
+    wait(1m)
+    wait(2h, jumps: 5)
+    runtime.simulate_memory_shortage(true)
+    expect send("bob", each_event) == "error busy: memory is short\n"
+    expect host("slow").run_function(() => read_slowly(client, 1_000_000)).last() == "end"
   })
 }
 

@@ -38,7 +38,10 @@ pub fn handle_connection(edit connection: listener.Connection) {
     line = connection.read_line(max_line_size).utf8_lossy()
     match line.words().list() {
       ["histogram", ..] => start_call(edit connection, line)
-      ["watch", ticket] => watch(edit connection, ticket)
+      ["watch", ticket] => match start_watch(ticket) {
+        some(watcher) => watch(edit connection, watcher)
+        none => connection.send(no_such_call)
+      }
       ["forget", ticket] => {
         was_known = shared_state.change(Shared, (state, tx) => state.forget(edit tx, ticket))
         connection.send(if was_known { "ok\n" } else { no_such_call })
@@ -81,24 +84,42 @@ fn start_call(edit connection: listener.Connection, line: Str) {
     return connection.send("error busy: {refusal.reason}\n")
   }
 
+  // This comes first, since even sending the ticket may have to wait for the reader.
+  watcher = start_watch(ticket) else panic("the call was filed just now")
   connection.send("ticket {ticket}\n")
-  watch(edit connection, ticket)
+  watch(edit connection, watcher)
+}
+
+// For as long as this lasts, the call's result is kept for its reader, unless it's forgotten.
+unique type Watcher { ticket: Text } cleanup end_watch(ticket)
+
+// Returns none if there's no such call.
+fn start_watch(ticket: Str) -> Watcher? {
+  claim if result is some(watcher) { watcher.ticket == ticket }
+
+  is_known = shared_state.change(Shared, (state, _) => state.start_watch(ticket))
+  if is_known { Watcher { ticket } } else { none }
+}
+
+// A cleanup that's interrupted runs again, so this mustn't do anything after its one change.
+fn end_watch(ticket: Str) {
+  shared_state.change(Shared, (state, _) => state.end_watch(ticket))
 }
 
 // Sends a call's pictures, and then its result. A reader that hasn't received the last picture
-// skips the next, so none pile up, and this task is free to take the result before it expires.
-fn watch(edit connection: listener.Connection, ticket: Str) {
+// skips the next, so none pile up.
+fn watch(edit connection: listener.Connection, watcher: Watcher) {
   // However slow the reader is, this changes nothing that the scan or another reader sees.
   claim never uses shared_state.change
 
   // Unless the connection ends or the call is gone, it only stops when it has sent the result.
   claim if succeeds {
-    replies.final_result called or last find_call(ticket) returned none
+    replies.final_result called or last find_call(watcher.ticket) returned none
   }
 
   // The result is that of the call that was asked for.
   claim before replies.final_result(lap) {
-    last find_call(ticket) returned some(call)
+    last find_call(watcher.ticket) returned some(call)
       and call.lap is some(kept)
       and identical(kept.value, lap)
   }
@@ -113,6 +134,7 @@ fn watch(edit connection: listener.Connection, ticket: Str) {
     }
   }
 
+  ticket = watcher.ticket
   var last_seen = 0
   loop {
     invariant replies.final_result never called
@@ -166,7 +188,9 @@ fn is_behind(connection: listener.Connection) -> Bool {
   Net.unacked_bytes(connection.socket) > 0
 }
 
-fn find_call(ticket: Str) -> Call? { shared_state.read(Shared, state => state.call(ticket)) }
+fn find_call(ticket: Str) -> Call? {
+  shared_state.read(Shared, state => state.watched_call(ticket))
+}
 
 fn has_ended(ticket: Str) -> Bool { find_call(ticket)?.is_finished() else true }
 
