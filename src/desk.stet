@@ -35,6 +35,7 @@ pub data Call {
   lap: Frozen<Lap>? = none,
   finished_at: MonotonicTime? = none,
   watchers: Size = 0,
+  is_delivered: Bool = false,
 }
 
 pub fn Call.is_finished(self) -> Bool { @lap is some(lap) and lap.is_finished() }
@@ -114,6 +115,16 @@ pub fn Desk.end_watch(edit self, ticket: Str) {
   if @calls.has(ticket) { @calls.put(ticket, call) } else { @keep_for_watchers(ticket, call) }
 }
 
+// Records that a reader's machine has received the whole result.
+pub fn Desk.mark_delivered(edit self, ticket: Str) {
+  claim @keeps_all_but(ticket, old self) and @calls.has(ticket) == (old @calls).has(ticket)
+  claim if (old @calls).get(ticket) is some(call) {
+    identical(@calls.get(ticket), some(Call { ..call, is_delivered: true }))
+  }
+
+  if edit @calls.get_to_edit(ticket) is some(call) { call.is_delivered = true }
+}
+
 // Makes a ticket act as a forgotten one, for everyone who isn't already watching it.
 fn Desk.drop_result(edit self, ticket: Str) {
   call = @calls.get(ticket) else return
@@ -141,7 +152,7 @@ spec fn Desk.keeps_all_but(self, ticket: Str, before: Desk) -> Bool {
   }
 }
 
-// When there's no room, the new call is refused. No result is dropped early to make some.
+// When there's no room, a delivered result gives way, or else the new call is refused.
 pub fn Desk.submit(
   edit self,
   edit tx: Tx,
@@ -150,9 +161,32 @@ pub fn Desk.submit(
   query: Frozen<Query>,
   memory: Size,
 ) fails Refusal {
-  claim @keeps_all_but(ticket, old self)
+  // No call is touched that's running, or whose result hasn't been delivered.
+  claim every other: Text {
+    if other != ticket
+        and (old @calls).get(other) is some(call)
+        and not (call.is_delivered and call.finished_at is not none) {
+      identical(@calls.get(other), some(call))
+    }
+  }
+
+  // No watcher loses its result, even if that gives way.
+  claim every other: Text { other == ticket or @keeps_for_watchers(other, old self) }
+
+  // Only the result that gives way is touched, and it goes.
+  claim if succeeds {
+    match (old self).result_to_drop(source) {
+      some(gone) => (gone == ticket or not @calls.has(gone)) and every other: Text {
+        other == ticket or other == gone or identical(@calls.get(other), (old @calls).get(other))
+      }
+      none => @keeps_all_but(ticket, old self)
+    }
+  }
+
   claim if succeeds {
     @calls.get(ticket) is some(call)
+      and call.source == source
+      and not call.is_delivered
       and call.lap is none
       and call.finished_at is none
       and identical(@arrivals, old @arrivals + [Arrival { ticket, query }])
@@ -163,23 +197,74 @@ pub fn Desk.submit(
   // Nothing else starts a call, so nothing else adds to what an address needs.
   claim if succeeds { (old self).calculations_with(source, query.value) <= 2000 }
 
-  if not @has_room(source, max_running, call => not call.is_finished()) {
-    fail Refusal.too_many_running
-  }
-
-  if not @has_room(source, max_calls, _ => true) { fail Refusal.too_many_kept }
+  if not @has_room_to_run(source) { fail Refusal.too_many_running }
+  giving_way = @result_to_drop(source)
   if @calculations_with(source, query.value) > max_calculations_per_address {
     fail Refusal.over_budget
   }
 
+  if giving_way is some(gone) { @drop_result(gone) }
   @calls.put(ticket, Call { source, query, memory })
   @arrivals.push(Arrival { ticket, query })
   tx.wake_all(call_arrived)
 }
 
-fn Desk.has_room(self, source: u64, limit: Int, counts: fn(Call) -> Bool) -> Bool {
-  @calls.count((_, call) => counts(call)) < limit
-    and @calls.count((_, call) => counts(call) and call.source == source) < limit / 2
+fn Desk.has_room_to_run(self, source: u64) -> Bool {
+  @calls.count((_, call) => not call.is_finished()) < max_running
+    and @calls.count((_, call) => not call.is_finished() and call.source == source)
+      < max_running / 2
+}
+
+// Returns the result whose place a new call from this address would take, or none if there's room.
+fn Desk.result_to_drop(self, source: u64) -> Text? fails Refusal {
+  spec owner = if @call_count(source) >= 2048 { some(source) } else { none }
+  claim if owner is none and @calls.size() < 4096 {
+    succeeds and result is none
+  } else if succeeds {
+    result is some(ticket) and @is_oldest_delivered(ticket, owner)
+  } else {
+    every ticket: Text { @finish_if_delivered(ticket, owner) is none }
+  }
+
+  has_its_share = @call_count(source) >= max_calls / 2
+  if not has_its_share and @calls.size() < max_calls { return none }
+
+  var oldest: (Text, MonotonicTime)? = none
+  tickets = @calls.keys()
+  prove every other: Text { tickets.has(other) or not @calls.has(other) }
+  for done, ticket in tickets {
+    invariant if oldest is some((found, time)) { @finish_if_delivered(found, owner) == time }
+    invariant every other in tickets[..done] {
+      if @finish_if_delivered(other, owner) is some(time) {
+        oldest is some((_, earliest)) and earliest <= time
+      }
+    }
+
+    call = @calls.at(ticket)
+    if not call.is_delivered or (has_its_share and call.source != source) { continue }
+    time = call.finished_at else continue
+    if oldest is not some((_, earliest)) or time < earliest { oldest = (ticket, time) }
+  }
+
+  (oldest else fail Refusal.too_many_kept).0
+}
+
+fn Desk.call_count(self, source: u64) -> Int { @calls.count((_, call) => call.source == source) }
+
+// When a delivered result finished. With an `owner`, only that address's results count.
+spec fn Desk.finish_if_delivered(self, ticket: Str, owner: u64?) -> MonotonicTime? {
+  call = try @calls.get(ticket)
+  if call.is_delivered and (owner is none or owner == call.source) {
+    call.finished_at
+  } else {
+    none
+  }
+}
+
+spec fn Desk.is_oldest_delivered(self, ticket: Str, owner: u64?) -> Bool {
+  @finish_if_delivered(ticket, owner) is some(time) and every other: Text {
+    if @finish_if_delivered(other, owner) is some(other_time) { time <= other_time }
+  }
 }
 
 // Returns how many calculations the scan would do for just this query and the address's running
@@ -263,6 +348,14 @@ pub fn Desk.publish(edit self, edit tx: Tx, riders: [Rider], now: MonotonicTime)
         and any rider in riders { rider.ticket == ticket and identical(rider.lap, lap.value) }
     } else {
       identical(@calls.get(ticket), (old @calls).get(ticket))
+    }
+  }
+
+  // Nothing else about a call changes, such as who is watching it or whether it's delivered.
+  claim identical(@dropped, old @dropped) and every ticket: Text {
+    if @calls.get(ticket) is some(call) {
+      (old @calls).get(ticket) is some(before)
+        and identical(call, Call { ..before, lap: call.lap, finished_at: call.finished_at })
     }
   }
 

@@ -35,7 +35,7 @@ test "256 calls may be running, half of them from one address" {
   desk.submit_many(1, 1)
 }
 
-test "a full desk refuses new calls, and drops no result until its hour is over" {
+test "a full desk refuses new calls, and drops no undelivered result until its hour is over" {
   set_time_limit(120s)
   var desk = empty_desk(), tx = Tx.for_test()
   now = Clock.monotonic()
@@ -117,4 +117,56 @@ test "a dropped result is kept for those who were watching it, until the last of
   expect desk.watched_call("1-0")?.is_finished() == true
   desk.end_watch("1-0")
   expect desk.watched_call("1-0") is none
+}
+
+// Gives an address its 2048 results, which finish 128 at a time, a second apart.
+fn Desk.fill(edit self, source: u64, start: MonotonicTime) {
+  for round in 0..16 {
+    @submit_many(source, 128)
+    @finish_arrivals(start + 1s * round)
+  }
+}
+
+// Makes a call, and returns the tickets that went.
+fn Desk.dropped_by(edit self, ticket: Str, source: u64) -> List<Text> {
+  before = @calls.keys()
+  @submit_one(ticket, source, "jets bins 1 from 0 to 1")
+  before.filter(kept => not @calls.has(kept))
+}
+
+test "the oldest delivered result gives way: a full address's own, or else anyone's" {
+  set_time_limit(120s)
+  var desk = empty_desk()
+  now = Clock.monotonic()
+  desk.fill(1, now + 1m)
+  desk.fill(2, now)
+
+  // They're delivered in another order than they finished in.
+  for ticket in ["1-900", "2-900", "1-300", "2-300", "1-600", "2-600"] {
+    desk.mark_delivered(ticket)
+  }
+
+  expect desk.dropped_by("a", 1) == ["1-300"]
+  expect desk.dropped_by("b", 3) == ["2-300"]
+  expect desk.dropped_by("c", 1) == ["1-600"]
+  expect desk.dropped_by("d", 1) == ["1-900"]
+  expect desk.dropped_by("e", 1) fails :too_many_kept
+  expect desk.dropped_by("f", 2) == ["2-600"]
+  expect desk.dropped_by("g", 3) == ["2-900"]
+  expect desk.dropped_by("h", 3) fails :too_many_kept
+}
+
+test "a call that's over the budget drops nothing, and is told first if there's no place for it" {
+  set_time_limit(120s)
+  var desk = empty_desk()
+  desk.fill(1, Clock.monotonic())
+  for i in 1..=7 {
+    desk.mark_delivered("1-{i}")
+    desk.submit_one("{i}", 1, heavy(i))
+  }
+
+  expect desk.submit_one("8", 1, heavy(8)) fails :too_many_kept
+  desk.mark_delivered("1-8")
+  expect desk.submit_one("8", 1, heavy(8)) fails :over_budget
+  expect desk.dropped_by("light", 1) == ["1-8"]
 }

@@ -33,6 +33,8 @@ pub const options: listener.Options = listener.Options {
 }
 
 pub fn handle_connection(edit connection: listener.Connection) {
+  claim never uses desk.Desk.mark_delivered except [watch]
+
   loop {
     connection.mark_idle()
     line = connection.read_line(max_line_size).utf8_lossy()
@@ -109,8 +111,20 @@ fn end_watch(ticket: Str) {
 // Sends a call's pictures, and then its result. A reader that hasn't received the last picture
 // skips the next, so none pile up.
 fn watch(edit connection: listener.Connection, watcher: Watcher) {
-  // However slow the reader is, this changes nothing that the scan or another reader sees.
-  claim never uses shared_state.change
+  // However slow the reader is, all that this changes is whether its result has been delivered.
+  claim never uses shared_state.change except [mark_delivered]
+
+  // A result is delivered when it has been sent and the reader's machine has it, and only then.
+  claim before mark_delivered(delivered) {
+    delivered == watcher.ticket
+      and replies.final_result called
+      and after replies.final_result returned text {
+        listener.Connection.send(_, text) returned _
+          and after listener.Connection.send returned _ { wait_until_received returned true }
+      }
+  }
+
+  claim after wait_until_received returned true { mark_delivered called }
 
   // Unless the connection ends or the call is gone, it only stops when it has sent the result.
   claim if succeeds {
@@ -143,7 +157,8 @@ fn watch(edit connection: listener.Connection, watcher: Watcher) {
     if call.lap is some(lap) and lap.tally.seen() > last_seen {
       if lap.is_finished() {
         connection.send(replies.final_result(lap.value))
-        return wait_until_received(edit connection)
+        if wait_until_received(edit connection) { mark_delivered(ticket) }
+        return
       }
 
       if not is_behind(connection) {
@@ -163,20 +178,28 @@ fn watch(edit connection: listener.Connection, watcher: Watcher) {
   }
 }
 
-// Waits until the reader's machine has all that was sent, or a shutdown begins.
-fn wait_until_received(edit connection: listener.Connection) {
+// Waits until the reader's machine has all that was sent. Returns false if a shutdown begins first.
+fn wait_until_received(edit connection: listener.Connection) -> Bool {
+  claim before is_behind(_) { listener.Connection.flush returned _ }
   claim if succeeds {
-    last Net.unacked_bytes returned 0 or listener.is_draining returned true
+    if result {
+      last is_behind returned false and last Net.unacked_bytes returned 0
+    } else {
+      listener.is_draining returned true
+    }
   }
 
   connection.flush()
 
   // Nothing announces that, so this polls, and quickly at first for a prompt reader's sake.
   var interval = 1ms
-  while is_behind(connection) and not listener.is_draining() {
+  while is_behind(connection) {
+    if listener.is_draining() { return false }
     if tasks.sleep(interval) is not :woke { fail listener.EndReason.aborted }
     interval = min(interval * 2, picture_interval)
   }
+
+  true
 }
 
 // Returns whether the reader's machine has yet to receive something, and fails if it never will.
@@ -184,8 +207,14 @@ fn is_behind(connection: listener.Connection) -> Bool {
   // Nobody goes on waiting for a reader that has hung up.
   claim if succeeds { last Net.peek returned state and state is not :broken }
 
+  // This comes first, since a connection that's reset may no longer report what was lost.
+  unacked = Net.unacked_bytes(connection.socket)
   if Net.peek(connection.socket) is :broken { fail listener.EndReason.aborted }
-  Net.unacked_bytes(connection.socket) > 0
+  unacked > 0
+}
+
+fn mark_delivered(ticket: Str) {
+  shared_state.change(Shared, (state, _) => state.mark_delivered(ticket))
 }
 
 fn find_call(ticket: Str) -> Call? {
