@@ -1,24 +1,26 @@
-// Checks that the built server lets go of stalled readers that hang up.
+// Checks that the built server lets go of stalled readers that hang up, and keeps their results.
 import io
 import net
 import settings
 import sockets { Sockets }
 import tasks
-import ./harness { with_server }
+import ./harness { call_and_read, fetch, with_server }
 
 const reader_count = 20
 
 fn main() {
   port = settings.port("PORT") else panic("PORT isn't set")
+  with_server(port, ["--events", "100000"], process => {
+    stalled_readers_are_let_go(port, process)
+    their_results_are_not_delivered(port)
+  })
 
-  // They hang up after their laps have ended, and then before.
-  for min_lap in ["0s", "100s"] {
-    with_server(
-      port,
-      ["--events", "100000", "--min-lap", min_lap],
-      process => stalled_readers_are_let_go(port, process),
-    )
-  }
+  // These hang up before their laps end.
+  with_server(
+    port,
+    ["--events", "100000", "--min-lap", "100s"],
+    process => stalled_readers_are_let_go(port, process),
+  )
 }
 
 fn stalled_readers_are_let_go(port: net.Port, process: Int) {
@@ -34,6 +36,17 @@ fn stalled_readers_are_let_go(port: net.Port, process: Int) {
     if Clock.monotonic() - hung_up_at > 70s { panic("the server still holds their connections") }
     _ = tasks.sleep(100ms)
   }
+}
+
+// Their results are the oldest, so one of them would give way first if it counted as delivered.
+fn their_results_are_not_delivered(port: net.Port) {
+  first_delivered = call_and_read(net.connect("127.0.0.1", port))
+  _ = tasks.map_index(
+    2048 - reader_count,
+    max_tasks: 100,
+    _ => call_and_read(net.connect("127.0.0.1", port)),
+  )
+  if fetch(port, first_delivered) { panic("a result gave way that no reader had received") }
 }
 
 // Makes a call whose result is more than the reader's machine can take in.

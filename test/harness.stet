@@ -3,6 +3,8 @@ import exec
 import net
 import sockets { Sockets }
 
+pub const light_call = "histogram met bins 10 from 0 to 100"
+
 // `check` is given the server's process id.
 pub fn with_server<E>(
   port: net.Port,
@@ -32,6 +34,33 @@ pub fn connect_from(address: net.Host, port: net.Port) -> net.Conn? {
 
 // Returns one of this machine's addresses. Each number from 1 to 254 has its own.
 pub fn address(number: Int) -> net.Host { net.any_host("127.0.0.{number}") }
+
+// Reads a call's first line, and returns its ticket.
+pub fn read_ticket(client: net.Conn) -> Text {
+  var line = List<u8>()
+  while not line.ends_with("\n") {
+    if Net.read(client, edit line, 1) is not :ok(_) { panic("the server ended") }
+  }
+
+  reply = line.utf8_lossy()
+  reply.trim().strip_prefix("ticket ") else panic("a call was refused: {reply}")
+}
+
+// Makes a light call and reads its result, and returns its ticket.
+pub fn call_and_read(client: net.Conn) -> Text {
+  client.add("{light_call}\n".bytes)
+  ticket = read_ticket(client)
+  _ = read_result(client)
+  ticket
+}
+
+// Fetches a finished call's result, and returns false if it's gone.
+pub fn fetch(port: net.Port, ticket: Str, from: net.Host = "127.0.0.1") -> Bool {
+  reply = first_line(send(port, "watch {ticket}", from))
+  if reply == "error ticket: there's no such call" { return false }
+  if not reply.starts_with("final ") { panic("a watch got {reply}") }
+  true
+}
 
 pub fn first_line(client: net.Conn) -> Text {
   "{(client.next() else panic("the server ended")).utf8_lossy().lines()[0]}"

@@ -1,0 +1,84 @@
+// Checks which results the built server keeps when it's full, with real readers.
+import net
+import settings
+import tasks
+import ./harness {
+  address, call_and_read, connect_from, fetch, first_line, light_call, read_result, read_ticket,
+  send, with_server,
+}
+
+const too_many_kept = "error busy: too many results are being kept, so forget those that you have"
+
+fn main() {
+  port = settings.port("PORT") else panic("PORT isn't set")
+  with_server(port, ["--events", "1000"], _ => a_script_can_go_on_calling(port))
+  with_server(port, ["--events", "1000"], _ => two_scripts_shut_nobody_out(port))
+  with_server(port, ["--events", "1000", "--min-lap", "1s"], _ => {
+    tickets = List.filled_by(16, _ => abandon_calls(port)).flat_map(round => round)
+    only_a_delivered_result_gives_way(port, tickets)
+    watchers_get_a_result_that_gives_way(port)
+    if not fetch(port, tickets[0]) { panic("a result went that nobody had received") }
+  })
+}
+
+// Makes calls in turn on one connection, reads each, and returns their tickets.
+fn run_script(port: net.Port, from: net.Host, call_count: Int) -> List<Text> {
+  client = connect_from(from, port) else panic("can't connect")
+  List.filled_by(call_count, _ => call_and_read(client))
+}
+
+fn a_script_can_go_on_calling(port: net.Port) {
+  tickets = run_script(port, address(1), 2500)
+  if fetch(port, tickets[451]) or not fetch(port, tickets[452]) {
+    panic("the last 2048 results aren't the ones that were kept")
+  }
+}
+
+fn two_scripts_shut_nobody_out(port: net.Port) {
+  first = run_script(port, address(1), 2048)
+  second = run_script(port, address(2), 2048)
+  _ = run_script(port, address(3), 1)
+  if fetch(port, first[0]) or not fetch(port, first[1]) or not fetch(port, second[0]) {
+    panic("the oldest result isn't the one that went")
+  }
+}
+
+// Makes 128 calls, hangs up on each, and returns their tickets once their laps have ended.
+fn abandon_calls(port: net.Port) -> List<Text> {
+  tickets = List.filled_by(128, _ => read_ticket(send(port, light_call)))
+  loop {
+    _ = tasks.sleep(100ms)
+    if first_line(send(port, "status")).contains(" aboard=0 ") { return tickets }
+  }
+}
+
+fn only_a_delivered_result_gives_way(port: net.Port, tickets: [Text]) {
+  if first_line(send(port, light_call)) != too_many_kept { panic("a 2049th call was let in") }
+
+  // The server answers the second command once it knows that the result has arrived.
+  reader = send(port, "watch {tickets[99]}", from: address(2))
+  _ = read_result(reader)
+  reader.add("status\n".bytes)
+  _ = first_line(reader)
+
+  _ = run_script(port, address(1), 1)
+  if fetch(port, tickets[99]) { panic("the delivered result didn't give way") }
+}
+
+// The address's only delivered result will be the one that they're watching, and each needs a place
+// as soon as it has that.
+fn watchers_get_a_result_that_gives_way(port: net.Port) {
+  _ = tasks.sleep(500ms)  // The last result's acknowledgment may still be on its way.
+  ticket = read_ticket(send(port, light_call))
+  watchers = List.filled_by(20, _ => send(port, "watch {ticket}\n{light_call}"))
+  for watcher in watchers {
+    var received = List<u8>()
+    while not received.contains("\nend\n") {
+      if received.contains("error ticket") { panic("a watcher lost its result") }
+      received.extend(watcher.next() else panic("the server ended"))
+    }
+  }
+
+  _ = tasks.sleep(500ms)
+  if fetch(port, ticket) { panic("the watched result didn't give way") }
+}
