@@ -170,3 +170,72 @@ test "a call that's over the budget drops nothing, and is told first if there's 
   expect desk.submit_one("8", 1, heavy(8)) fails :over_budget
   expect desk.dropped_by("light", 1) == ["1-8"]
 }
+
+test "a result that gives way acts as forgotten, except to those who were watching it" {
+  set_time_limit(120s)
+  var desk = empty_desk(), tx = Tx.for_test()
+  desk.fill(1, Clock.monotonic())
+  expect desk.start_watch("1-0")
+  desk.mark_delivered("1-0")
+  expect desk.dropped_by("new", 1) == ["1-0"]
+
+  expect not desk.start_watch("1-0") and not desk.forget(edit tx, "1-0")
+  expect desk.watched_call("1-0")?.is_finished() == true
+}
+
+type Formula = Int where 1 <= it <= 12
+type SineCount = Int where 230 <= it <= 250
+
+type Step =
+  | call(is_other_address: Bool, Formula, SineCount)
+  | burst(Formula)
+  | forget_oldest
+  | finish
+
+type Steps = List<Step> where it.size <= 16
+data Running { ticket: Text, source: u64, formula: Int, sine_count: Int }
+
+// Each formula needs its number, a sum and its longest run of sines, and all of them need `event`.
+fn needed_by(calls: [Running]) -> Int {
+  var longest = Map<Int, Int>()
+  for call in calls {
+    longest[call.formula] = max(longest.get(call.formula) else 0, call.sine_count)
+  }
+
+  1 + longest.values().sum(sine_count => 2 + sine_count)
+}
+
+test "a call is refused just when its address would need over 2000 calculations" (steps: Steps) {
+  var desk = empty_desk(), tx = Tx.for_test(), running = List<Running>()
+  for index, step in steps {
+    var calls = List<Running>()
+    match step {
+      :call(is_other_address, formula, sine_count) => calls.push(Running {
+        ticket: "{index}",
+        source: if is_other_address { 2 } else { 1 },
+        formula,
+        sine_count,
+      })
+      :burst(first) => for formula in first..first + 7 {
+        calls.push(Running { ticket: "{index}-{formula}", source: 1, formula, sine_count: 250 })
+      }
+      :forget_oldest => if not running.is_empty() {
+        expect desk.forget(edit tx, running.remove(0).ticket)
+      }
+      :finish => {
+        desk.finish_arrivals(Clock.monotonic())
+        running.clear()
+      }
+    }
+
+    for call in calls {
+      text = heavy(call.formula, call.sine_count)
+      if needed_by(running.filter(other => other.source == call.source) + [call]) > 2000 {
+        expect desk.submit_one(call.ticket, call.source, text) fails :over_budget
+      } else {
+        desk.submit_one(call.ticket, call.source, text)
+        running.push(call)
+      }
+    }
+  }
+}
