@@ -186,6 +186,7 @@ pub fn Desk.submit(
   claim if succeeds {
     @calls.get(ticket) is some(call)
       and call.source == source
+      and identical(call.query, query)
       and not call.is_delivered
       and call.lap is none
       and call.finished_at is none
@@ -272,9 +273,9 @@ spec fn Desk.is_oldest_delivered(self, ticket: Str, owner: u64?) -> Bool {
 fn Desk.calculations_with(self, source: u64, query: Query) -> Size {
   var plan = Plan.new()
   plan.add(query)
-  @calls.each((_, call) => if call.source == source and not call.is_finished() {
-    plan.add(call.query.value)
-  })
+  for ticket in @calls.keys_where((_, call) => call.source == source and not call.is_finished()) {
+    plan.add(@calls.at(ticket).query.value)
+  }
 
   plan.calculation_count()
 }

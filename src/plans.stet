@@ -44,6 +44,7 @@ pub spec fn Plan.queries(self) -> [Query] { @questions.map(question => question.
 pub fn Plan.new() -> Plan { Plan {} }
 
 pub fn Plan.add(edit self, query: Query) {
+  claim never panics
   claim identical(@queries(), (old self).queries() + [query])
 
   nodes = @graph.include(query.graph)
