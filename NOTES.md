@@ -27,11 +27,13 @@ None.
   that there's no such call.
 - `status` is as of the scan's last stretch, so with `--min-lap` it can be a hundredth of a lap behind.
 - Anyone who has a ticket may watch or forget its call.
-- A result is delivered once some reader's machine has received all of it, by `histogram` or `watch`.
-- If a caller's address has its 2048 calls, its oldest delivered result gives way to the new call.
-  Otherwise, if the server has its 4096, the oldest of any address does. The oldest is the one that
-  finished first, and its ticket then acts as a forgotten one. With no such result, the call is
-  refused. A refused call drops nothing.
+- A result counts as delivered when the server sees that it has been acknowledged, which can be a
+  fraction of a second after it arrived, but is before that connection's next command. If the reader
+  resets its connection first, the result counts as not delivered.
+- The oldest result is the one that finished first, and either will do in a tie. A result belongs to
+  the address that made the call, whoever read it.
+- A refused call makes no result give way.
+- A reader that's already watching a call also gets its result if that expires meanwhile.
 - An address's calculations are counted as `status` would count them with only its running calls
   aboard. A call that's over that budget and over another limit gets the other limit's error.
 - When a reader hangs up before it has its result, the server lets go of the connection.
