@@ -8,8 +8,8 @@ None.
 
 1. My finished call has seen every event exactly once, wherever it boarded, and it takes one lap.
 2. My bins, underflow, overflow and undefined values add up to my selected entries, in every picture.
-3. My table starts with all the events, never grows from one condition to the next, and ends with my
-   selected entries.
+3. My table starts with all the events, and never grows from one condition to the next. Without
+   `each`, it ends with my selected entries.
 4. My answer is the same whoever else is aboard.
 5. A calculation that several calls need is done once for each event.
 6. A slow reader holds up nobody, and still gets its final result.
@@ -17,6 +17,9 @@ None.
 8. A reader that's already watching a call gets its result, even if another reader has had it and its
    place is needed.
 9. One address's running calls never need more than 2000 calculations, even when they arrive at once.
+10. My pick has exactly those members of its sources that meet my condition, each once, however many
+    particles the event has.
+11. With `each`, every member of every surviving event is entered exactly once.
 
 ## Other rules
 
@@ -42,6 +45,12 @@ None.
   for connections, so about 95 of those calls fit in 1G.
 - `false and undefined` is false, and `true or undefined` is true. Anything else that uses an
   undefined value is undefined.
+- A `sum` adds its terms in the members' order, as `+` would.
+- Members whose `by` is undefined go by falling pt among themselves.
+- A pick is drawn from pairs if any one of its sources is.
+- The words of a call itself, such as `histogram`, `of` and `bins`, already mean something, so a pick
+  can't be called `of`, `bin` or `pair`.
+- A pick is calculated and counted even if nothing uses it.
 - `delta_phi` is from 0 to pi. Photons and jets have no charge.
 - A histogram's edges have to be within 1e15 of 0, and a formula may be nested 255 deep.
 - A bin has just the values that `EDGE <= x < NEXT_EDGE` selects, if the range's ends can be written
