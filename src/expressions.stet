@@ -2,7 +2,7 @@
 import math
 import scan { Scanner }
 import ./events { Kind }
-import ./formulas { Binary, Graph, Node, Slot, Unary }
+import ./formulas { Binary, Graph, Node, Reduction, Slot, Unary }
 import ./physics { Group, Property, Separation }
 
 const max_nesting = 256
@@ -10,14 +10,20 @@ const digits = ascii_set("0123456789")
 const number_bytes = ascii_set("0123456789.")
 pub const word_bytes = ascii_set_where(c => c is 'a'..='z' | 'A'..='Z' | '0'..='9' | '_')
 
+// A name that stands for each member of a list in turn.
+pub data Binding { name: Text, list: Node }
+
+// What a formula may name, besides the built-in names. `term` is set inside a `sum` or an `any`.
+pub data Names { term: Binding? = none }
+
 // Parses a formula that gives a number.
-pub fn parse_quantity(edit input: Scanner, edit graph: Graph) -> Node {
-  parse_either(edit input, edit graph).number(input)
+pub fn parse_quantity(edit input: Scanner, edit graph: Graph, names: Names) -> Node {
+  parse_either(edit input, edit graph, names).number(input)
 }
 
 // Parses a formula that is true or false.
-pub fn parse_condition(edit input: Scanner, edit graph: Graph) -> Node {
-  parse_either(edit input, edit graph).truth(input)
+pub fn parse_condition(edit input: Scanner, edit graph: Graph, names: Names) -> Node {
+  parse_either(edit input, edit graph, names).truth(input)
 }
 
 // Parses a number that has no sign, such as 91.2 or 1e-3.
@@ -71,34 +77,37 @@ fn Term.mismatch(self, input: Scanner, expected: Str) -> scan.ParseError {
 
 // Each of these functions parses operators that bind more tightly than the last one's.
 
-fn parse_either(edit input: Scanner, edit graph: Graph) -> Term {
-  var term = parse_both(edit input, edit graph)
+fn parse_either(edit input: Scanner, edit graph: Graph, names: Names) -> Term {
+  var term = parse_both(edit input, edit graph, names)
   while input.eat_keyword("or", word_bytes) {
     left = term.truth(input)
-    right = parse_both(edit input, edit graph).truth(input)
-    term.value = :truth(graph.add(:binary(:either, left, right)))
+    right = parse_both(edit input, edit graph, names).truth(input)
+    term.value = :truth(graph.combine(:either, left, right))
   }
 
   term
 }
 
-fn parse_both(edit input: Scanner, edit graph: Graph) -> Term {
-  var term = parse_not(edit input, edit graph)
+fn parse_both(edit input: Scanner, edit graph: Graph, names: Names) -> Term {
+  var term = parse_not(edit input, edit graph, names)
   while input.eat_keyword("and", word_bytes) {
     left = term.truth(input)
-    right = parse_not(edit input, edit graph).truth(input)
-    term.value = :truth(graph.add(:binary(:both, left, right)))
+    right = parse_not(edit input, edit graph, names).truth(input)
+    term.value = :truth(graph.combine(:both, left, right))
   }
 
   term
 }
 
-fn parse_not(edit input: Scanner, edit graph: Graph) -> Term {
+fn parse_not(edit input: Scanner, edit graph: Graph, names: Names) -> Term {
   max_depth max_nesting
 
   start = next_offset(edit input)
-  if not input.eat_keyword("not", word_bytes) { return parse_comparison(edit input, edit graph) }
-  operand = parse_not(edit input, edit graph).truth(input)
+  if not input.eat_keyword("not", word_bytes) {
+    return parse_comparison(edit input, edit graph, names)
+  }
+
+  operand = parse_not(edit input, edit graph, names).truth(input)
   Term { start, value: :truth(graph.add(:unary(:invert, operand))) }
 }
 
@@ -122,31 +131,31 @@ fn eat_comparison(edit input: Scanner) -> Comparison? {
 
 fn Comparison.of(self, edit graph: Graph, left: Node, right: Node) -> Node {
   match self {
-    :at_most => graph.add(:binary(:at_most, left, right))
-    :less => graph.add(:binary(:less, left, right))
-    :at_least => graph.add(:binary(:at_most, right, left))
-    :greater => graph.add(:binary(:less, right, left))
-    :equal => graph.add(:binary(:equal, left, right))
-    :unequal => graph.add(:unary(:invert, graph.add(:binary(:equal, left, right))))
+    :at_most => graph.combine(:at_most, left, right)
+    :less => graph.combine(:less, left, right)
+    :at_least => graph.combine(:at_most, right, left)
+    :greater => graph.combine(:less, right, left)
+    :equal => graph.combine(:equal, left, right)
+    :unequal => graph.add(:unary(:invert, graph.combine(:equal, left, right)))
   }
 }
 
 // Comparisons chain, so `a < b < c` means `a < b and b < c`.
-fn parse_comparison(edit input: Scanner, edit graph: Graph) -> Term {
-  first = parse_sum(edit input, edit graph)
+fn parse_comparison(edit input: Scanner, edit graph: Graph, names: Names) -> Term {
+  first = parse_sum(edit input, edit graph, names)
   var previous = first, chain: Node? = none
   while eat_comparison(edit input) is some(comparison) {
     left = previous.number(input)
-    previous = parse_sum(edit input, edit graph)
+    previous = parse_sum(edit input, edit graph, names)
     link = comparison.of(edit graph, left, previous.number(input))
-    chain = if chain is some(earlier) { graph.add(:binary(:both, earlier, link)) } else { link }
+    chain = if chain is some(earlier) { graph.combine(:both, earlier, link) } else { link }
   }
 
   Term { start: first.start, value: :truth(chain else return first) }
 }
 
-fn parse_sum(edit input: Scanner, edit graph: Graph) -> Term {
-  var term = parse_product(edit input, edit graph)
+fn parse_sum(edit input: Scanner, edit graph: Graph, names: Names) -> Term {
+  var term = parse_product(edit input, edit graph, names)
   loop {
     op: Binary = if input.eat_token("+") {
       :add
@@ -156,16 +165,16 @@ fn parse_sum(edit input: Scanner, edit graph: Graph) -> Term {
       return term
     }
 
-    right = parse_product(edit input, edit graph)
+    right = parse_product(edit input, edit graph, names)
     term.value = match term.value {
       :particles(group) if op is :add => :particles(group + right.particles(input))
-      else => :number(graph.add(:binary(op, term.number(input), right.number(input))))
+      else => :number(graph.combine(op, term.number(input), right.number(input)))
     }
   }
 }
 
-fn parse_product(edit input: Scanner, edit graph: Graph) -> Term {
-  var term = parse_signed(edit input, edit graph)
+fn parse_product(edit input: Scanner, edit graph: Graph, names: Names) -> Term {
+  var term = parse_signed(edit input, edit graph, names)
   loop {
     op: Binary = if input.eat_token("*") {
       :multiply
@@ -175,27 +184,27 @@ fn parse_product(edit input: Scanner, edit graph: Graph) -> Term {
       return term
     }
 
-    right = parse_signed(edit input, edit graph)
-    term.value = :number(graph.add(:binary(op, term.number(input), right.number(input))))
+    right = parse_signed(edit input, edit graph, names)
+    term.value = :number(graph.combine(op, term.number(input), right.number(input)))
   }
 }
 
-fn parse_signed(edit input: Scanner, edit graph: Graph) -> Term {
+fn parse_signed(edit input: Scanner, edit graph: Graph, names: Names) -> Term {
   max_depth max_nesting
 
   start = next_offset(edit input)
   if not input.eat("-") {
-    return Term { start, value: parse_atom(edit input, edit graph) }
+    return Term { start, value: parse_atom(edit input, edit graph, names) }
   }
 
-  operand = parse_signed(edit input, edit graph).number(input)
+  operand = parse_signed(edit input, edit graph, names).number(input)
   Term { start, value: :number(graph.add(:unary(:negate, operand))) }
 }
 
-fn parse_atom(edit input: Scanner, edit graph: Graph) -> Value {
+fn parse_atom(edit input: Scanner, edit graph: Graph, names: Names) -> Value {
   start = input.offset()
   if input.eat("(") {
-    inner = parse_either(edit input, edit graph)
+    inner = parse_either(edit input, edit graph, names)
     input.expect_token(")")
     return inner.value
   }
@@ -207,14 +216,53 @@ fn parse_atom(edit input: Scanner, edit graph: Graph) -> Value {
   name = input.eat_while(word_bytes)
   if name.is_empty() { fail input.error("expected a number, a name or (") }
   if not input.eat_token("(") {
-    return named_value(edit graph, name) else fail input.error_at(start, "unknown name {name}")
+    return named_value(edit graph, names, name) else fail input.error_at(start, why_unknown(name))
+  }
+
+  if Reduction.from_name(name) is some(reduction) {
+    if names.term is not none {
+      fail input.error_at(start, "{name} can't be inside another sum or any")
+    }
+
+    return parse_reduction(edit input, edit graph, names, reduction)
   }
 
   function = named_function(name) else fail input.error_at(start, "unknown function {name}")
-  :number(parse_arguments(edit input, edit graph, function))
+  :number(parse_arguments(edit input, edit graph, names, function))
 }
 
-fn named_value(edit graph: Graph, name: Str) -> Value? {
+// Parses from after the opening parenthesis of a `sum` or an `any` to after its closing one.
+fn parse_reduction(
+  edit input: Scanner,
+  edit graph: Graph,
+  names: Names,
+  reduction: Reduction,
+) -> Value {
+  term = parse_binding(edit input, edit graph)
+  body = parse_either(edit input, edit graph, Names { ..names, term })
+  node = if reduction is :any { body.truth(input) } else { body.number(input) }
+  input.expect_token(")")
+  total = graph.add(:reduce(reduction, term.list, graph.widen(node, :per_member(term.list))))
+  if reduction is :any { :truth(total) } else { :number(total) }
+}
+
+// Parses a name such as `jet`, and the colon after it.
+fn parse_binding(edit input: Scanner, edit graph: Graph) -> Binding {
+  start = next_offset(edit input)
+  name = input.eat_while(word_bytes)
+  kind =
+    Kind.from_name(name) else fail input.error_at(start, "expected muon, electron, photon or jet")
+  input.expect_token(":")
+  Binding { name, list: graph.add(:list(:kind(kind))) }
+}
+
+fn why_unknown(name: Str) -> Text {
+  if Kind.from_name(name) is none { return "unknown name {name}" }
+  "{name} doesn't stand for a member here"
+}
+
+fn named_value(edit graph: Graph, names: Names, name: Str) -> Value? {
+  if names.term is some(term) and term.name == name { return :particles([:member(term.list)]) }
   match name {
     "event" => return :number(graph.add(:input(:number)))
     "met" => return :number(physics.missing_pt(edit graph))
@@ -226,7 +274,7 @@ fn named_value(edit graph: Graph, name: Str) -> Value? {
     suffix = name.strip_prefix(kind.name) else continue
     if suffix == "s" { return :number(graph.add(:input(:count(kind)))) }
     if suffix.to_int() is some(place) and place >= 1 {
-      return :particles([Slot { kind, rank: place - 1 }])
+      return :particles([:slot(Slot { kind, rank: place - 1 })])
     }
   }
 
@@ -246,19 +294,24 @@ fn named_function(name: Str) -> Function? {
 }
 
 // Parses from after a function's opening parenthesis to after its closing one.
-fn parse_arguments(edit input: Scanner, edit graph: Graph, function: Function) -> Node {
-  first = parse_either(edit input, edit graph)
+fn parse_arguments(
+  edit input: Scanner,
+  edit graph: Graph,
+  names: Names,
+  function: Function,
+) -> Node {
+  first = parse_either(edit input, edit graph, names)
   node = match function {
     :unary(op) => graph.add(:unary(op, first.number(input)))
     :property(property) => property.of(edit graph, first.particles(input))
     :binary(op) => {
       input.expect_token(",")
-      second = parse_either(edit input, edit graph)
-      graph.add(:binary(op, first.number(input), second.number(input)))
+      second = parse_either(edit input, edit graph, names)
+      graph.combine(op, first.number(input), second.number(input))
     }
     :separation(separation) => {
       input.expect_token(",")
-      second = parse_either(edit input, edit graph)
+      second = parse_either(edit input, edit graph, names)
       separation.between(edit graph, first.particles(input), second.particles(input))
     }
   }

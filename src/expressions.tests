@@ -3,10 +3,10 @@ import ./events
 // Returns a formula's value for event 7, in which a truth is 1 or 0.
 fn value_of(text: Str) -> F64 {
   var input = scan.new(text), graph = Graph.new()
-  term = parse_either(edit input, edit graph)
+  term = parse_either(edit input, edit graph, Names {})
   input.expect_end()
   node = if term.value is :truth(truth) { truth } else { term.number(input) }
-  graph.evaluate([events.generate(1, 7)])[node][0]
+  graph.evaluate([events.generate(1, 7)])[node].values()[0]
 }
 
 fn error_in(text: Str) -> Text {
@@ -43,11 +43,47 @@ test "a particle's mass equals the number that's written for its kind, wherever 
   var graph = Graph.new()
   var has_mass = scan.new("mass({kind}{place}) == {mass}")
   var is_present = scan.new("{kind}s >= {place}")
-  nodes = [parse_condition(edit has_mass, edit graph), parse_condition(edit is_present, edit graph)]
+  nodes = [
+    parse_condition(edit has_mass, edit graph, Names {}),
+    parse_condition(edit is_present, edit graph, Names {}),
+  ]
   columns = graph.evaluate(List.filled_by(1000, number => events.generate(1, number)))
-  for row, value in columns[nodes[0]] {
-    expect if columns[nodes[1]][row] == 1.0 { value == 1.0 } else { value.is_nan() }
+  for row, value in columns[nodes[0]].values() {
+    expect if columns[nodes[1]].values()[row] == 1.0 { value == 1.0 } else { value.is_nan() }
   }
+}
+
+// Expects a condition to be true in each of 500 events.
+fn holds_always(condition: Str) -> Bool {
+  var input = scan.new(condition), graph = Graph.new()
+  node = parse_condition(edit input, edit graph, Names {})
+  input.expect_end()
+  batch = List.filled_by(500, number => events.generate(1, number))
+  graph.evaluate(batch)[node].values().all(value => value == 1.0)
+}
+
+test "a sum has a term for each member, and with no members it's 0 and `any` is false" {
+  expect holds_always("sum({each("jet: 2) == 2 * jets", "muon : event) == muons * event")}")
+  expect holds_always("jets != 3 or sum(jet: pt(jet)) == pt(jet1) + pt(jet2) + pt(jet3)")
+  expect holds_always("jets > 0 or sum(jet: 1 / 0) == 0 and not any(jet: 1 < 2)")
+  expect holds_always("jets < 2 or any(jet: mass(jet + jet1) == mass(jet1 + jet2))")
+  expect holds_always("not any(muon: mass(muon) != 0.10566)")
+}
+
+test "one true member settles `any`, and a sum that isn't finite is undefined" {
+  expect holds_always("jets == 0 or any(jet: 1 / (pt(jet) - pt(jet1)) < 0 or jets == 1)")
+  expect value_of("sum(muon: 1) + sum(electron: 1)") == 2.0
+  expect value_of("sum(muon: 1e308) + sum(electron: 1e308)").is_nan()
+}
+
+test "a name stands for a member only inside its own sum or any, which can't be nested" {
+  expect error_in("pt(jet)") == "4: jet doesn't stand for a member here"
+  expect error_in("sum(jet: 1) + pt(jet)") == "18: jet doesn't stand for a member here"
+  expect error_in("sum(jet: pt(muon))") == "13: muon doesn't stand for a member here"
+  expect error_in("sum(jet: sum(muon: 1))") == "10: sum can't be inside another sum or any"
+  expect error_in("sum({each("jets", "jet1", "")}: 1)").starts_with("5: expected muon, electron")
+  expect error_in("sum(jet: jet)") == "10: expected a number, but this is a particle"
+  expect error_in("any(jet: 1)") == "10: expected a condition, but this is a number"
 }
 
 test "an error says what is wrong, and in which column" {

@@ -1,18 +1,21 @@
 // A graph of calculations on an event, in which each appears once however many formulas use it.
 //
-// Every value is a float. A truth is 1 or 0, and NaN stands for an undefined value of either sort.
+// A calculation gives a list of members, such as the event's jets, or a value, which may be one for
+// each of a list's members. Every value is a float. A truth is 1 or 0, and NaN stands for an
+// undefined value of either sort.
 must only panic explicitly
 
 part proofs/formulas
 
+import ./columns { Column, Groups }
 import ./events { Event, Kind }
+import ./members { Component, Field, Member }
 
 // The position of a calculation in its Graph.
 pub type Node = Size
 
 // One particle of an event, such as its second muon, whose rank is 1.
 pub data Slot { kind: Kind, rank: Int }
-pub type Component = energy | x | y | z | charge
 
 pub type Input =
   | number
@@ -39,15 +42,36 @@ pub table Binary | is_commutative: Bool {
   either         | true
 }
 
+// Where a list's members come from.
+pub type Listing = kind(Kind)
+
+// Makes one value of those of all a list's members.
+pub type Reduction = sum | any
+
+// `member` reads each member of a list, and `spread` gives each of them the event's value.
 pub type Calculation =
   | constant(bits: u64)
   | input(Input)
   | unary(Unary, Node)
   | binary(Binary, Node, Node)
+  | list(Listing)
+  | member(list: Node, Field)
+  | spread(list: Node, operand: Node)
+  | reduce(Reduction, list: Node, operand: Node)
 
-pub type Graph { pub readonly calculations: Set<Calculation> = Set() }
+// What a calculation gives for an event.
+pub type Shape = per_event | per_member(list: Node) | list
+
+pub type Graph {
+  pub readonly calculations: Set<Calculation> = Set(),
+  pub readonly shapes: List<Shape> = [],
+}
   // A calculation comes after those that it uses, so one pass in order evaluates them all.
   claim every node in 0..@calculations.size { @calculations.key_at(node).uses_only_first(node) }
+
+  // Its operands have the shapes that it needs.
+  claim @shapes.size == @calculations.size
+  claim every node, shape in @shapes { @calculations.key_at(node).shape(@shapes) == shape }
 
 pub fn Graph.new() -> Graph { Graph {} }
 
@@ -57,7 +81,7 @@ fn Graph.at(self, node: Node) -> Calculation { @calculations.key_at(node) }
 
 // Returns the node for a calculation, and adds one only if the graph doesn't have it yet.
 pub fn Graph.add(edit self, calculation: Calculation) -> Node {
-  require calculation.uses_only_first(@size())
+  require calculation.uses_only_first(@size()), calculation.shape(@shapes) is not none
 
   claim result < @size() and @at(result) == calculation.in_standard_order()
   claim @size()
@@ -66,8 +90,23 @@ pub fn Graph.add(edit self, calculation: Calculation) -> Node {
 
   wanted = calculation.in_standard_order()
   if @calculations.position(wanted) is some(node) { return node }
+  @shapes.push(wanted.shape(@shapes) else panic("the order of operands changed a shape"))
   @calculations.add(wanted)
   @calculations.size - 1
+}
+
+// Adds an operation on two values. If only one of them is for each member, so is the result.
+pub fn Graph.combine(edit self, op: Binary, left: Node, right: Node) -> Node {
+  shape = if @shapes[left] is :per_event { @shapes[right] } else { @shapes[left] }
+  @add(:binary(op, @widen(left, shape), @widen(right, shape)))
+}
+
+// Returns a node that has the same value, repeated as often as this shape needs.
+pub fn Graph.widen(edit self, node: Node, shape: Shape) -> Node {
+  match (@shapes[node], shape) {
+    (:per_event, :per_member(list)) => @add(:spread(list, node))
+    else => node
+  }
 }
 
 // Adds another graph's calculations, and returns the node here for each of its nodes.
@@ -98,13 +137,13 @@ pub fn Graph.include(edit self, other: Graph) -> List<Node> {
   nodes
 }
 
-// Returns a column for each node, with a value for each event.
-pub fn Graph.evaluate(self, events: [Event]) -> List<List<F64>> {
+// Returns a column for each node.
+pub fn Graph.evaluate(self, events: [Event]) -> List<Column> {
   claim result.size == @size()
-  claim every node, column in result { @has_values(node, events, column) }
+  claim every node in 0..@size() { @has_column(node, events, result) }
   claim Calculation.column.calls.size == @size()
 
-  var columns = List<List<F64>>()
+  var columns = List<Column>()
   for node in 0..@size() { columns.push(@at(node).column(events, columns)) }
 
   columns
@@ -112,11 +151,29 @@ pub fn Graph.evaluate(self, events: [Event]) -> List<List<F64>> {
 
 fn Calculation.uses_only_first(self, count: Size) -> Bool {
   match self {
-    :constant(_) | :input(_) => true
-    :unary(_, operand) => operand < count
-    :binary(_, left, right) => left < count and right < count
+    :constant(_) | :input(_) | :list(:kind(_)) => true
+    :unary(_, a) | :member(a, _) => a < count
+    :binary(_, a, b) | :spread(a, b) | :reduce(_, a, b) => a < count and b < count
   }
 }
+
+// Returns none if an operand has the wrong shape.
+fn Calculation.shape(self, shapes: [Shape]) -> Shape? {
+  require @uses_only_first(shapes.size)
+
+  match self {
+    :constant(_) | :input(_) => :per_event
+    :unary(_, a) if shapes[a].is_value() => shapes[a]
+    :binary(_, a, b) if shapes[a].is_value() and shapes[a] == shapes[b] => shapes[a]
+    :list(:kind(_)) => :list
+    :member(list, _) if shapes[list] is :list => :per_member(list)
+    :spread(list, a) if shapes[list] is :list and shapes[a] is :per_event => :per_member(list)
+    :reduce(_, list, a) if shapes[list] is :list and shapes[a] == :per_member(list) => :per_event
+    else => none
+  }
+}
+
+fn Shape.is_value(self) -> Bool { self is :per_event | :per_member(_) }
 
 // Makes `a + b` and `b + a` the same calculation.
 fn Calculation.in_standard_order(self) -> Calculation {
@@ -135,19 +192,67 @@ fn Calculation.moved_to(self, nodes: [Node]) -> Calculation {
   claim if self is :binary(op, a, b) { result == :binary(op, nodes[a], nodes[b]) }
 
   match self {
-    :constant(_) | :input(_) => self
+    :constant(_) | :input(_) | :list(:kind(_)) => self
     :unary(op, operand) => :unary(op, nodes[operand])
     :binary(op, left, right) => :binary(op, nodes[left], nodes[right])
+    :member(list, field) => :member(nodes[list], field)
+    :spread(list, operand) => :spread(nodes[list], nodes[operand])
+    :reduce(reduction, list, operand) => :reduce(reduction, nodes[list], nodes[operand])
   }
 }
 
-fn Calculation.column(self, events: [Event], columns: [List<F64>]) -> List<F64> {
+fn Calculation.column(self, events: [Event], columns: [Column]) -> Column {
   match self {
-    :constant(bits) => List.filled(events.size, F64.from_bits(bits))
-    :input(input) => events.map(event => input.read_from(event))
-    :unary(op, operand) => op.apply(columns[operand])
-    :binary(op, left, right) => op.apply(columns[left], columns[right])
+    :constant(bits) => :numbers(List.filled(events.size, F64.from_bits(bits)))
+    :input(input) => :numbers(events.map(event => input.read_from(event)))
+    :unary(op, operand) => :numbers(op.apply(columns[operand].values()))
+    :binary(op, left, right) => :numbers(op.apply(columns[left].values(), columns[right].values()))
+    :list(listing) => :list(listing.groups(events))
+    :member(list, field) => :numbers(read_each(columns[list].members(), field, events))
+    :spread(list, operand) =>
+      :numbers(gather(columns[operand].values(), columns[list].members().grouping.owners))
+    :reduce(reduction, list, operand) => {
+      values = columns[operand].values()
+      :numbers(
+        columns[list].members().grouping.spans
+          .map(span => reduction.apply(values[span.from..span.to]))
+      )
+    }
   }
+}
+
+fn Listing.groups(self, events: [Event]) -> Groups<Member> {
+  var groups = Groups<Member>()
+  for event in events {
+    groups.push(match self {
+      :kind(kind) => members.of_kind(kind, event)
+    })
+  }
+
+  groups
+}
+
+fn read_each(list: Groups<Member>, field: Field, events: [Event]) -> List<F64> {
+  List.filled_by(
+    list.items.size,
+    row => list.items[row].read(field, events[list.grouping.owners[row]]),
+  )
+}
+
+fn gather(values: [F64], rows: [Size]) -> List<F64> { rows.map(row => values[row]) }
+
+fn Reduction.apply(self, values: [F64]) -> F64 {
+  claim identical(result, @of(values))
+
+  var total = 0.0
+  for value in values {
+    total = match self {
+      :sum => if_finite(total + value)
+      :any => either(total, value)
+    }
+  }
+
+  total
 }
 
 fn Input.read_from(self, event: Event) -> F64 {
@@ -157,16 +262,8 @@ fn Input.read_from(self, event: Event) -> F64 {
     :missing_y => event.missing_y
     :count(kind) => F64(event.particles.count(particle => particle.kind == kind))
     :mass(slot) => event.particle(slot.kind, slot.rank)?.kind.mass else F64.nan()
-    :component(slot, component) => {
-      particle = event.particle(slot.kind, slot.rank) else return F64.nan()
-      match component {
-        :energy => particle.momentum.energy
-        :x => particle.momentum.x
-        :y => particle.momentum.y
-        :z => particle.momentum.z
-        :charge => particle.charge
-      }
-    }
+    :component(slot, component) =>
+      component.of(event.particle(slot.kind, slot.rank) else return F64.nan())
   }
 }
 
@@ -208,7 +305,7 @@ simd fn Binary.apply(self, left: [F64], right: [F64]) -> List<F64> {
 
     // One false side settles `and`, and one true side settles `or`, even if the other is undefined.
     :both => pairwise(left, right, (a, b) => if (a == 0.0) | (b == 0.0) { 0.0 } else { a * b })
-    :either => pairwise(left, right, (a, b) => if (a == 1.0) | (b == 1.0) { 1.0 } else { a + b })
+    :either => pairwise(left, right, (a, b) => either(a, b))
   }
 }
 
@@ -216,6 +313,10 @@ inline fn pairwise(left: [F64], right: [F64], f: fn(F64, F64) -> F64) -> List<F6
   require left.size == right.size
 
   List.filled_by(left.size, row => f(left[row], right[row]))
+}
+
+fn either(a: F64, b: F64) -> F64 {
+  if (a == 1.0) | (b == 1.0) { 1.0 } else { a + b }
 }
 
 fn if_finite(x: F64) -> F64 {
@@ -233,20 +334,49 @@ fn truth(holds: Bool) -> F64 {
 // What a node means: its value for one event, worked out from its operands with nothing shared.
 pub spec fn Graph.value(self, node: Int, event: Event) -> F64 {
   require 0 <= node < @size()
+
+  @value_for(node, event, Focus {})
+}
+
+// The member that a value is for, if there's one for each.
+pub data Focus { member: Member? = none }
+
+pub spec fn Graph.value_for(self, node: Int, event: Event, focus: Focus) -> F64 {
+  require 0 <= node < @size()
   decreases node
 
   match @calculations.key_at(node) {
     :constant(bits) => F64.from_bits(bits)
     :input(input) => input.read_from(event)
-    :unary(op, operand) => op.of(@value(operand, event))
-    :binary(op, left, right) => op.of(@value(left, event), @value(right, event))
+    :unary(op, operand) => op.of(@value_for(operand, event, focus))
+    :binary(op, left, right) =>
+      op.of(@value_for(left, event, focus), @value_for(right, event, focus))
+    :member(_, field) => focus.member?.read(field, event) else F64.nan()
+    :spread(_, operand) => @value_for(operand, event, Focus {})
+    :reduce(reduction, list, operand) => reduction.of(
+      @members(list, event).map(member => @value_for(operand, event, Focus { member }))
+    )
+    :list(_) => F64.nan()
   }
 }
 
-// The two nodes have the same value for every event.
+// What a list means: its members in one event, in order.
+pub spec fn Graph.members(self, node: Int, event: Event) -> [Member] {
+  require 0 <= node < @size()
+  decreases node
+
+  match @calculations.key_at(node) {
+    :list(:kind(kind)) => members.first_of_kind(kind, event, event.particles.size)
+    else => []
+  }
+}
+
+// The two nodes have the same values and members for every event.
 pub spec fn Graph.matches(self, node: Int, other: Graph, other_node: Int) -> Bool {
   0 <= node < @size() and 0 <= other_node < other.size() and every event: Event {
-    identical(@value(node, event), other.value(other_node, event))
+    @members(node, event) == other.members(other_node, event) and every focus: Focus {
+      identical(@value_for(node, event, focus), other.value_for(other_node, event, focus))
+    }
   }
 }
 
@@ -255,6 +385,22 @@ pub spec fn Graph.has_values(self, node: Int, events: [Event], column: [F64]) ->
   0 <= node < @size()
     and column.size == events.size
     and every row, event in events { identical(column[row], @value(node, event)) }
+}
+
+// The node's column has what the node means, for these events.
+pub spec fn Graph.has_column(self, node: Int, events: [Event], columns: [Column]) -> Bool {
+  0 <= node < min(@size(), columns.size) and match (@shapes[node], columns[node]) {
+    (:per_event, :numbers(values)) => @has_values(node, events, values)
+    else => true
+  }
+}
+
+spec fn Reduction.of(self, values: [F64]) -> F64 {
+  last = values.last() else return 0.0
+  match self {
+    :sum => Binary.add.of(@of(values[..values.size - 1]), last)
+    :any => Binary.either.of(@of(values[..values.size - 1]), last)
+  }
 }
 
 spec fn Unary.of(self, x: F64) -> F64 {

@@ -24,7 +24,7 @@ test "an included graph shares what it can, and keeps its values" {
   nodes = shared.include(other)
   expect shared.size() == 4
   columns = shared.evaluate([events.generate(1, 3), events.generate(1, 4)])
-  expect columns[nodes[negated]] == [-6.0, -8.0]
+  expect columns[nodes[negated]].values() == [-6.0, -8.0]
 }
 
 test "a commutative operator gives the same bits in either order" {

@@ -110,6 +110,29 @@ test "a single particle has exactly the mass of its kind" {
   })
 }
 
+// Makes a call, and returns its counts and then its table's, as in "selected=3 … bins=1,2 | 9,3".
+fn counts_for(call: Str) -> Text {
+  lines = ask("ann", "histogram {call}\n")
+  counts = final_line(lines).words().filter(word => not word.ends_with("=0") or word == "bins=0")
+  table = lines.filter_map(line => line.strip_prefix("survived ")?.cut(' ').0)
+  "{counts.filter(word => is_a_count(word)).join(" ")} | {table.join(",")}"
+}
+
+fn is_a_count(word: Str) -> Bool {
+  word.cut('=').0 is "selected" | "underflow" | "overflow" | "undefined" | "bins"
+}
+
+test "a sum is undefined if any term is, and `any` joins its answers as `or` does" {
+  with_server(min_lap: "0s", seed: "1", () => {
+    expect counts_for("sum(jet: delta_r(jet, muon1)) bins 1 from 0 to 100")
+      == "selected=1000 undefined=195 bins=805 | 1000"
+
+    start = "met bins 1 from 0 to 1 where not any"
+    expect counts_for("{start}(jet: pt(jet) > 30)").ends_with("| 1000,826")
+    expect counts_for("{start}(jet: delta_r(jet, muon1) < 1)").ends_with("| 1000,803")
+  })
+}
+
 test "a call's answer is the model's, for the server's seed" {
   request = Request {
     quantity: :leaf(:pair_mass(:muon)),

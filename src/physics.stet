@@ -2,10 +2,14 @@
 // mass and the pt of one pair share the sums of its momenta.
 import math
 import ./events { Event, Kind }
-import ./formulas { Component, Graph, Node, Slot }
+import ./formulas { Graph, Node, Slot }
+import ./members { Component, Field }
+
+// A particle that a formula names: one such as `muon2`, or each member of a list in turn.
+pub type Part = slot(Slot) | member(list: Node)
 
 // One particle, or the sum of several.
-pub type Group = List<Slot> where it.size >= 1
+pub type Group = List<Part> where it.size >= 1
 
 pub type Property = pt | eta | phi | mass | energy | charge
 pub type Separation = delta_phi | delta_r
@@ -18,12 +22,12 @@ pub fn missing_pt(edit graph: Graph) -> Node {
 
 pub fn Property.of(self, edit graph: Graph, group: Group) -> Node {
   // In any event, one particle's mass is exactly that of its kind, or undefined if it's missing.
-  claim if self is :mass and group.size == 1 {
+  claim if self is :mass and group is [:slot(slot)] {
     result < graph.size() and every event: Event {
-      if event.particle(group[0].kind, group[0].rank) is none {
+      if event.particle(slot.kind, slot.rank) is none {
         graph.value(result, event).is_nan()
       } else {
-        graph.value(result, event) == mass_in_gev(group[0].kind)
+        graph.value(result, event) == mass_in_gev(slot.kind)
       }
     }
   }
@@ -31,10 +35,10 @@ pub fn Property.of(self, edit graph: Graph, group: Group) -> Node {
   match self {
     :pt => pt(edit graph, group)
     :eta => {
-      slope = graph.add(:binary(:divide, total(edit graph, group, :z), pt(edit graph, group)))
+      slope = graph.combine(:divide, total(edit graph, group, :z), pt(edit graph, group))
       graph.add(:unary(:asinh, slope))
     }
-    :phi => graph.add(:binary(:atan2, total(edit graph, group, :y), total(edit graph, group, :x)))
+    :phi => graph.combine(:atan2, total(edit graph, group, :y), total(edit graph, group, :x))
     :mass => mass(edit graph, group)
     :energy => total(edit graph, group, :energy)
     :charge => total(edit graph, group, :charge)
@@ -53,8 +57,8 @@ spec fn mass_in_gev(kind: Kind) -> F64 {
 pub fn Separation.between(self, edit graph: Graph, a: Group, b: Group) -> Node {
   // The angle between the two, from 0 to pi, whichever way round is shorter.
   turn = difference(edit graph, :phi, a, b)
-  other_way = graph.add(:binary(:subtract, constant(edit graph, math.tau), turn))
-  delta_phi = graph.add(:binary(:min, turn, other_way))
+  other_way = graph.combine(:subtract, constant(edit graph, math.tau), turn)
+  delta_phi = graph.combine(:min, turn, other_way)
   match self {
     :delta_phi => delta_phi
     :delta_r => length(edit graph, difference(edit graph, :eta, a, b), delta_phi)
@@ -63,7 +67,7 @@ pub fn Separation.between(self, edit graph: Graph, a: Group, b: Group) -> Node {
 
 fn difference(edit graph: Graph, property: Property, a: Group, b: Group) -> Node {
   (first, second) = (property.of(edit graph, a), property.of(edit graph, b))
-  graph.add(:unary(:abs, graph.add(:binary(:subtract, first, second))))
+  graph.add(:unary(:abs, graph.combine(:subtract, first, second)))
 }
 
 fn pt(edit graph: Graph, group: Group) -> Node {
@@ -72,27 +76,42 @@ fn pt(edit graph: Graph, group: Group) -> Node {
 
 fn mass(edit graph: Graph, group: Group) -> Node {
   // Working out one particle's mass from its momentum would leave it off by rounding.
-  if group is [slot] { return graph.add(:input(:mass(slot))) }
+  if group is [part] { return part.read(edit graph, :mass) }
 
   transverse =
     sum_of_squares(edit graph, total(edit graph, group, :x), total(edit graph, group, :y))
-  momentum = graph.add(:binary(:add, transverse, square(edit graph, total(edit graph, group, :z))))
+  momentum = graph.combine(:add, transverse, square(edit graph, total(edit graph, group, :z)))
   energy = square(edit graph, total(edit graph, group, :energy))
-  squared = graph.add(:binary(:subtract, energy, momentum))
+  squared = graph.combine(:subtract, energy, momentum)
 
   // Rounding can make a nearly massless sum's square slightly negative.
-  graph.add(:unary(:sqrt, graph.add(:binary(:max, squared, constant(edit graph, 0.0)))))
+  graph.add(:unary(:sqrt, graph.combine(:max, squared, constant(edit graph, 0.0))))
 }
 
 // The particles are added in a standard order, so that it doesn't matter how they were written.
 fn total(edit graph: Graph, group: Group, component: Component) -> Node {
-  slots = group.sorted_by(slot => (Int(slot.kind), slot.rank))
-  var sum = graph.add(:input(:component(slots[0], component)))
-  for slot in slots[1..] {
-    sum = graph.add(:binary(:add, sum, graph.add(:input(:component(slot, component)))))
+  parts = group.sorted_by(part => part.order())
+  var sum = parts[0].read(edit graph, :component(component))
+  for part in parts[1..] {
+    sum = graph.combine(:add, sum, part.read(edit graph, :component(component)))
   }
 
   sum
+}
+
+fn Part.order(self) -> (Int, Int, Int) {
+  match self {
+    :slot(slot) => (0, Int(slot.kind), slot.rank)
+    :member(_) => (1, 0, 0)
+  }
+}
+
+fn Part.read(self, edit graph: Graph, field: Field) -> Node {
+  match (self, field) {
+    (:slot(slot), :mass) => graph.add(:input(:mass(slot)))
+    (:slot(slot), :component(component)) => graph.add(:input(:component(slot, component)))
+    (:member(list), _) => graph.add(:member(list, field))
+  }
 }
 
 fn length(edit graph: Graph, x: Node, y: Node) -> Node {
@@ -100,7 +119,7 @@ fn length(edit graph: Graph, x: Node, y: Node) -> Node {
 }
 
 fn sum_of_squares(edit graph: Graph, x: Node, y: Node) -> Node {
-  graph.add(:binary(:add, square(edit graph, x), square(edit graph, y)))
+  graph.combine(:add, square(edit graph, x), square(edit graph, y))
 }
 
-fn square(edit graph: Graph, x: Node) -> Node { graph.add(:binary(:multiply, x, x)) }
+fn square(edit graph: Graph, x: Node) -> Node { graph.combine(:multiply, x, x) }

@@ -1,8 +1,8 @@
 import ./events { Event, Kind, Momentum, Particle }
 
-const muon1: Group = [Slot { kind: :muon, rank: 0 }]
-const muon2: Group = [Slot { kind: :muon, rank: 1 }]
-const muon3: Group = [Slot { kind: :muon, rank: 2 }]
+const muon1: Group = [:slot(Slot { kind: :muon, rank: 0 })]
+const muon2: Group = [:slot(Slot { kind: :muon, rank: 1 })]
+const muon3: Group = [:slot(Slot { kind: :muon, rank: 2 })]
 
 // A muon, from the coordinates that physicists use. Its momentum leaves out its mass.
 fn muon(pt: F64, eta: F64, phi: F64, charge: F64) -> Particle {
@@ -21,7 +21,8 @@ fn value_of(build: fn(edit Graph) -> Node) -> F64 {
   particles: List<Particle> = [muon(50.0, 1.0, 3.0, 1.0), muon(40.0, -0.5, -2.5, -1.0)]
   var graph = Graph.new()
   node = build(edit graph)
-  graph.evaluate([Event { number: 0, particles, missing_x: 3.0, missing_y: -4.0 }])[node][0]
+  graph.evaluate([Event { number: 0, particles, missing_x: 3.0, missing_y: -4.0 }])[node]
+    .values()[0]
 }
 
 fn property(wanted: Property, group: Group) -> F64 {

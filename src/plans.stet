@@ -130,8 +130,8 @@ fn Plan.count_batch(self, edit counts: [Tally], batch: [Event]) {
 
   columns = @graph.evaluate(batch)
   for index, question in @questions {
-    conditions = question.conditions.map(node => columns[node][..])
-    counts[index].count(batch, conditions, columns[question.quantity])
+    conditions = question.conditions.map(node => columns[node].values())
+    counts[index].count(batch, conditions, columns[question.quantity].values())
   }
 }
 

@@ -2,7 +2,7 @@
 import scan { Scanner }
 import ./binnings { Binning, Place, max_bins, max_edge }
 import ./events { Event }
-import ./expressions { next_offset, word_bytes }
+import ./expressions { Names, next_offset, word_bytes }
 import ./formulas { Graph, Node }
 
 pub const max_conditions = 32
@@ -43,7 +43,7 @@ pub fn parse(edit input: Scanner) -> Query fails scan.ParseError {
 
 fn read_query(edit input: Scanner) -> Query {
   var graph = Graph.new()
-  quantity = expressions.parse_quantity(edit input, edit graph)
+  quantity = expressions.parse_quantity(edit input, edit graph, Names {})
   binning = read_binning(edit input)
   conditions = read_conditions(edit input, edit graph)
   input.expect_end()
@@ -96,7 +96,7 @@ fn read_conditions(edit input: Scanner, edit graph: Graph) -> List<Condition> {
       fail input.error("a call may have {max_conditions} conditions")
     }
 
-    node = expressions.parse_condition(edit input, edit graph)
+    node = expressions.parse_condition(edit input, edit graph, Names {})
 
     // The text is sent back in the table, where a tab or a carriage return would spoil its row.
     conditions.push(Condition { text: input.text_since(start).words().list().join(" "), node })

@@ -1,0 +1,63 @@
+// What a calculation gives for a batch of events. An event may have any number of members, so they
+// are kept end to end, and a calculation on them is still one loop over one list of numbers.
+must only panic explicitly
+
+import ./members { Member }
+
+// A list has a group of members for each event. Numbers have a row for each event, or for each of
+// a list's members.
+pub type Column = numbers(List<F64>) | list(Groups<Member>)
+
+pub fn Column.values(self) -> [F64] {
+  proved require self is :numbers(_)
+
+  :numbers(values) = self else panic("the graph checked its operands")
+  values
+}
+
+pub fn Column.members(self) -> read Groups<Member> {
+  proved require self is :list(_)
+
+  :list(groups) = self else panic("the graph checked its operands")
+  groups
+}
+
+// The rows in `from..to`.
+pub data Span { from: Size, to: Size } where from <= to
+
+// Rows in groups. `spans` has each group's rows, and `owners` has each row's group.
+pub type Grouping { pub readonly spans: List<Span> = [], pub readonly owners: List<Size> = [] }
+  claim every span in @spans { span.to <= @owners.size }
+  claim every group, span in @spans {
+    every row in span.from..span.to { @owners[row] == group }
+  }
+
+  claim every row, group in @owners {
+    group < @spans.size and @spans[group].from <= row < @spans[group].to
+  }
+
+pub type Groups<T> {
+  pub readonly grouping: Grouping = Grouping {},
+  pub readonly items: List<T> = [],
+}
+  claim @items.size == @grouping.owners.size
+
+pub fn Groups.new<T>() -> Groups<T> { Groups {} }
+
+pub fn Groups.size(self) -> Size { @grouping.spans.size }
+
+pub fn Groups.at(self, group: Size) -> [T] {
+  require group < @size()
+
+  span = @grouping.spans[group]
+  @items[span.from..span.to]
+}
+
+// Adds a group.
+pub fn Groups.push<T: Copy>(edit self, items: [T]) {
+  from items
+
+  @grouping.owners.grow_by(items.size, @grouping.spans.size)
+  @grouping.spans.push(Span { from: @items.size, to: @grouping.owners.size })
+  @items.extend(items)
+}
