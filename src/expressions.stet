@@ -13,8 +13,9 @@ pub const word_bytes = ascii_set_where(c => c is 'a'..='z' | 'A'..='Z' | '0'..='
 // A name that stands for each member of a list in turn.
 pub data Binding { name: Text, list: Node }
 
-// What a formula may name, besides the built-in names. `term` is set inside a `sum` or an `any`.
-pub data Names { term: Binding? = none }
+// What a formula may name, besides the built-in names. `subject` is set after `each`, and `term`
+// inside a `sum` or an `any`.
+pub data Names { subject: Binding? = none, term: Binding? = none }
 
 // Parses a formula that gives a number.
 pub fn parse_quantity(edit input: Scanner, edit graph: Graph, names: Names) -> Node {
@@ -238,7 +239,7 @@ fn parse_reduction(
   names: Names,
   reduction: Reduction,
 ) -> Value {
-  term = parse_binding(edit input, edit graph)
+  term = parse_binding(edit input, edit graph, names)
   body = parse_either(edit input, edit graph, Names { ..names, term })
   node = if reduction is :any { body.truth(input) } else { body.number(input) }
   input.expect_token(")")
@@ -247,11 +248,15 @@ fn parse_reduction(
 }
 
 // Parses a name such as `jet`, and the colon after it.
-fn parse_binding(edit input: Scanner, edit graph: Graph) -> Binding {
+pub fn parse_binding(edit input: Scanner, edit graph: Graph, names: Names) -> Binding {
   start = next_offset(edit input)
   name = input.eat_while(word_bytes)
   kind =
     Kind.from_name(name) else fail input.error_at(start, "expected muon, electron, photon or jet")
+  if names.subject is some(subject) and subject.name == name {
+    fail input.error_at(start, "{name} already stands for a member here")
+  }
+
   input.expect_token(":")
   Binding { name, list: graph.add(:list(:kind(kind))) }
 }
@@ -262,7 +267,10 @@ fn why_unknown(name: Str) -> Text {
 }
 
 fn named_value(edit graph: Graph, names: Names, name: Str) -> Value? {
-  if names.term is some(term) and term.name == name { return :particles([:member(term.list)]) }
+  if (names.term else names.subject) is some(innermost) and innermost.name == name {
+    return :particles([:member(innermost.list)])
+  }
+
   match name {
     "event" => return :number(graph.add(:input(:number)))
     "met" => return :number(physics.missing_pt(edit graph))

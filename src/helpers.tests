@@ -10,7 +10,13 @@ pub fn query(text: Str) -> Query {
 
 pub fn as_answer(tally: Tally) -> Answer {
   Histogram { bins, underflow, overflow, undefined } = tally.histogram
-  Answer { survivors: tally.survivors, bins, underflow, overflow, undefined }
+  Answer {
+    survivors: tally.survivors,
+    bins: bins.map(count => Int(count)),
+    underflow: Int(underflow),
+    overflow: Int(overflow),
+    undefined: Int(undefined),
+  }
 }
 
 // Returns a query of `sine_count` + 3 calculations, of which only `event` is shared with another i.

@@ -133,6 +133,16 @@ test "a sum is undefined if any term is, and `any` joins its answers as `or` doe
   })
 }
 
+test "with `each`, `selected` counts members, and the table still counts events" {
+  with_server(min_lap: "0s", seed: "1", () => {
+    expect counts_for("each jet: pt(jet) bins 4 from 20 to 100 where jets >= 1")
+      == "selected=377 overflow=68 bins=149,77,45,38 | 1000,233"
+    expect counts_for("each jet: delta_r(jet, muon1) bins 2 from 0 to 4")
+      == "selected=377 overflow=2 undefined=336 bins=12,27 | 1000"
+    expect counts_for("each jet: 1 bins 1 from 0 to 2") == "selected=377 bins=377 | 1000"
+  })
+}
+
 test "a call's answer is the model's, for the server's seed" {
   request = Request {
     quantity: :leaf(:pair_mass(:muon)),
@@ -188,8 +198,9 @@ test "calls race with one another, and with a forget, on a scan of two events" {
 }
 
 test "pictures stream back as the lap goes on, and each of them adds up" {
+  quantity = each("pt(jet1)", "each jet: pt(jet)")
   with_server(() => {
-    lines = ask("ann", "histogram pt(jet1) bins 3 from 30 to 60 where met < 30\n")
+    lines = ask("ann", "histogram {quantity} bins 3 from 30 to 60 where met < 30\n")
     pictures = lines.filter(line => line.starts_with("partial ")) + [final_line(lines)]
     expect pictures.size >= 8
     expect lines[1..pictures.size + 1] == pictures

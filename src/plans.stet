@@ -20,12 +20,18 @@ pub fn memory_for(query: Query, core_count: Int) -> Size {
   require core_count >= 1
 
   column_bytes = 8 * batch_size + 256
-  tally_bytes = 8 * query.binning.count + 1024
+  tally_bytes = 16 * query.binning.count + 1024
   min(core_count, piece_count) * query.graph.size() * column_bytes + 2 * piece_count * tally_bytes
 }
 
 // A query, in the nodes of the plan's graph.
-data Question { quantity: Node, binning: Binning, conditions: List<Node>, query: ProofOnly<Query> }
+data Question {
+  each: Node?,
+  quantity: Node,
+  binning: Binning,
+  conditions: List<Node>,
+  query: ProofOnly<Query>,
+}
 
 // Whatever else is in the graph, the question's nodes have the same values as the query's.
 spec fn Question.is_faithful(self, graph: Graph) -> Bool {
@@ -50,6 +56,7 @@ pub fn Plan.add(edit self, query: Query) {
   nodes = @graph.include(query.graph)
   conditions = query.conditions.map(condition => nodes[condition.node])
   @questions.push(Question {
+    each: query.each.map(list => nodes[list]),
     quantity: nodes[query.quantity],
     binning: query.binning,
     conditions,
@@ -131,7 +138,9 @@ fn Plan.count_batch(self, edit counts: [Tally], batch: [Event]) {
   columns = @graph.evaluate(batch)
   for index, question in @questions {
     conditions = question.conditions.map(node => columns[node].values())
-    counts[index].count(batch, conditions, columns[question.quantity].values())
+    values = columns[question.quantity].values()
+    spans = question.each.map(list => columns[list].members().grouping.spans[..])
+    counts[index].count(batch, conditions, values, spans)
   }
 }
 

@@ -28,7 +28,7 @@ test "a stretch of several pieces has each of its events counted once" {
   plan.add(query("event bins 1000 from 0 to 1000"))
   to = each(101, 356, 357, 1000)
   expect plan.count(1, Stretch { from: 100, to })[0].histogram.bins
-    == List.filled_by(1000, number => Int(100 <= number < to))
+    == List.filled_by(1000, number => i128(Int(100 <= number < to)))
 }
 
 test "so has one whose pieces have several batches" {

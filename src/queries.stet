@@ -1,23 +1,41 @@
-// What a call asks for: `QUANTITY bins COUNT from LOW to HIGH where CONDITION; CONDITION`.
+// What a call asks for:
+// `each NAME: QUANTITY bins COUNT from LOW to HIGH where CONDITION; CONDITION`.
 import scan { Scanner }
 import ./binnings { Binning, Place, max_bins, max_edge }
 import ./events { Event }
 import ./expressions { Names, next_offset, word_bytes }
-import ./formulas { Graph, Node }
+import ./formulas { Focus, Graph, Node, Shape }
 
 pub const max_conditions = 32
 pub const max_calculations = 500
 
 pub data Condition { text: Text, node: Node }
 
-// The nodes are those of the query's own graph.
-pub data Query { graph: Graph, quantity: Node, binning: Binning, conditions: List<Condition> }
-  where quantity < graph.size() <= max_calculations
-    and conditions.all(condition => condition.node < graph.size())
+// The nodes are those of the query's own graph. `each` is the list whose members are entered, if
+// any, and otherwise the events are.
+pub data Query {
+  graph: Graph,
+  each: Node?,
+  quantity: Node,
+  binning: Binning,
+  conditions: List<Condition>,
+}
+  where graph.size() <= max_calculations
+    and graph.shapes.get(quantity) == shape_for(each)
+    and conditions.all(condition => graph.shapes.get(condition.node) == :per_event)
+
+// The shape of a query's quantity.
+pub fn shape_for(each: Node?) -> Shape {
+  if each is some(list) { :per_member(list) } else { :per_event }
+}
 
 // What a query asks about one event. These look only at the query, and never at another call's.
 
-pub spec fn Query.value(self, event: Event) -> F64 { @graph.value(@quantity, event) }
+// What an event enters in the histogram if it's selected: its own value, or one for each member.
+pub spec fn Query.values(self, event: Event) -> [F64] {
+  list = @each else return [@graph.value(@quantity, event)]
+  @graph.members(list, event).map(member => @graph.value_for(@quantity, event, Focus { member }))
+}
 
 // An event doesn't meet a condition that is undefined for it.
 pub spec fn Query.meets_first(self, count: Int, event: Event) -> Bool {
@@ -33,7 +51,15 @@ pub spec fn Query.survivors(self, n: Int, events: [Event]) -> Int {
 }
 
 pub spec fn Query.entries(self, place: Place, events: [Event]) -> Int {
-  events.count(event => @selects(event) and @binning.place(@value(event)) == place)
+  events.sum(event => if @selects(event) {
+    @values(event).count(value => @binning.place(value) == place)
+  } else {
+    0
+  })
+}
+
+pub spec fn Query.entry_count(self, events: [Event]) -> Int {
+  events.sum(event => if @selects(event) { @values(event).size } else { 0 })
 }
 
 // Parses the rest of the input.
@@ -43,7 +69,15 @@ pub fn parse(edit input: Scanner) -> Query fails scan.ParseError {
 
 fn read_query(edit input: Scanner) -> Query {
   var graph = Graph.new()
-  quantity = expressions.parse_quantity(edit input, edit graph, Names {})
+  subject = if input.eat_keyword("each", word_bytes) {
+    some(expressions.parse_binding(edit input, edit graph, Names {}))
+  } else {
+    none
+  }
+
+  each = subject?.list
+  formula = expressions.parse_quantity(edit input, edit graph, Names { subject })
+  quantity = graph.widen(formula, shape_for(each))
   binning = read_binning(edit input)
   conditions = read_conditions(edit input, edit graph)
   input.expect_end()
@@ -52,7 +86,7 @@ fn read_query(edit input: Scanner) -> Query {
   }
 
   // allow(slow-guard): it runs once for each call, on at most 32 conditions.
-  Query { graph, quantity, binning, conditions }
+  Query { graph, each, quantity, binning, conditions }
 }
 
 fn read_binning(edit input: Scanner) -> Binning {

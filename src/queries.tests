@@ -27,6 +27,15 @@ test "a bad query is refused with its reason" {
   expect error_in("(".repeat(2000)) == "257: this is nested too deeply"
 }
 
+test "the name after `each` stands for a member in the quantity, and nowhere else" {
+  range = "bins 1 from 0 to 1"
+  expect error_in("each jet: sum(jet: 1) {range}") == "15: jet already stands for a member here"
+  expect error_in("each jet: pt(jet) {range} where pt(jet) > 30")
+    == "47: jet doesn't stand for a member here"
+  expect error_in("each jet: pt(jet) {range} where any(jet: pt(jet) > 30)") == "no error"
+  expect error_in("each jet pt(jet) {range}").starts_with("10: ")
+}
+
 test "a query may reach the limits on conditions and calculations, but not pass them" {
   start = "met bins 1000 from 0 to 1 where met > 0"
   expect error_in(start + "; met > 0".repeat(31)) == "no error"

@@ -20,7 +20,7 @@ pub fn final_result(lap: Lap) -> Text {
 fn picture(lap: Lap) -> Text {
   Histogram { bins, underflow, overflow, undefined } = lap.tally.histogram
   "start={lap.start} seen={lap.tally.seen()} events={lap.event_count} "
-    + "selected={lap.tally.selected()} underflow={underflow} overflow={overflow} "
+    + "selected={lap.tally.selected} underflow={underflow} overflow={overflow} "
     + "undefined={undefined} bins={bins.map(count => "{count}").join(",")}"
 }
 

@@ -4,10 +4,17 @@ must only panic explicitly
 part proofs/tallies
 
 import ./binnings { Binning, Place }
+import ./columns { Span }
 import ./events { Event, max_events }
 import ./queries { Query }
 
-pub data Histogram { bins: List<Int>, underflow: Int = 0, overflow: Int = 0, undefined: Int = 0 }
+// An event may enter any number of members, so a count of entries could outgrow an Int.
+pub data Histogram {
+  bins: List<i128>,
+  underflow: i128 = 0,
+  overflow: i128 = 0,
+  undefined: i128 = 0,
+}
 
 pub spec fn Histogram.entries(self) -> Int { @bins.sum() + @underflow + @overflow + @undefined }
 
@@ -62,17 +69,18 @@ fn Histogram.add(edit self, other: Histogram) {
   claim @entries() == (old self).entries() + other.entries()
   claim every place: Place { @at(place) == (old self).at(place) + other.at(place) }
 
-  add_each(edit @bins, other.bins)
+  for i, count in other.bins { @bins[i] += count }
   @underflow += other.underflow
   @overflow += other.overflow
   @undefined += other.undefined
 }
 
 // `survivors[n]` is how many events passed all of the first n conditions, so it starts with the
-// number that were seen, and ends with the number that were selected.
+// number that were seen. `selected` is how many entries those that passed them all have made.
 pub type Tally {
   pub readonly binning: Binning,
   pub readonly survivors: List<Int>,
+  pub readonly selected: i128 = 0,
   pub readonly histogram: Histogram,
 
   // What was asked, and the events that were counted, in order.
@@ -90,7 +98,10 @@ pub type Tally {
   claim every place: Place { @histogram.at(place) == @query.entries(place, @events) }
 
   // The bins, underflow, overflow and undefined values add up to the selected entries.
-  claim @histogram.entries() == @survivors[@survivors.size - 1]
+  claim @histogram.entries() == @selected and @selected == @query.entry_count(@events)
+
+  // Without `each`, those are the events that the table ends with.
+  claim if @query.each is none { @selected == @survivors[@survivors.size - 1] }
 
   // No condition is survived by more events than the one before it.
   claim every n in 1..@survivors.size { @survivors[n] <= @survivors[n - 1] }
@@ -103,19 +114,23 @@ pub fn Tally.new(binning: Binning, condition_count: Size, take query: ProofOnly<
   Tally {
     binning,
     survivors: List.filled(condition_count + 1, 0),
-    histogram: Histogram { bins: List.filled(binning.count, 0) },
+    histogram: Histogram { bins: List.filled(binning.count, i128(0)) },
     query,
   }
 }
 
 pub fn Tally.seen(self) -> Int { @survivors[0] }
 
-pub fn Tally.selected(self) -> Int { @survivors[@survivors.size - 1] }
-
-// Counts a batch of events. `values` and each of the `conditions` have a row for each event, and an
-// event survives a condition where that is 1.
-pub fn Tally.count(edit self, batch: [Event], conditions: [[F64]], values: [F64]) {
-  require conditions.size == @survivors.size - 1, values.size == batch.size
+// Counts a batch of events. Each of the `conditions` has a row for each event, which survives it
+// where that is 1. So do the `values`, unless there are `spans` to give each event's rows of them.
+pub fn Tally.count(
+  edit self,
+  batch: [Event],
+  conditions: [[F64]],
+  values: [F64],
+  spans: [Span]? = none,
+) {
+  require conditions.size == @survivors.size - 1
   proved require @events.size + batch.size <= max_events
   proved require @query.graph.has_values(@query.quantity, batch, values)
   proved require every index, condition in @query.conditions {
@@ -125,7 +140,7 @@ pub fn Tally.count(edit self, batch: [Event], conditions: [[F64]], values: [F64]
   claim identical(@events, old @events + batch) and identical(@query, old @query)
 
   proof has_counts_in_range(self)
-  var rows = List.filled_by(values.size, row => row), survivors: List<Int> = [values.size]
+  var rows = List.filled_by(batch.size, row => row), survivors: List<Int> = [batch.size]
   for index, condition in conditions {
     invariant survivors[index] == rows.size
     invariant every row in rows { 0 <= row < batch.size }
@@ -139,15 +154,21 @@ pub fn Tally.count(edit self, batch: [Event], conditions: [[F64]], values: [F64]
     proof counts_survivors(@query, index + 1, batch)
   }
 
-  prove every place: Place {
-    rows.count(row => @binning.place(values[row]) == place) == @query.entries(place, batch)
-  } by {
-    counts_entries(@query, place, batch, values)
+  entries = if spans is some(members) { rows_in(members, rows) } else { rows }
+  add_each(edit @survivors, survivors)
+  @selected += entries.size
+  @histogram.fill(@binning, values, entries)
+  @events = proof_only(@events + batch)
+}
+
+// Returns all the rows of the chosen spans.
+fn rows_in(spans: [Span], chosen: [Int]) -> List<Int> {
+  var rows = List<Int>()
+  for index in chosen {
+    for row in spans[index].from..spans[index].to { rows.push(row) }
   }
 
-  add_each(edit @survivors, survivors)
-  @histogram.fill(@binning, values, rows)
-  @events = proof_only(@events + batch)
+  rows
 }
 
 // Adds the counts of other events, for the same question.
@@ -164,6 +185,7 @@ pub fn Tally.add(edit self, other: Tally) {
   }
 
   add_each(edit @survivors, other.survivors)
+  @selected += other.selected
   @histogram.add(other.histogram)
   @events = proof_only(@events + other.events)
 }

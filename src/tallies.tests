@@ -35,3 +35,12 @@ test "two tallies add up to the tally of all their events" (first: List<F64>, se
 
   expect sum.survivors == whole.survivors and sum.histogram == whole.histogram
 }
+
+test "each of a surviving event's values is entered once, and it may have none" {
+  var tally = tally_for("each jet: pt(jet) bins 2 from 0 to 2 where met > 0")
+  spans = [(0, 3), (3, 4), (4, 4), (4, 6)].map(((from, to)) => Span { from, to })
+  passes = [1.0, 0.0, 1.0, 1.0]
+  tally.count(batch_of(4), [passes[..]], [0.5, 0.5, undefined, 1.5, -1.0, 1.5], spans[..])
+  expect tally.survivors == [4, 3] and tally.selected == 5
+  expect tally.histogram == Histogram { bins: [2, 1], underflow: 1, undefined: 1 }
+}
