@@ -4,9 +4,10 @@ must only panic explicitly
 
 import ./members { Member }
 
-// A list has a group of members for each event. Numbers have a row for each event, or for each of
-// a list's members.
-pub type Column = numbers(List<F64>) | list(Groups<Member>)
+// A list has a group of members for each event. Couples have a group for each member of an outer
+// list, with the rows of an inner list that are in the same event. Numbers have a row for each
+// event, or for each row of a list or of couples.
+pub type Column = numbers(List<F64>) | list(Groups<Member>) | couples(Groups<Size>)
 
 pub fn Column.values(self) -> [F64] {
   proved require self is :numbers(_)
@@ -20,6 +21,19 @@ pub fn Column.members(self) -> read Groups<Member> {
 
   :list(groups) = self else panic("the graph checked its operands")
   groups
+}
+
+pub fn Column.inner_rows(self) -> read Groups<Size> {
+  proved require self is :couples(_)
+
+  :couples(groups) = self else panic("the graph checked its operands")
+  groups
+}
+
+pub fn Column.grouping(self) -> read Grouping {
+  proved require self is not :numbers(_)
+
+  if self is :list(_) { @members().grouping } else { @inner_rows().grouping }
 }
 
 // The rows in `from..to`.
@@ -60,4 +74,18 @@ pub fn Groups.push<T: Copy>(edit self, items: [T]) {
   @grouping.owners.grow_by(items.size, @grouping.spans.size)
   @grouping.spans.push(Span { from: @items.size, to: @grouping.owners.size })
   @items.extend(items)
+}
+
+// Couples each member of `outer` with each one of `inner` that's in the same event.
+pub fn couple(outer: Groups<Member>, inner: Groups<Member>) -> Groups<Size> {
+  require outer.size() == inner.size()
+
+  rows: List<Size> = List.filled_by(inner.items.size, row => row)
+  var couples = Groups<Size>()
+  for event in outer.grouping.owners {
+    span = inner.grouping.spans[event]
+    couples.push(rows[span.from..span.to])
+  }
+
+  couples
 }

@@ -243,7 +243,11 @@ fn parse_reduction(
   body = parse_either(edit input, edit graph, Names { ..names, term })
   node = if reduction is :any { body.truth(input) } else { body.number(input) }
   input.expect_token(")")
-  total = graph.add(:reduce(reduction, term.list, graph.widen(node, :per_member(term.list))))
+  total = graph.add(match graph.shapes[node] {
+    :per_couple(couples) => :reduce(reduction, couples, node)
+    else => :reduce(reduction, term.list, graph.widen(node, :per_member(term.list)))
+  })
+
   if reduction is :any { :truth(total) } else { :number(total) }
 }
 
@@ -269,6 +273,10 @@ fn why_unknown(name: Str) -> Text {
 fn named_value(edit graph: Graph, names: Names, name: Str) -> Value? {
   if (names.term else names.subject) is some(innermost) and innermost.name == name {
     return :particles([:member(innermost.list)])
+  }
+
+  if names.subject is some(subject) and subject.name == name and names.term is some(term) {
+    return :particles([:outer(subject.list, term.list)])
   }
 
   match name {

@@ -7,7 +7,7 @@ must only panic explicitly
 
 part proofs/formulas
 
-import ./columns { Column, Groups }
+import ./columns { Column, Groups, couple }
 import ./events { Event, Kind }
 import ./members { Component, Field, Member }
 
@@ -48,19 +48,30 @@ pub type Listing = kind(Kind)
 // Makes one value of those of all a list's members.
 pub type Reduction = sum | any
 
-// `member` reads each member of a list, and `spread` gives each of them the event's value.
+// `couples` puts each member of one list with each of another's, for a `sum` or an `any` that's
+// itself worked out for each member. So a list groups its members by event, and couples are grouped
+// by their outer member. For either, `spread` repeats a group's value for each of its rows, and
+// `reduce` makes a value for the group from theirs. `spread_inner` gives a couple the value of its
+// inner member.
 pub type Calculation =
   | constant(bits: u64)
   | input(Input)
   | unary(Unary, Node)
   | binary(Binary, Node, Node)
   | list(Listing)
+  | couples(outer: Node, inner: Node)
   | member(list: Node, Field)
-  | spread(list: Node, operand: Node)
-  | reduce(Reduction, list: Node, operand: Node)
+  | spread(groups: Node, operand: Node)
+  | spread_inner(couples: Node, operand: Node)
+  | reduce(Reduction, groups: Node, operand: Node)
 
 // What a calculation gives for an event.
-pub type Shape = per_event | per_member(list: Node) | list
+pub type Shape =
+  | per_event
+  | per_member(list: Node)
+  | per_couple(couples: Node)
+  | list
+  | couples(outer: Node, inner: Node)
 
 pub type Graph {
   pub readonly calculations: Set<Calculation> = Set(),
@@ -95,16 +106,21 @@ pub fn Graph.add(edit self, calculation: Calculation) -> Node {
   @calculations.size - 1
 }
 
-// Adds an operation on two values. If only one of them is for each member, so is the result.
+// Adds an operation on two values. If one has fewer rows, it's repeated to match the other.
 pub fn Graph.combine(edit self, op: Binary, left: Node, right: Node) -> Node {
-  shape = if @shapes[left] is :per_event { @shapes[right] } else { @shapes[left] }
+  is_right_wider = @shapes[left] is :per_event or @shapes[right] is :per_couple(_)
+  shape = if is_right_wider { @shapes[right] } else { @shapes[left] }
   @add(:binary(op, @widen(left, shape), @widen(right, shape)))
 }
 
-// Returns a node that has the same value, repeated as often as this shape needs.
+// Returns a node that has the same value, repeated as often as this shape needs. A member's value
+// goes to the couples in which it's the inner one.
 pub fn Graph.widen(edit self, node: Node, shape: Shape) -> Node {
   match (@shapes[node], shape) {
     (:per_event, :per_member(list)) => @add(:spread(list, node))
+    (:per_member(_), :per_couple(couples)) => @add(:spread_inner(couples, node))
+    (:per_event, :per_couple(couples)) if @shapes[couples] is :couples(_, inner) =>
+      @add(:spread_inner(couples, @add(:spread(inner, node))))
     else => node
   }
 }
@@ -153,7 +169,8 @@ fn Calculation.uses_only_first(self, count: Size) -> Bool {
   match self {
     :constant(_) | :input(_) | :list(:kind(_)) => true
     :unary(_, a) | :member(a, _) => a < count
-    :binary(_, a, b) | :spread(a, b) | :reduce(_, a, b) => a < count and b < count
+    :binary(_, a, b) | :couples(a, b) | :spread(a, b) | :spread_inner(a, b) | :reduce(_, a, b) =>
+      a < count and b < count
   }
 }
 
@@ -167,13 +184,27 @@ fn Calculation.shape(self, shapes: [Shape]) -> Shape? {
     :binary(_, a, b) if shapes[a].is_value() and shapes[a] == shapes[b] => shapes[a]
     :list(:kind(_)) => :list
     :member(list, _) if shapes[list] is :list => :per_member(list)
-    :spread(list, a) if shapes[list] is :list and shapes[a] is :per_event => :per_member(list)
-    :reduce(_, list, a) if shapes[list] is :list and shapes[a] == :per_member(list) => :per_event
+    :couples(outer, inner) if shapes[outer] is :list and shapes[inner] is :list =>
+      :couples(outer, inner)
+    :spread(groups, a) => match shapes[groups] {
+      :list if shapes[a] is :per_event => :per_member(groups)
+      :couples(outer, _) if shapes[a] == :per_member(outer) => :per_couple(groups)
+      else => none
+    }
+    :spread_inner(couples, a) => match shapes[couples] {
+      :couples(_, inner) if shapes[a] == :per_member(inner) => :per_couple(couples)
+      else => none
+    }
+    :reduce(_, groups, a) => match shapes[groups] {
+      :list if shapes[a] == :per_member(groups) => :per_event
+      :couples(outer, _) if shapes[a] == :per_couple(groups) => :per_member(outer)
+      else => none
+    }
     else => none
   }
 }
 
-fn Shape.is_value(self) -> Bool { self is :per_event | :per_member(_) }
+fn Shape.is_value(self) -> Bool { self is :per_event | :per_member(_) | :per_couple(_) }
 
 // Makes `a + b` and `b + a` the same calculation.
 fn Calculation.in_standard_order(self) -> Calculation {
@@ -196,8 +227,10 @@ fn Calculation.moved_to(self, nodes: [Node]) -> Calculation {
     :unary(op, operand) => :unary(op, nodes[operand])
     :binary(op, left, right) => :binary(op, nodes[left], nodes[right])
     :member(list, field) => :member(nodes[list], field)
-    :spread(list, operand) => :spread(nodes[list], nodes[operand])
-    :reduce(reduction, list, operand) => :reduce(reduction, nodes[list], nodes[operand])
+    :couples(outer, inner) => :couples(nodes[outer], nodes[inner])
+    :spread(groups, operand) => :spread(nodes[groups], nodes[operand])
+    :spread_inner(couples, operand) => :spread_inner(nodes[couples], nodes[operand])
+    :reduce(reduction, groups, operand) => :reduce(reduction, nodes[groups], nodes[operand])
   }
 }
 
@@ -209,13 +242,15 @@ fn Calculation.column(self, events: [Event], columns: [Column]) -> Column {
     :binary(op, left, right) => :numbers(op.apply(columns[left].values(), columns[right].values()))
     :list(listing) => :list(listing.groups(events))
     :member(list, field) => :numbers(read_each(columns[list].members(), field, events))
-    :spread(list, operand) =>
-      :numbers(gather(columns[operand].values(), columns[list].members().grouping.owners))
-    :reduce(reduction, list, operand) => {
+    :couples(outer, inner) => :couples(couple(columns[outer].members(), columns[inner].members()))
+    :spread(groups, operand) =>
+      :numbers(gather(columns[operand].values(), columns[groups].grouping().owners))
+    :spread_inner(couples, operand) =>
+      :numbers(gather(columns[operand].values(), columns[couples].inner_rows().items))
+    :reduce(reduction, groups, operand) => {
       values = columns[operand].values()
       :numbers(
-        columns[list].members().grouping.spans
-          .map(span => reduction.apply(values[span.from..span.to]))
+        columns[groups].grouping().spans.map(span => reduction.apply(values[span.from..span.to]))
       )
     }
   }
@@ -338,8 +373,8 @@ pub spec fn Graph.value(self, node: Int, event: Event) -> F64 {
   @value_for(node, event, Focus {})
 }
 
-// The member that a value is for, if there's one for each.
-pub data Focus { member: Member? = none }
+// The member that a value is for, if there's one for each. A couple has an outer one too.
+pub data Focus { member: Member? = none, outer: Member? = none }
 
 pub spec fn Graph.value_for(self, node: Int, event: Event, focus: Focus) -> F64 {
   require 0 <= node < @size()
@@ -352,21 +387,24 @@ pub spec fn Graph.value_for(self, node: Int, event: Event, focus: Focus) -> F64 
     :binary(op, left, right) =>
       op.of(@value_for(left, event, focus), @value_for(right, event, focus))
     :member(_, field) => focus.member?.read(field, event) else F64.nan()
-    :spread(_, operand) => @value_for(operand, event, Focus {})
-    :reduce(reduction, list, operand) => reduction.of(
-      @members(list, event).map(member => @value_for(operand, event, Focus { member }))
+    :spread(_, operand) => @value_for(operand, event, Focus { member: focus.outer })
+    :spread_inner(_, operand) => @value_for(operand, event, Focus { member: focus.member })
+    :reduce(reduction, groups, operand) => reduction.of(
+      @members(groups, event)
+        .map(member => @value_for(operand, event, Focus { member, outer: focus.member }))
     )
-    :list(_) => F64.nan()
+    :list(_) | :couples(_, _) => F64.nan()
   }
 }
 
-// What a list means: its members in one event, in order.
+// What a list means: its members in one event, in order. For couples, these are the inner ones.
 pub spec fn Graph.members(self, node: Int, event: Event) -> [Member] {
   require 0 <= node < @size()
   decreases node
 
   match @calculations.key_at(node) {
     :list(:kind(kind)) => members.first_of_kind(kind, event, event.particles.size)
+    :couples(_, inner) => @members(inner, event)
     else => []
   }
 }

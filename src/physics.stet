@@ -6,7 +6,8 @@ import ./formulas { Graph, Node, Slot }
 import ./members { Component, Field }
 
 // A particle that a formula names: one such as `muon2`, or each member of a list in turn.
-pub type Part = slot(Slot) | member(list: Node)
+// Inside a `sum` or an `any` over the list `inner`, a member that was named outside it is `outer`.
+pub type Part = slot(Slot) | member(list: Node) | outer(list: Node, inner: Node)
 
 // One particle, or the sum of several.
 pub type Group = List<Part> where it.size >= 1
@@ -30,6 +31,11 @@ pub fn Property.of(self, edit graph: Graph, group: Group) -> Node {
         graph.value(result, event) == mass_in_gev(slot.kind)
       }
     }
+  }
+
+  // This is worked out once for the outer member, and not for each of its couples.
+  if group is [:outer(list, inner)] {
+    return for_couples(edit graph, list, inner, @of(edit graph, [:member(list)]))
   }
 
   match self {
@@ -103,6 +109,7 @@ fn Part.order(self) -> (Int, Int, Int) {
   match self {
     :slot(slot) => (0, Int(slot.kind), slot.rank)
     :member(_) => (1, 0, 0)
+    :outer(_, _) => (2, 0, 0)
   }
 }
 
@@ -111,7 +118,14 @@ fn Part.read(self, edit graph: Graph, field: Field) -> Node {
     (:slot(slot), :mass) => graph.add(:input(:mass(slot)))
     (:slot(slot), :component(component)) => graph.add(:input(:component(slot, component)))
     (:member(list), _) => graph.add(:member(list, field))
+    (:outer(list, inner), _) =>
+      for_couples(edit graph, list, inner, graph.add(:member(list, field)))
   }
+}
+
+// Gives each couple its outer member's value.
+fn for_couples(edit graph: Graph, outer: Node, inner: Node, value: Node) -> Node {
+  graph.add(:spread(graph.add(:couples(outer, inner)), value))
 }
 
 fn length(edit graph: Graph, x: Node, y: Node) -> Node {

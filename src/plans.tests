@@ -48,3 +48,22 @@ test "a second query adds only the calculations that are new" {
   plan.add(query("mass(muon2 + muon1) / 20 bins 5 from 0 to 5"))
   expect plan.calculation_count() == size + 1
 }
+
+fn bins_for(text: Str) -> List<Int> {
+  var plan = Plan.new()
+  plan.add(query(text))
+  as_answer(plan.count(1, Stretch { from: 0, to: 1000 })[0]).bins
+}
+
+test "inside a sum or an any, the member that's being entered meets each of the other's" {
+  (quantity, written_out) = each(
+    ("sum(muon: delta_r(jet, muon))", "delta_r(jet, muon1) + delta_r(jet, muon2)"),
+    ("sum(muon: mass(muon + jet) / met)", "mass(muon1 + jet) / met + mass(jet + muon2) / met"),
+    ("sum(muon: 1 / pt(jet)) * pt(jet) + eta(jet)", "2 / pt(jet) * pt(jet) + eta(jet)"),
+    ("sum(muon: pt(muon)) / pt(jet)", "(pt(muon1) + pt(muon2)) / pt(jet)"),
+  )
+
+  rest = "bins 100 from 0 to 20 where muons == 2"
+  bins = bins_for("each jet: {quantity} {rest}")
+  expect bins == bins_for("each jet: {written_out} {rest}") and bins.sum() > 10
+}
