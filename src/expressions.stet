@@ -10,12 +10,31 @@ const digits = ascii_set("0123456789")
 const number_bytes = ascii_set("0123456789.")
 pub const word_bytes = ascii_set_where(c => c is 'a'..='z' | 'A'..='Z' | '0'..='9' | '_')
 
-// A name that stands for each member of a list in turn.
+// A name for a list's members.
 pub data Binding { name: Text, list: Node }
 
-// What a formula may name, besides the built-in names. `subject` is set after `each`, and `term`
-// inside a `sum` or an `any`.
-pub data Names { subject: Binding? = none, term: Binding? = none }
+// What a formula may name, besides the built-in names. `subject` is the member that a pick is
+// judging or `each` is entering, and `term` is the one that a `sum` or an `any` is at.
+pub data Names { picks: List<Binding> = [], subject: Binding? = none, term: Binding? = none }
+
+// Returns the list for a name such as `jet`, or a pick's.
+pub fn Names.list(self, edit graph: Graph, name: Str) -> Node? {
+  if Kind.from_name(name) is some(kind) { return graph.add(:list(:kind(kind))) }
+  @picks.first_where(pick => pick.name == name)?.list
+}
+
+fn Names.has_list(self, name: Str) -> Bool {
+  Kind.from_name(name) is not none or @picks.any(pick => pick.name == name)
+}
+
+// Returns whether a formula could use this word as a name.
+pub fn has_meaning(word: Str, graph: Graph, names: Names) -> Bool {
+  var scratch = copy graph
+  names.has_list(word)
+    or named_value(edit scratch, names, word) is not none
+    or named_function(word) is not none
+    or named_reduction(word) is not none
+}
 
 // Parses a formula that gives a number.
 pub fn parse_quantity(edit input: Scanner, edit graph: Graph, names: Names) -> Node {
@@ -45,6 +64,10 @@ pub fn parse_literal(edit input: Scanner) -> F64 {
 pub fn next_offset(edit input: Scanner) -> Size {
   _ = input.skip_to_token()
   input.offset()
+}
+
+pub fn expect_keyword(edit input: Scanner, keyword: Str) {
+  if not input.eat_keyword(keyword, word_bytes) { fail input.error("expected {keyword}") }
 }
 
 // A part of a formula, and where it starts in the text.
@@ -217,10 +240,11 @@ fn parse_atom(edit input: Scanner, edit graph: Graph, names: Names) -> Value {
   name = input.eat_while(word_bytes)
   if name.is_empty() { fail input.error("expected a number, a name or (") }
   if not input.eat_token("(") {
-    return named_value(edit graph, names, name) else fail input.error_at(start, why_unknown(name))
+    return named_value(edit graph, names, name)
+      else fail input.error_at(start, why_unknown(names, name))
   }
 
-  if Reduction.from_name(name) is some(reduction) {
+  if named_reduction(name) is some(reduction) {
     if names.term is not none {
       fail input.error_at(start, "{name} can't be inside another sum or any")
     }
@@ -255,19 +279,22 @@ fn parse_reduction(
 pub fn parse_binding(edit input: Scanner, edit graph: Graph, names: Names) -> Binding {
   start = next_offset(edit input)
   name = input.eat_while(word_bytes)
-  kind =
-    Kind.from_name(name) else fail input.error_at(start, "expected muon, electron, photon or jet")
   if names.subject is some(subject) and subject.name == name {
     fail input.error_at(start, "{name} already stands for a member here")
   }
 
+  list = names.list(edit graph, name)
+    else fail input.error_at(start, "expected muon, electron, photon, jet or a pick's name")
   input.expect_token(":")
-  Binding { name, list: graph.add(:list(:kind(kind))) }
+  Binding { name, list }
 }
 
-fn why_unknown(name: Str) -> Text {
-  if Kind.from_name(name) is none { return "unknown name {name}" }
-  "{name} doesn't stand for a member here"
+fn why_unknown(names: Names, name: Str) -> Text {
+  if names.has_list(name) {
+    "{name} doesn't stand for a member here"
+  } else {
+    "unknown name {name}"
+  }
 }
 
 fn named_value(edit graph: Graph, names: Names, name: Str) -> Value? {
@@ -294,7 +321,23 @@ fn named_value(edit graph: Graph, names: Names, name: Str) -> Value? {
     }
   }
 
+  for pick in names.picks {
+    suffix = name.strip_prefix(pick.name) else continue
+    if suffix == "s" { return :number(physics.member_count(edit graph, pick.list)) }
+    if suffix.to_int() is some(place) and place >= 1 {
+      return :particles([:ranked(pick.list, place - 1)])
+    }
+  }
+
   none
+}
+
+fn named_reduction(name: Str) -> Reduction? {
+  match name {
+    "sum" => :sum
+    "any" => :any
+    else => none
+  }
 }
 
 type Function = unary(Unary) | binary(Binary) | property(Property) | separation(Separation)

@@ -42,11 +42,12 @@ pub table Binary | is_commutative: Bool {
   either         | true
 }
 
-// Where a list's members come from.
-pub type Listing = kind(Kind)
+// Where a list's members come from. A pick's condition and key have a value for each of its
+// source's members.
+pub type Listing = kind(Kind) | union(Node, Node) | pick(source: Node, condition: Node, key: Node)
 
-// Makes one value of those of all a list's members.
-pub type Reduction = sum | any
+// Makes one value of those of all a list's members. `at` takes the value of just one of them.
+pub type Reduction = sum | any | at(rank: Int)
 
 // `couples` puts each member of one list with each of another's, for a `sum` or an `any` that's
 // itself worked out for each member. So a list groups its members by event, and couples are grouped
@@ -169,6 +170,8 @@ fn Calculation.uses_only_first(self, count: Size) -> Bool {
   match self {
     :constant(_) | :input(_) | :list(:kind(_)) => true
     :unary(_, a) | :member(a, _) => a < count
+    :list(:union(a, b)) => a < count and b < count
+    :list(:pick(a, b, c)) => a < count and b < count and c < count
     :binary(_, a, b) | :couples(a, b) | :spread(a, b) | :spread_inner(a, b) | :reduce(_, a, b) =>
       a < count and b < count
   }
@@ -183,6 +186,11 @@ fn Calculation.shape(self, shapes: [Shape]) -> Shape? {
     :unary(_, a) if shapes[a].is_value() => shapes[a]
     :binary(_, a, b) if shapes[a].is_value() and shapes[a] == shapes[b] => shapes[a]
     :list(:kind(_)) => :list
+    :list(:union(a, b)) if shapes[a] is :list and shapes[b] is :list => :list
+    :list(:pick(source, condition, key))
+      if shapes[source] is :list
+        and shapes[condition] == :per_member(source)
+        and shapes[key] == :per_member(source) => :list
     :member(list, _) if shapes[list] is :list => :per_member(list)
     :couples(outer, inner) if shapes[outer] is :list and shapes[inner] is :list =>
       :couples(outer, inner)
@@ -226,6 +234,9 @@ fn Calculation.moved_to(self, nodes: [Node]) -> Calculation {
     :constant(_) | :input(_) | :list(:kind(_)) => self
     :unary(op, operand) => :unary(op, nodes[operand])
     :binary(op, left, right) => :binary(op, nodes[left], nodes[right])
+    :list(:union(a, b)) => :list(:union(nodes[a], nodes[b]))
+    :list(:pick(source, condition, key)) =>
+      :list(:pick(nodes[source], nodes[condition], nodes[key]))
     :member(list, field) => :member(nodes[list], field)
     :couples(outer, inner) => :couples(nodes[outer], nodes[inner])
     :spread(groups, operand) => :spread(nodes[groups], nodes[operand])
@@ -240,7 +251,7 @@ fn Calculation.column(self, events: [Event], columns: [Column]) -> Column {
     :input(input) => :numbers(events.map(event => input.read_from(event)))
     :unary(op, operand) => :numbers(op.apply(columns[operand].values()))
     :binary(op, left, right) => :numbers(op.apply(columns[left].values(), columns[right].values()))
-    :list(listing) => :list(listing.groups(events))
+    :list(listing) => :list(listing.groups(events, columns))
     :member(list, field) => :numbers(read_each(columns[list].members(), field, events))
     :couples(outer, inner) => :couples(couple(columns[outer].members(), columns[inner].members()))
     :spread(groups, operand) =>
@@ -256,15 +267,25 @@ fn Calculation.column(self, events: [Event], columns: [Column]) -> Column {
   }
 }
 
-fn Listing.groups(self, events: [Event]) -> Groups<Member> {
+fn Listing.groups(self, events: [Event], columns: [Column]) -> Groups<Member> {
   var groups = Groups<Member>()
-  for event in events {
-    groups.push(match self {
-      :kind(kind) => members.of_kind(kind, event)
-    })
-  }
+  for row, event in events { groups.push(@members(event, row, columns)) }
 
   groups
+}
+
+// `row` is the event's place in the columns' batch.
+fn Listing.members(self, event: Event, row: Size, columns: [Column]) -> List<Member> {
+  match self {
+    :kind(kind) => members.of_kind(kind, event)
+    :union(a, b) => members.union(columns[a].members().at(row), columns[b].members().at(row))
+    :pick(source, condition, key) => {
+      list = columns[source].members()
+      span = list.grouping.spans[row]
+      conditions = columns[condition].values()[span.from..span.to]
+      members.pick(list.at(row), conditions, columns[key].values()[span.from..span.to], event)
+    }
+  }
 }
 
 fn read_each(list: Groups<Member>, field: Field, events: [Event]) -> List<F64> {
@@ -280,11 +301,10 @@ fn Reduction.apply(self, values: [F64]) -> F64 {
   claim identical(result, @of(values))
 
   var total = 0.0
-  for value in values {
-    total = match self {
-      :sum => if_finite(total + value)
-      :any => either(total, value)
-    }
+  match self {
+    :sum => for value in values { total = if_finite(total + value) }
+    :any => for value in values { total = either(total, value) }
+    :at(rank) => return values.get(rank) else F64.nan()
   }
 
   total
@@ -434,11 +454,17 @@ pub spec fn Graph.has_column(self, node: Int, events: [Event], columns: [Column]
 }
 
 spec fn Reduction.of(self, values: [F64]) -> F64 {
-  last = values.last() else return 0.0
   match self {
-    :sum => Binary.add.of(@of(values[..values.size - 1]), last)
-    :any => Binary.either.of(@of(values[..values.size - 1]), last)
+    :sum => Binary.add.joins(values)
+    :any => Binary.either.joins(values)
+    :at(rank) => if 0 <= rank < values.size { values[rank] } else { F64.nan() }
   }
+}
+
+// What this operator gives if it's written between 0 and each of the values in turn.
+spec fn Binary.joins(self, values: [F64]) -> F64 {
+  last = values.last() else return 0.0
+  @of(@joins(values[..values.size - 1]), last)
 }
 
 spec fn Unary.of(self, x: F64) -> F64 {

@@ -143,6 +143,38 @@ test "with `each`, `selected` counts members, and the table still counts events"
   })
 }
 
+const good = "pick good from jets if pt(good) > 30 and abs(eta(good)) < 1;"
+
+test "a pick has the members that meet its condition, which are counted and named as jets are" {
+  with_server(min_lap: "0s", seed: "1", () => {
+    expect counts_for("{good} goods bins 4 from 0 to 4") == "selected=1000 bins=890,77,30,3 | 1000"
+    expect counts_for("{good} pt(good1) bins 3 from 30 to 120 where jets >= 1")
+      == "selected=233 overflow=23 undefined=123 bins=58,17,12 | 1000,233"
+  })
+}
+
+test "a pick may have several sources, and be judged against another" {
+  sources = each("muons, electrons", "muons, electrons, muons")
+  with_server(min_lap: "0s", seed: "1", () => {
+    picks = "pick lepton from {sources};"
+      + " pick clean from jets if not any(lepton: delta_r(lepton, clean) < 1);"
+    expect counts_for("{picks} sum(clean: pt(clean)) bins 4 from 0 to 80 where leptons >= 1")
+      == "selected=667 overflow=3 bins=601,46,12,5 | 1000,667"
+    expect counts_for("pick a from muons, jets; each a: mass(a) bins 1 from 5 to 6")
+      == "selected=963 underflow=586 bins=377 | 1000"
+  })
+}
+
+test "a member is left out if its condition is undefined, and goes last if its `by` is" {
+  with_server(min_lap: "0s", seed: "1", () => {
+    expect counts_for("pick far from jets if delta_r(far, muon1) > 2; fars bins 3 from 0 to 3")
+      == "selected=1000 bins=973,25,2 | 1000"
+    expect counts_for(
+      "pick a from jets by log(eta(a)); eta(a1) bins 2 from -5 to 5 where jets >= 2"
+    ) == "selected=125 bins=34,91 | 1000,125"
+  })
+}
+
 test "a call's answer is the model's, for the server's seed" {
   request = Request {
     quantity: :leaf(:pair_mass(:muon)),

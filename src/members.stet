@@ -56,3 +56,46 @@ pub spec fn first_of_kind(kind: Kind, event: Event, count: Size) -> [Member] {
   first_of_kind(kind, event, count - 1)
     + if event.particles[count - 1].kind == kind { [:single(count - 1)] } else { [] }
 }
+
+// Returns the members that are in either list, with those that are in both only once.
+pub fn union(first: [Member], second: [Member]) -> List<Member> {
+  claim result == in_either(first, second)
+
+  var members = copy first
+  for member in second {
+    if not first.has(member) { members.push(member) }
+  }
+
+  members
+}
+
+pub spec fn in_either(first: [Member], second: [Member]) -> [Member] {
+  first + second.filter(member => not first.has(member))
+}
+
+// Returns the members whose condition is true, by rising key and then by falling pt.
+pub fn pick(members: [Member], conditions: [F64], keys: [F64], event: Event) -> List<Member> {
+  require conditions.size == members.size, keys.size == members.size
+
+  var chosen = List<Candidate>()
+  for index, member in members {
+    if conditions[index] != 1.0 { continue }
+    candidate = Candidate.new(member, keys[index], event)
+    place = chosen.find_where(other => candidate.goes_before(other)) else chosen.size
+    chosen.insert(place, candidate)
+  }
+
+  chosen.map(candidate => candidate.member)
+}
+
+data Candidate { member: Member, key: F64, pt_squared: F64 }
+
+fn Candidate.new(member: Member, key: F64, event: Event) -> Candidate {
+  (x, y) = (member.read(:component(:x), event), member.read(:component(:y), event))
+  Candidate { member, key, pt_squared: x * x + y * y }
+}
+
+fn Candidate.goes_before(self, other: Candidate) -> Bool {
+  if @key.is_nan() != other.key.is_nan() { return other.key.is_nan() }
+  @key < other.key or (not (other.key < @key) and @pt_squared > other.pt_squared)
+}

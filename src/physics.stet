@@ -5,9 +5,14 @@ import ./events { Event, Kind }
 import ./formulas { Graph, Node, Slot }
 import ./members { Component, Field }
 
-// A particle that a formula names: one such as `muon2`, or each member of a list in turn.
-// Inside a `sum` or an `any` over the list `inner`, a member that was named outside it is `outer`.
-pub type Part = slot(Slot) | member(list: Node) | outer(list: Node, inner: Node)
+// A particle that a formula names: one such as `muon2` or `good2`, or each member of a list in
+// turn. Inside a `sum` or an `any` over the list `inner`, a member that was named outside it is
+// `outer`.
+pub type Part =
+  | slot(Slot)
+  | ranked(list: Node, rank: Int)
+  | member(list: Node)
+  | outer(list: Node, inner: Node)
 
 // One particle, or the sum of several.
 pub type Group = List<Part> where it.size >= 1
@@ -19,6 +24,10 @@ pub fn constant(edit graph: Graph, value: F64) -> Node { graph.add(:constant(val
 
 pub fn missing_pt(edit graph: Graph) -> Node {
   length(edit graph, graph.add(:input(:missing_x)), graph.add(:input(:missing_y)))
+}
+
+pub fn member_count(edit graph: Graph, list: Node) -> Node {
+  graph.add(:reduce(:sum, list, graph.add(:spread(list, constant(edit graph, 1.0)))))
 }
 
 pub fn Property.of(self, edit graph: Graph, group: Group) -> Node {
@@ -108,8 +117,9 @@ fn total(edit graph: Graph, group: Group, component: Component) -> Node {
 fn Part.order(self) -> (Int, Int, Int) {
   match self {
     :slot(slot) => (0, Int(slot.kind), slot.rank)
-    :member(_) => (1, 0, 0)
-    :outer(_, _) => (2, 0, 0)
+    :ranked(list, rank) => (1, list, rank)
+    :member(_) => (2, 0, 0)
+    :outer(_, _) => (3, 0, 0)
   }
 }
 
@@ -117,6 +127,7 @@ fn Part.read(self, edit graph: Graph, field: Field) -> Node {
   match (self, field) {
     (:slot(slot), :mass) => graph.add(:input(:mass(slot)))
     (:slot(slot), :component(component)) => graph.add(:input(:component(slot, component)))
+    (:ranked(list, rank), _) => graph.add(:reduce(:at(rank), list, graph.add(:member(list, field))))
     (:member(list), _) => graph.add(:member(list, field))
     (:outer(list, inner), _) =>
       for_couples(edit graph, list, inner, graph.add(:member(list, field)))

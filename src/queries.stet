@@ -1,10 +1,11 @@
-// What a call asks for:
+// What a call asks for: its picks, and then
 // `each NAME: QUANTITY bins COUNT from LOW to HIGH where CONDITION; CONDITION`.
 import scan { Scanner }
 import ./binnings { Binning, Place, max_bins, max_edge }
 import ./events { Event }
-import ./expressions { Names, next_offset, word_bytes }
+import ./expressions { Names, expect_keyword, next_offset, word_bytes }
 import ./formulas { Focus, Graph, Node, Shape }
+import ./picks
 
 pub const max_conditions = 32
 pub const max_calculations = 500
@@ -69,17 +70,18 @@ pub fn parse(edit input: Scanner) -> Query fails scan.ParseError {
 
 fn read_query(edit input: Scanner) -> Query {
   var graph = Graph.new()
+  names = picks.parse(edit input, edit graph)
   subject = if input.eat_keyword("each", word_bytes) {
-    some(expressions.parse_binding(edit input, edit graph, Names {}))
+    some(expressions.parse_binding(edit input, edit graph, names))
   } else {
     none
   }
 
   each = subject?.list
-  formula = expressions.parse_quantity(edit input, edit graph, Names { subject })
+  formula = expressions.parse_quantity(edit input, edit graph, Names { ..names, subject })
   quantity = graph.widen(formula, shape_for(each))
   binning = read_binning(edit input)
-  conditions = read_conditions(edit input, edit graph)
+  conditions = read_conditions(edit input, edit graph, names)
   input.expect_end()
   if graph.size() > max_calculations {
     fail input.error("a call may have {max_calculations} calculations, and this has {graph.size()}")
@@ -121,7 +123,7 @@ fn read_edge(edit input: Scanner) -> F64 {
   if is_negative { -size } else { size }
 }
 
-fn read_conditions(edit input: Scanner, edit graph: Graph) -> List<Condition> {
+fn read_conditions(edit input: Scanner, edit graph: Graph, names: Names) -> List<Condition> {
   var conditions = List<Condition>()
   if not input.eat_keyword("where", word_bytes) { return conditions }
   loop {
@@ -130,14 +132,10 @@ fn read_conditions(edit input: Scanner, edit graph: Graph) -> List<Condition> {
       fail input.error("a call may have {max_conditions} conditions")
     }
 
-    node = expressions.parse_condition(edit input, edit graph, Names {})
+    node = expressions.parse_condition(edit input, edit graph, names)
 
     // The text is sent back in the table, where a tab or a carriage return would spoil its row.
     conditions.push(Condition { text: input.text_since(start).words().list().join(" "), node })
     if not input.eat_token(";") { return conditions }
   }
-}
-
-fn expect_keyword(edit input: Scanner, keyword: Str) {
-  if not input.eat_keyword(keyword, word_bytes) { fail input.error("expected {keyword}") }
 }
