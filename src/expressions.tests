@@ -1,4 +1,5 @@
 import ./events
+import ./picks
 
 // Returns a formula's value for event 7, in which a truth is 1 or 0.
 fn value_of(text: Str) -> F64 {
@@ -53,10 +54,11 @@ test "a particle's mass equals the number that's written for its kind, wherever 
   }
 }
 
-// Expects a condition to be true in each of 500 events.
-fn holds_always(condition: Str) -> Bool {
-  var input = scan.new(condition), graph = Graph.new()
-  node = parse_condition(edit input, edit graph, Names {})
+// Returns whether a condition, which may follow some picks, is true in each of 500 events.
+fn holds_always(picks_and_condition: Str) -> Bool {
+  var input = scan.new(picks_and_condition), graph = Graph.new()
+  names = picks.parse(edit input, edit graph)
+  node = parse_condition(edit input, edit graph, names)
   input.expect_end()
   batch = List.filled_by(500, number => events.generate(1, number))
   graph.evaluate(batch)[node].values().all(value => value == 1.0)
@@ -74,6 +76,20 @@ test "one true member settles `any`, and a sum that isn't finite is undefined" {
   expect holds_always("jets == 0 or any(jet: 1 / (pt(jet) - pt(jet1)) < 0 or jets == 1)")
   expect value_of("sum(muon: 1) + sum(electron: 1)") == 2.0
   expect value_of("sum(muon: 1e308) + sum(electron: 1e308)").is_nan()
+}
+
+test "a pair acts as the sum of its particles, to the last bit" {
+  property = each(Property.all).name
+  start = "pick z from pairs of muons; muons != 2 or"
+  expect holds_always("{start} {property}(z1) == {property}(muon1 + muon2)")
+  expect holds_always(
+    "{start} jets == 0 or {property}(z1 + jet1) == {property}(muon1 + muon2 + jet1)"
+  )
+}
+
+test "a particle or a pair that's in several sources is one member" {
+  picks = "pick a from jets, muons by eta(a); pick b from pairs of jets, as, pairs of as, jets;"
+  expect holds_always("{picks} as == jets + muons and bs == as + as * (as - 1) / 2")
 }
 
 test "a name stands for a member only inside its own sum or any, which can't be nested" {

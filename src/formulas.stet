@@ -44,7 +44,11 @@ pub table Binary | is_commutative: Bool {
 
 // Where a list's members come from. A pick's condition and key have a value for each of its
 // source's members.
-pub type Listing = kind(Kind) | union(Node, Node) | pick(source: Node, condition: Node, key: Node)
+pub type Listing =
+  | kind(Kind)
+  | pairs(Node)
+  | union(Node, Node)
+  | pick(source: Node, condition: Node, key: Node)
 
 // Makes one value of those of all a list's members. `at` takes the value of just one of them.
 pub type Reduction = sum | any | at(rank: Int)
@@ -71,7 +75,7 @@ pub type Shape =
   | per_event
   | per_member(list: Node)
   | per_couple(couples: Node)
-  | list
+  | list(has_pairs: Bool)
   | couples(outer: Node, inner: Node)
 
 pub type Graph {
@@ -169,7 +173,7 @@ pub fn Graph.evaluate(self, events: [Event]) -> List<Column> {
 fn Calculation.uses_only_first(self, count: Size) -> Bool {
   match self {
     :constant(_) | :input(_) | :list(:kind(_)) => true
-    :unary(_, a) | :member(a, _) => a < count
+    :unary(_, a) | :member(a, _) | :list(:pairs(a)) => a < count
     :list(:union(a, b)) => a < count and b < count
     :list(:pick(a, b, c)) => a < count and b < count and c < count
     :binary(_, a, b) | :couples(a, b) | :spread(a, b) | :spread_inner(a, b) | :reduce(_, a, b) =>
@@ -185,17 +189,19 @@ fn Calculation.shape(self, shapes: [Shape]) -> Shape? {
     :constant(_) | :input(_) => :per_event
     :unary(_, a) if shapes[a].is_value() => shapes[a]
     :binary(_, a, b) if shapes[a].is_value() and shapes[a] == shapes[b] => shapes[a]
-    :list(:kind(_)) => :list
-    :list(:union(a, b)) if shapes[a] is :list and shapes[b] is :list => :list
+    :list(:kind(_)) => :list(false)
+    :list(:pairs(a)) if shapes[a] is :list(false) => :list(true)
+    :list(:union(a, b)) if shapes[a] is :list(first) and shapes[b] is :list(second) =>
+      :list(first or second)
     :list(:pick(source, condition, key))
-      if shapes[source] is :list
+      if shapes[source] is :list(_)
         and shapes[condition] == :per_member(source)
-        and shapes[key] == :per_member(source) => :list
-    :member(list, _) if shapes[list] is :list => :per_member(list)
-    :couples(outer, inner) if shapes[outer] is :list and shapes[inner] is :list =>
+        and shapes[key] == :per_member(source) => shapes[source]
+    :member(list, _) if shapes[list] is :list(_) => :per_member(list)
+    :couples(outer, inner) if shapes[outer] is :list(_) and shapes[inner] is :list(_) =>
       :couples(outer, inner)
     :spread(groups, a) => match shapes[groups] {
-      :list if shapes[a] is :per_event => :per_member(groups)
+      :list(_) if shapes[a] is :per_event => :per_member(groups)
       :couples(outer, _) if shapes[a] == :per_member(outer) => :per_couple(groups)
       else => none
     }
@@ -204,7 +210,7 @@ fn Calculation.shape(self, shapes: [Shape]) -> Shape? {
       else => none
     }
     :reduce(_, groups, a) => match shapes[groups] {
-      :list if shapes[a] == :per_member(groups) => :per_event
+      :list(_) if shapes[a] == :per_member(groups) => :per_event
       :couples(outer, _) if shapes[a] == :per_couple(groups) => :per_member(outer)
       else => none
     }
@@ -234,6 +240,7 @@ fn Calculation.moved_to(self, nodes: [Node]) -> Calculation {
     :constant(_) | :input(_) | :list(:kind(_)) => self
     :unary(op, operand) => :unary(op, nodes[operand])
     :binary(op, left, right) => :binary(op, nodes[left], nodes[right])
+    :list(:pairs(a)) => :list(:pairs(nodes[a]))
     :list(:union(a, b)) => :list(:union(nodes[a], nodes[b]))
     :list(:pick(source, condition, key)) =>
       :list(:pick(nodes[source], nodes[condition], nodes[key]))
@@ -278,6 +285,7 @@ fn Listing.groups(self, events: [Event], columns: [Column]) -> Groups<Member> {
 fn Listing.members(self, event: Event, row: Size, columns: [Column]) -> List<Member> {
   match self {
     :kind(kind) => members.of_kind(kind, event)
+    :pairs(list) => members.pairs(columns[list].members().at(row), event)
     :union(a, b) => members.union(columns[a].members().at(row), columns[b].members().at(row))
     :pick(source, condition, key) => {
       list = columns[source].members()

@@ -175,6 +175,41 @@ test "a member is left out if its condition is undefined, and goes last if its `
   })
 }
 
+test "a pick of pairs finds the Z" {
+  with_server(min_lap: "0s", seed: "1", () => {
+    expect counts_for("pick z from pairs of muons; each z: mass(z) bins 3 from 76 to 106")
+      == "selected=216 underflow=121 overflow=7 bins=5,79,4 | 1000"
+
+    picks = "pick lepton from muons, electrons;"
+      + " pick z from pairs of leptons if charge(z) == 0 by abs(mass(z) - 91.19);"
+    expect counts_for("{picks} mass(z1) bins 3 from 76 to 106 where leptons >= 3; zs >= 1")
+      == "selected=15 bins=0,14,1 | 1000,15,15"
+  })
+}
+
+test "a call that breaks a rule for picks or members is refused, and its connection stays open" {
+  with_server(() => {
+    calls = [
+      "pick jet from muons; met",
+      "pick co from jets; met",
+      "pick a from jets; pick a from muons; met",
+      "pick a from jets if pt(a1) > 5; met",
+      "pick a from pairs of muons; pick b from as; pick c from pairs of bs; met",
+      "sum(jet: sum(muon: 1))",
+      "each jet: sum(jet: 1)",
+      "pt(jet)",
+    ]
+    nine = List.filled_by(9, i => "pick {"z".repeat(i + 1)} from jets; ").join("") + "met"
+    range = "bins 1 from 0 to 1"
+    for call in calls.map(start => "{start} {range}")
+        + ["{nine} {range}", "each jet: pt(jet) {range} where pt(jet) > 30"] {
+      expect send("ann", "histogram {call}\n").starts_with("error query: column ")
+    }
+
+    expect send("ann", "status\n").starts_with("status ")
+  })
+}
+
 test "a call's answer is the model's, for the server's seed" {
   request = Request {
     quantity: :leaf(:pair_mass(:muon)),

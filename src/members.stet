@@ -3,8 +3,9 @@ must only panic explicitly
 
 import ./events { Event, Kind, Particle }
 
-// A particle, by its position among its event's.
-pub type Member = single(Int)
+// A particle or a pair, by position among its event's particles. A pair has the earlier one first,
+// so it's the same member whichever list it was made from.
+pub type Member = single(Int) | pair(Int, Int)
 
 pub type Component = energy | x | y | z | charge
 pub type Field = mass | component(Component)
@@ -21,12 +22,32 @@ pub fn Component.of(self, particle: Particle) -> F64 {
 
 // The result is undefined if the event has no such member.
 pub fn Member.read(self, field: Field, event: Event) -> F64 {
-  :single(position) = self
-  particle = event.particles.get(position) else return F64.nan()
-  match field {
-    :mass => particle.kind.mass
-    :component(component) => component.of(particle)
+  match (self, field) {
+    (_, :component(component)) => @total(component, event)
+    (:single(position), :mass) => event.particles.get(position)?.kind.mass else F64.nan()
+
+    // This rounds just as the mass of a sum that's written in a formula does.
+    (:pair(_, _), :mass) => {
+      (energy, z) = (@total(:energy, event), @total(:z, event))
+      max(energy * energy - (@pt_squared(event) + z * z), 0.0).sqrt()
+    }
   }
+}
+
+fn Member.total(self, component: Component, event: Event) -> F64 {
+  match self {
+    :single(position) => component.at(position, event)
+    :pair(first, second) => component.at(first, event) + component.at(second, event)
+  }
+}
+
+fn Component.at(self, position: Int, event: Event) -> F64 {
+  @of(event.particles.get(position) else return F64.nan())
+}
+
+fn Member.pt_squared(self, event: Event) -> F64 {
+  (x, y) = (@total(:x, event), @total(:y, event))
+  x * x + y * y
 }
 
 // Returns the event's particles of this kind, in order of falling pt.
@@ -57,6 +78,19 @@ pub spec fn first_of_kind(kind: Kind, event: Event, count: Size) -> [Member] {
     + if event.particles[count - 1].kind == kind { [:single(count - 1)] } else { [] }
 }
 
+// Returns every two different particles of a list, once.
+pub fn pairs(list: [Member], event: Event) -> List<Member> {
+  var members = List<Member>()
+  for second in 0..event.particles.size {
+    if not list.has(:single(second)) { continue }
+    for first in 0..second {
+      if list.has(:single(first)) { members.push(:pair(first, second)) }
+    }
+  }
+
+  members
+}
+
 // Returns the members that are in either list, with those that are in both only once.
 pub fn union(first: [Member], second: [Member]) -> List<Member> {
   claim result == in_either(first, second)
@@ -80,7 +114,7 @@ pub fn pick(members: [Member], conditions: [F64], keys: [F64], event: Event) -> 
   var chosen = List<Candidate>()
   for index, member in members {
     if conditions[index] != 1.0 { continue }
-    candidate = Candidate.new(member, keys[index], event)
+    candidate = Candidate { member, key: keys[index], pt_squared: member.pt_squared(event) }
     place = chosen.find_where(other => candidate.goes_before(other)) else chosen.size
     chosen.insert(place, candidate)
   }
@@ -89,11 +123,6 @@ pub fn pick(members: [Member], conditions: [F64], keys: [F64], event: Event) -> 
 }
 
 data Candidate { member: Member, key: F64, pt_squared: F64 }
-
-fn Candidate.new(member: Member, key: F64, event: Event) -> Candidate {
-  (x, y) = (member.read(:component(:x), event), member.read(:component(:y), event))
-  Candidate { member, key, pt_squared: x * x + y * y }
-}
 
 fn Candidate.goes_before(self, other: Candidate) -> Bool {
   if @key.is_nan() != other.key.is_nan() { return other.key.is_nan() }

@@ -79,6 +79,21 @@ fn read_sources(edit input: Scanner, edit graph: Graph, names: Names) -> Node {
 }
 
 fn read_source(edit input: Scanner, edit graph: Graph, names: Names) -> Node {
+  if not input.eat_keyword("pairs", word_bytes) {
+    return read_plural(edit input, edit graph, names)
+  }
+
+  expect_keyword(edit input, "of")
+  start = next_offset(edit input)
+  list = read_plural(edit input, edit graph, names)
+  if graph.shapes[list] is :list(true) {
+    fail input.error_at(start, "{input.text_since(start)} is itself drawn from pairs")
+  }
+
+  graph.add(:list(:pairs(list)))
+}
+
+fn read_plural(edit input: Scanner, edit graph: Graph, names: Names) -> Node {
   start = next_offset(edit input)
   if input.eat_while(word_bytes).strip_suffix("s") is some(name)
       and names.list(edit graph, name) is some(list) {

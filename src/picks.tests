@@ -45,6 +45,13 @@ test "a pick's parts come in order, and each is of the right sort" {
   expect error_in("pick a from jets").starts_with("18: expected")
 }
 
+test "pairs can't be made of a pick that has any source of pairs, however far back" {
+  expect error_in("pick a from jets, pairs of muons; pick b from as; pick c from pairs of bs;")
+    == "72: bs is itself drawn from pairs"
+  expect error_in("pick a from pairs of pairs of muons;").starts_with("22: expected muons")
+  expect error_in("pick a from pairs muons;") == "19: expected of"
+}
+
 test "a call may have eight picks" {
   eight = List.filled_by(8, i => "pick {"z".repeat(i + 1)} from jets;").join(" ")
   expect error_in(eight) == "no error"
