@@ -10,12 +10,14 @@ const digits = ascii_set("0123456789")
 const number_bytes = ascii_set("0123456789.")
 pub const word_bytes = ascii_set_where(c => c is 'a'..='z' | 'A'..='Z' | '0'..='9' | '_')
 
-// A name for a list's members.
+pub data Pick { name: Text, list: Node, fingerprint: Size }
+
+// A name that stands for each member of a list in turn.
 pub data Binding { name: Text, list: Node }
 
 // What a formula may name, besides the built-in names. `subject` is the member that a pick is
 // judging or `each` is entering, and `term` is the one that a `sum` or an `any` is at.
-pub data Names { picks: List<Binding> = [], subject: Binding? = none, term: Binding? = none }
+pub data Names { picks: List<Pick> = [], subject: Binding? = none, term: Binding? = none }
 
 // Returns the list for a name such as `jet`, or a pick's.
 pub fn Names.list(self, edit graph: Graph, name: Str) -> Node? {
@@ -325,7 +327,7 @@ fn named_value(edit graph: Graph, names: Names, name: Str) -> Value? {
     suffix = name.strip_prefix(pick.name) else continue
     if suffix == "s" { return :number(physics.member_count(edit graph, pick.list)) }
     if suffix.to_int() is some(place) and place >= 1 {
-      return :particles([:ranked(pick.list, place - 1)])
+      return :particles([:ranked(pick.list, pick.fingerprint, place - 1)])
     }
   }
 

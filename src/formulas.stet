@@ -7,6 +7,7 @@ must only panic explicitly
 
 part proofs/formulas
 
+import fnv
 import ./columns { Column, Groups, couple }
 import ./events { Event, Kind }
 import ./members { Component, Field, Member }
@@ -128,6 +129,17 @@ pub fn Graph.widen(edit self, node: Node, shape: Shape) -> Node {
       @add(:spread_inner(couples, @add(:spread(inner, node))))
     else => node
   }
+}
+
+// Returns a number for each node that depends on what it calculates, and not on where it is in the
+// graph. Nodes that are put in this order are combined in the same way by every call.
+pub fn Graph.fingerprints(self) -> List<Size> {
+  var prints = List<Size>()
+  for node in 0..@size() {
+    prints.push(Int(fnv.hash_64("{@at(node).moved_to(prints).in_standard_order()}") >> 8))
+  }
+
+  prints
 }
 
 // Adds another graph's calculations, and returns the node here for each of its nodes.

@@ -450,6 +450,27 @@ test "status shows the calls aboard, and the calculations that they share" {
   })
 }
 
+test "a pick is shared under another name, and its name belongs to its own call alone" {
+  with_server(min_lap: "8s", seed: "1", () => {
+    call = "histogram {good} goods bins 4 from 0 to 4\n"
+    _ = send("ann", call)
+    wait(200ms)
+    alone = send("cat", "status\n").trim()
+    wait(2s)
+    _ = send("bob", call.replace("good", "central"))
+    wait(200ms)
+    together = send("cat", "status\n").trim()
+    expect number(together, "calculations") == number(alone, "calculations")
+    expect number(together, "unshared") == 2 * number(alone, "unshared")
+
+    other = "histogram pick good from muons, electrons if pt(good) > 10; goods bins 5 from 0 to 5\n"
+    expect bins(final_line(ask("dan", other))) == [429, 304, 252, 2, 13]
+    for name in ["ann", "bob"] { expect bins(final_line(ask(name, ""))) == [890, 77, 30, 3] }
+
+    expect send("dan", "histogram goods\n") == "error query: column 11: unknown name goods\n"
+  })
+}
+
 // Opens a connection from the named machine, which has an address of its own.
 fn connect_from(machine: Str) -> net.Conn {
   host(machine).run_function(() => {
@@ -497,6 +518,24 @@ test "each address has a budget of calculations, which a forgotten call gives ba
 
     expect first_reply(client, replies[1].replace("ticket", "forget")) == "ok"
     expect first_reply(client, "histogram {heavy(8)}").starts_with("ticket ")
+  })
+}
+
+test "what's calculated for members counts towards a call's limit and an address's budget" {
+  (start, end) = each(("pick a from jets by", "; as"), ("each jet:", ""), ("sum(jet:", ")"))
+  member = if start.starts_with("pick") { "a" } else { "jet" }
+  with_server(min_lap: "8s", () => {
+    calls = List.filled_by(5, i => {
+      "{start} (mass({member}) + {i + 2}){" / 9".repeat(470)}{end}"
+    })
+
+    range = "bins 1 from 0 to 1"
+    for call in calls[..4] {
+      expect call_from("ann", "{call} {range}").starts_with("ticket ")
+    }
+
+    expect call_from("ann", "{calls[4]} {range}") == over_budget
+    expect call_from("bob", "{calls[4]}{" + 1".repeat(30)} {range}").contains("500 calculations")
   })
 }
 

@@ -10,7 +10,7 @@ import ./members { Component, Field }
 // `outer`.
 pub type Part =
   | slot(Slot)
-  | ranked(list: Node, rank: Int)
+  | ranked(list: Node, fingerprint: Size, rank: Int)
   | member(list: Node)
   | outer(list: Node, inner: Node)
 
@@ -117,7 +117,7 @@ fn total(edit graph: Graph, group: Group, component: Component) -> Node {
 fn Part.order(self) -> (Int, Int, Int) {
   match self {
     :slot(slot) => (0, Int(slot.kind), slot.rank)
-    :ranked(list, rank) => (1, list, rank)
+    :ranked(_, fingerprint, rank) => (1, fingerprint, rank)
     :member(_) => (2, 0, 0)
     :outer(_, _) => (3, 0, 0)
   }
@@ -127,7 +127,8 @@ fn Part.read(self, edit graph: Graph, field: Field) -> Node {
   match (self, field) {
     (:slot(slot), :mass) => graph.add(:input(:mass(slot)))
     (:slot(slot), :component(component)) => graph.add(:input(:component(slot, component)))
-    (:ranked(list, rank), _) => graph.add(:reduce(:at(rank), list, graph.add(:member(list, field))))
+    (:ranked(list, _, rank), _) =>
+      graph.add(:reduce(:at(rank), list, graph.add(:member(list, field))))
     (:member(list), _) => graph.add(:member(list, field))
     (:outer(list, inner), _) =>
       for_couples(edit graph, list, inner, graph.add(:member(list, field)))

@@ -1,6 +1,6 @@
 // Parses a call's picks: `pick NAME from SOURCE, SOURCE if CONDITION by QUANTITY;`.
 import scan { Scanner }
-import ./expressions { Binding, Names, expect_keyword, next_offset, word_bytes }
+import ./expressions { Binding, Names, Pick, expect_keyword, next_offset, word_bytes }
 import ./formulas { Graph, Node }
 import ./physics
 
@@ -23,7 +23,7 @@ pub fn parse(edit input: Scanner, edit graph: Graph) -> Names {
   }
 }
 
-fn read_pick(edit input: Scanner, edit graph: Graph, earlier: Names) -> Binding {
+fn read_pick(edit input: Scanner, edit graph: Graph, earlier: Names) -> Pick {
   name = read_new_name(edit input, graph, earlier)
   expect_keyword(edit input, "from")
   source = read_sources(edit input, edit graph, earlier)
@@ -45,7 +45,8 @@ fn read_pick(edit input: Scanner, edit graph: Graph, earlier: Names) -> Binding 
   input.expect_token(";")
   conditions = graph.widen(condition, :per_member(source))
   keys = graph.widen(key, :per_member(source))
-  Binding { name, list: graph.add(:list(:pick(source, conditions, keys))) }
+  list = graph.add(:list(:pick(source, conditions, keys)))
+  Pick { name, list, fingerprint: graph.fingerprints()[list] }
 }
 
 fn read_new_name(edit input: Scanner, graph: Graph, names: Names) -> Text {
@@ -67,13 +68,18 @@ fn is_taken(word: Str, graph: Graph, names: Names) -> Bool {
   keywords.words().has(word) or expressions.has_meaning(word, graph, names)
 }
 
-// Returns one list of all the sources' members.
+// Returns one list of all the sources' members. They're joined in a standard order, so that it
+// doesn't matter how they were written.
 fn read_sources(edit input: Scanner, edit graph: Graph, names: Names) -> Node {
-  var list = read_source(edit input, edit graph, names)
+  var sources: List<Node> = [read_source(edit input, edit graph, names)]
   while input.eat_token(",") {
-    source = read_source(edit input, edit graph, names)
-    list = graph.add(:list(:union(list, source)))
+    sources.push_unique(read_source(edit input, edit graph, names))
   }
+
+  fingerprints = graph.fingerprints()
+  sources.sort_by(source => fingerprints[source])
+  var list = sources[0]
+  for source in sources[1..] { list = graph.add(:list(:union(list, source))) }
 
   list
 }

@@ -67,3 +67,28 @@ test "inside a sum or an any, the member that's being entered meets each of the 
   bins = bins_for("each jet: {quantity} {rest}")
   expect bins == bins_for("each jet: {written_out} {rest}") and bins.sum() > 10
 }
+
+// Returns how many calculations the second call adds to those of the first.
+fn added_by(first: Str, second: Str) -> Int {
+  var plan = Plan.new()
+  plan.add(query("{first} bins 1 from 0 to 1"))
+  size = plan.calculation_count()
+  plan.add(query("{second} bins 1 from 0 to 1"))
+  plan.calculation_count() - size
+}
+
+test "picks are shared whatever they're called, and in whatever order they or their sources come" {
+  first = "pick a from muons, electrons, photons; pick b from jets if pt(b) > 30 + met;"
+    + " pick c from as, bs, pairs of as; mass(a1 + b1 + c2 + jet1)"
+  second =
+    "pick hard from jets if met + 30 < pt(hard); pick a from photons, muons, electrons, muons;"
+      + " pick b from pairs of as, hards, as; mass(b2 + jet1 + hard1 + a1)"
+  expect added_by(first, second) == 0
+}
+
+test "what's worked out for a list's members is shared by its picks, sums and entries" {
+  expect added_by("each jet: pt(jet)", "sum(jet: pt(jet))") == 1
+  expect added_by("pick a from jets if pt(a) > sum(jet: eta(jet)); as", "sum(jet: eta(jet))") == 0
+  expect added_by("each jet: sum(muon: delta_r(jet, muon))", "each jet: eta(jet)") == 0
+  expect added_by("each jet: sum(muon: delta_r(jet, muon))", "each muon: eta(muon)") == 0
+}
