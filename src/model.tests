@@ -88,17 +88,21 @@ pub fn Request.answer(self, seed: Int, event_count: Int) -> Answer {
     passed = @cuts.find_where(cut => cut.holds(event) != true) else @cuts.size
     for n in 0..=passed { answer.survivors[n] += 1 }
     if passed < @cuts.size { continue }
-    match @quantity.value(event) {
-      none => answer.undefined += 1
-      some(x) if x < 2.0 => answer.underflow += 1
-      some(x) if x >= 66.0 => answer.overflow += 1
-      some(x) => for bin in 0..8 {
-        if F64(2 + 8 * bin) <= x < F64(10 + 8 * bin) { answer.bins[bin] += 1 }
-      }
-    }
+    answer.enter(@quantity.value(event))
   }
 
   answer
+}
+
+pub fn Answer.enter(edit self, value: F64?) {
+  match value {
+    none => @undefined += 1
+    some(x) if x < 2.0 => @underflow += 1
+    some(x) if x >= 66.0 => @overflow += 1
+    some(x) => for bin in 0..8 {
+      if F64(2 + 8 * bin) <= x < F64(10 + 8 * bin) { @bins[bin] += 1 }
+    }
+  }
 }
 
 fn momentum(event: Event, kind: Kind, place: Int) -> Momentum? {

@@ -1,5 +1,6 @@
 import ./helpers { as_answer, query }
 import ./model { Answer, Cut, Formula, Request }
+import ./pick_model { Analysis }
 import ./queries { Query }
 
 type Cuts = List<Cut> where it.size <= 3
@@ -91,4 +92,54 @@ test "what's worked out for a list's members is shared by its picks, sums and en
   expect added_by("pick a from jets if pt(a) > sum(jet: eta(jet)); as", "sum(jet: eta(jet))") == 0
   expect added_by("each jet: sum(muon: delta_r(jet, muon))", "each jet: eta(jet)") == 0
   expect added_by("each jet: sum(muon: delta_r(jet, muon))", "each muon: eta(muon)") == 0
+}
+
+// An event with the particles of `count` of the seed's, starting at this number.
+fn piled_up(seed: Int, number: Int, count: Int) -> Event {
+  particles = List.filled_by(count, i => events.generate(seed, number + i).particles).flatten()
+  Event {
+    ..events.generate(seed, number),
+    particles: particles.sorted_by(p => -p.momentum.x.hypot(p.momentum.y)),
+  }
+}
+
+fn answers_for(texts: [Text], batch: [Event]) -> List<Answer> {
+  var plan = Plan.new(), counts = List<Tally>()
+  for text in texts {
+    asked = query(text)
+    plan.add(asked)
+    counts.push(Tally.new(asked.binning, asked.conditions.size, proof_only(asked)))
+  }
+
+  plan.count_batch(edit counts, batch)
+  counts.map(tally => as_answer(tally))
+}
+
+type Analyses = List<Analysis> where 1 <= it.size <= 3
+
+test "calls with picks get the model's answers together, in empty events and busy ones" (
+  seed: u8,
+  drawn: Analyses,
+) {
+  batch = List.filled_by(8, i => piled_up(seed, 10 * i, count: i % 4))
+  calls = drawn.flat_map(analysis => analysis.with_probes())
+  expect answers_for(calls.map(call => call.written()), batch)
+    == calls.map(call => call.answer(batch))
+}
+
+test "an event may have far more particles than any that the scan makes" {
+  set_time_limit(120s)
+  event = piled_up(1, 0, count: 55)
+  n = event.particles.size
+  expect n > 64
+
+  picks = "pick a from muons, electrons, photons, jets; pick b from pairs of as, as, pairs of jets;"
+  answers = answers_for(
+    [
+      "{picks} each b: sum(a: pt(b) / pt(b)) bins 1 from {n} to {n + 1}",
+      "{picks} pt(a{n}) + pt(b{n * (n + 1) / 2}) bins 1 from 0 to 1000",
+    ],
+    [event],
+  )
+  expect answers.map(answer => answer.bins) == [[n * (n + 1) / 2], [1]]
 }

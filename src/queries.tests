@@ -69,6 +69,17 @@ const tokens: List<Text> = [
   "mass(",
   "min(",
   "delta_r(",
+  "pick a from",
+  "pairs of",
+  "if",
+  "by",
+  "a",
+  "as",
+  "a1",
+  "jet",
+  "each jet:",
+  "sum(a:",
+  "any(jet:",
   " bins 2 from 0 to 1 where ",
 ]
 
