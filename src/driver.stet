@@ -50,7 +50,7 @@ pub fn run(seed: Int, event_count: EventCount, min_lap: Duration) {
     }
 
     started = Clock.monotonic()
-    size = circuit.advance(stretch_limit(event_count, circuit.plan.calculation_count()))
+    size = circuit.advance(stretch_limit(event_count, circuit.plan.work_per_event()))
     elapsed = max(Clock.monotonic() - started, 0s)
     if not pause(min_lap * size / event_count - elapsed) { return }
     shared_state.change(
@@ -76,8 +76,8 @@ fn pause(time: Duration) -> Bool {
   tasks.sleep(time) is :woke
 }
 
-fn stretch_limit(event_count: EventCount, calculation_count: Size) -> EventCount {
-  affordable = max_stretch_calculations.ceil_div(calculation_count + 1)
+fn stretch_limit(event_count: EventCount, work_per_event: Size) -> EventCount {
+  affordable = max_stretch_calculations.ceil_div(work_per_event + 1)
   min(min(affordable, max_stretch_events), event_count.ceil_div(min_stretches_per_lap))
 }
 

@@ -94,6 +94,8 @@ pub fn Graph.new() -> Graph { Graph {} }
 
 pub fn Graph.size(self) -> Size { @calculations.size }
 
+pub fn Graph.has_pairs(self, list: Node) -> Bool { @shapes[list] is :list(true) }
+
 fn Graph.at(self, node: Node) -> Calculation { @calculations.key_at(node) }
 
 // Returns the node for a calculation, and adds one only if the graph doesn't have it yet.

@@ -92,7 +92,7 @@ fn read_source(edit input: Scanner, edit graph: Graph, names: Names) -> Node {
   expect_keyword(edit input, "of")
   start = next_offset(edit input)
   list = read_plural(edit input, edit graph, names)
-  if graph.shapes[list] is :list(true) {
+  if graph.has_pairs(list) {
     fail input.error_at(start, "{input.text_since(start)} is itself drawn from pairs")
   }
 

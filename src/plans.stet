@@ -5,6 +5,7 @@ import cores
 import ./binnings { Binning }
 import ./events { Event, Stretch, are_consecutive, max_events }
 import ./formulas { Calculation, Graph, Node }
+import ./loads
 import ./queries { Query }
 import ./tallies { Tally }
 
@@ -19,9 +20,10 @@ const piece_count = 16
 pub fn memory_for(query: Query, core_count: Int) -> Size {
   require core_count >= 1
 
-  column_bytes = 8 * batch_size + 256
+  load = loads.of(query.graph)
+  batch_bytes = 8 * batch_size * load.usual + 256 * query.graph.size()
   tally_bytes = 16 * query.binning.count + 1024
-  min(core_count, piece_count) * query.graph.size() * column_bytes + 2 * piece_count * tally_bytes
+  min(core_count, piece_count) * batch_bytes + 8 * load.busiest + 2 * piece_count * tally_bytes
 }
 
 // A query, in the nodes of the plan's graph.
@@ -66,6 +68,9 @@ pub fn Plan.add(edit self, query: Query) {
 
 // Returns how many calculations are done for each event.
 pub fn Plan.calculation_count(self) -> Size { @graph.size() }
+
+// Returns about how many simple calculations those are worth, since some are done for each member.
+pub fn Plan.work_per_event(self) -> Size { loads.of(@graph).usual }
 
 pub fn Plan.query_count(self) -> Size { @questions.size }
 

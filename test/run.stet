@@ -18,6 +18,13 @@ fn main() {
     [exec.EnvVar { name: "STET_MEMORY", value: "64M" }],
     _ => short_memory_refuses_calls(port),
   )
+  with_server(port, ["--events", "1000000"], _ => every_jet_is_entered(port))
+  with_server(
+    port,
+    ["--events", "100000", "--min-lap", "3s"],
+    [exec.EnvVar { name: "STET_MEMORY", value: "1G" }],
+    _ => widest_calls_finish_or_are_refused(port),
+  )
   with_server(
     port,
     [],
@@ -107,6 +114,40 @@ fn short_memory_refuses_calls(port: net.Port) {
 
   // Their memory is free again.
   _ = read_result(send(port, largest_call(0)))
+}
+
+fn every_jet_is_entered(port: net.Port) {
+  result = read_result(send(port, "histogram each jet: jets bins 8 from 1 to 9"))
+  if not result.contains(" selected=399381 underflow=0 overflow=0 undefined=0 ")
+      or not result.contains(" bins=102251,243558,44856,7376,1095,216,21,8\n") {
+    panic("a jet wasn't entered once: {result}")
+  }
+}
+
+// Nearly all of these calls' 500 calculations are done for every two of an event's particles and
+// pairs. Together they'd need over twice the server's memory.
+fn widest_calls_finish_or_are_refused(port: net.Port) {
+  picks =
+    "pick a from muons, electrons, photons, jets; pick b from as, pairs of as; pick c from bs;"
+  var clients = List<net.Conn>()
+  for i in 0..64 {
+    term = "sin(".repeat(253) + "mass(b) + mass(c) + {i + 2}" + ")".repeat(253) + " / 9".repeat(215)
+    call = "histogram {picks} each c: sum(b: {term}) bins 1000 from -1 to 1"
+    client = send(port, call, from: address(2 + i / 4))
+    reply = first_line(client)
+    if reply.starts_with("ticket ") {
+      clients.push(client)
+    } else if reply != "error busy: memory is short" {
+      panic("call {i} got {reply}")
+    }
+  }
+
+  if not (2 <= clients.size < 64) { panic("{clients.size} calls were let in") }
+  for client in clients {
+    if not read_result(client).ends_with("survived 100000 all events\nend\n") {
+      panic("wrong table")
+    }
+  }
 }
 
 // Takes all the calls that the server allows, and then all the connections, with their buffers
