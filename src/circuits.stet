@@ -28,8 +28,17 @@ pub proof fn answers_for_the_whole_set(lap: Lap, set: [Event], place: Place) {
 
   claim every n, count in lap.tally.survivors { count == lap.query.survivors(n, set) }
   claim lap.tally.histogram.at(place) == lap.query.entries(place, set)
+  claim lap.tally.selected == lap.query.entered(set).size
 
   prove identical(lap.tally.events, set[lap.start..] + set[..lap.start])
+  prove identical(set, set[..lap.start] + set[lap.start..])
+
+  enters_in_any_order(lap.query, set[..lap.start], set[lap.start..], place)
+}
+
+proof fn enters_in_any_order(query: Query, first: [Event], second: [Event], place: Place) {
+  claim query.entries(place, second + first) == query.entries(place, first + second)
+  claim query.entered(second + first).size == query.entered(first + second).size
 }
 
 // A finished lap has counted every event exactly once, and nothing else.

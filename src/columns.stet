@@ -50,6 +50,15 @@ pub type Grouping { pub readonly spans: List<Span> = [], pub readonly owners: Li
     group < @spans.size and @spans[group].from <= row < @spans[group].to
   }
 
+fn Grouping.add_group(edit self, size: Size) {
+  claim @spans == old @spans + [Span { from: old @owners.size, to: @owners.size }]
+  claim @owners.size == old @owners.size + size
+
+  from = @owners.size
+  @owners.grow_by(size, @spans.size)
+  @spans.push(Span { from, to: @owners.size })
+}
+
 pub type Groups<T> {
   pub readonly grouping: Grouping = Grouping {},
   pub readonly items: List<T> = [],
@@ -69,10 +78,12 @@ pub fn Groups.at(self, group: Size) -> [T] {
 
 // Adds a group.
 pub fn Groups.push<T: Copy>(edit self, items: [T]) {
+  claim @size() == (old self).size() + 1 and identical(@at(@size() - 1), items)
+  claim every group in 0..(old self).size() { identical(@at(group), (old self).at(group)) }
+
   from items
 
-  @grouping.owners.grow_by(items.size, @grouping.spans.size)
-  @grouping.spans.push(Span { from: @items.size, to: @grouping.owners.size })
+  @grouping.add_group(items.size)
   @items.extend(items)
 }
 
@@ -80,12 +91,35 @@ pub fn Groups.push<T: Copy>(edit self, items: [T]) {
 pub fn couple(outer: Groups<Member>, inner: Groups<Member>) -> Groups<Size> {
   require outer.size() == inner.size()
 
+  claim are_couples(result, outer, inner)
+
   rows: List<Size> = List.filled_by(inner.items.size, row => row)
   var couples = Groups<Size>()
-  for event in outer.grouping.owners {
+  for done, event in outer.grouping.owners {
+    invariant couples.size() == done and are_partners(couples, outer, inner)
+
     span = inner.grouping.spans[event]
     couples.push(rows[span.from..span.to])
   }
 
   couples
+}
+
+pub spec fn are_couples(
+  couples: Groups<Size>,
+  outer: Groups<Member>,
+  inner: Groups<Member>,
+) -> Bool {
+  couples.size() == outer.items.size and are_partners(couples, outer, inner)
+}
+
+// Each group so far has the rows of `inner` that are in the same event as its row of `outer`.
+spec fn are_partners(couples: Groups<Size>, outer: Groups<Member>, inner: Groups<Member>) -> Bool {
+  outer.size() == inner.size()
+    and couples.size() <= outer.items.size
+    and every group in 0..couples.size() {
+      span = inner.grouping.spans[outer.grouping.owners[group]]
+      couples.at(group).size == span.to - span.from
+        and every i, row in couples.at(group) { row == span.from + i }
+    }
 }

@@ -3,7 +3,7 @@ import math
 import scan { Scanner }
 import ./events { Kind }
 import ./formulas { Binary, Graph, Node, Reduction, Slot, Unary }
-import ./physics { Group, Property, Separation }
+import ./physics { Group, Property, Separation, combine, widen }
 
 const max_nesting = 256
 const digits = ascii_set("0123456789")
@@ -108,7 +108,7 @@ fn parse_either(edit input: Scanner, edit graph: Graph, names: Names) -> Term {
   while input.eat_keyword("or", word_bytes) {
     left = term.truth(input)
     right = parse_both(edit input, edit graph, names).truth(input)
-    term.value = :truth(graph.combine(:either, left, right))
+    term.value = :truth(combine(edit graph, :either, left, right))
   }
 
   term
@@ -119,7 +119,7 @@ fn parse_both(edit input: Scanner, edit graph: Graph, names: Names) -> Term {
   while input.eat_keyword("and", word_bytes) {
     left = term.truth(input)
     right = parse_not(edit input, edit graph, names).truth(input)
-    term.value = :truth(graph.combine(:both, left, right))
+    term.value = :truth(combine(edit graph, :both, left, right))
   }
 
   term
@@ -157,12 +157,12 @@ fn eat_comparison(edit input: Scanner) -> Comparison? {
 
 fn Comparison.of(self, edit graph: Graph, left: Node, right: Node) -> Node {
   match self {
-    :at_most => graph.combine(:at_most, left, right)
-    :less => graph.combine(:less, left, right)
-    :at_least => graph.combine(:at_most, right, left)
-    :greater => graph.combine(:less, right, left)
-    :equal => graph.combine(:equal, left, right)
-    :unequal => graph.add(:unary(:invert, graph.combine(:equal, left, right)))
+    :at_most => combine(edit graph, :at_most, left, right)
+    :less => combine(edit graph, :less, left, right)
+    :at_least => combine(edit graph, :at_most, right, left)
+    :greater => combine(edit graph, :less, right, left)
+    :equal => combine(edit graph, :equal, left, right)
+    :unequal => graph.add(:unary(:invert, combine(edit graph, :equal, left, right)))
   }
 }
 
@@ -174,7 +174,7 @@ fn parse_comparison(edit input: Scanner, edit graph: Graph, names: Names) -> Ter
     left = previous.number(input)
     previous = parse_sum(edit input, edit graph, names)
     link = comparison.of(edit graph, left, previous.number(input))
-    chain = if chain is some(earlier) { graph.combine(:both, earlier, link) } else { link }
+    chain = if chain is some(earlier) { combine(edit graph, :both, earlier, link) } else { link }
   }
 
   Term { start: first.start, value: :truth(chain else return first) }
@@ -194,7 +194,7 @@ fn parse_sum(edit input: Scanner, edit graph: Graph, names: Names) -> Term {
     right = parse_product(edit input, edit graph, names)
     term.value = match term.value {
       :particles(group) if op is :add => :particles(group + right.particles(input))
-      else => :number(graph.combine(op, term.number(input), right.number(input)))
+      else => :number(combine(edit graph, op, term.number(input), right.number(input)))
     }
   }
 }
@@ -211,7 +211,7 @@ fn parse_product(edit input: Scanner, edit graph: Graph, names: Names) -> Term {
     }
 
     right = parse_signed(edit input, edit graph, names)
-    term.value = :number(graph.combine(op, term.number(input), right.number(input)))
+    term.value = :number(combine(edit graph, op, term.number(input), right.number(input)))
   }
 }
 
@@ -271,7 +271,7 @@ fn parse_reduction(
   input.expect_token(")")
   total = graph.add(match graph.shapes[node] {
     :per_couple(couples) => :reduce(reduction, couples, node)
-    else => :reduce(reduction, term.list, graph.widen(node, :per_member(term.list)))
+    else => :reduce(reduction, term.list, widen(edit graph, node, :per_member(term.list)))
   })
 
   if reduction is :any { :truth(total) } else { :number(total) }
@@ -368,7 +368,7 @@ fn parse_arguments(
     :binary(op) => {
       input.expect_token(",")
       second = parse_either(edit input, edit graph, names)
-      graph.combine(op, first.number(input), second.number(input))
+      combine(edit graph, op, first.number(input), second.number(input))
     }
     :separation(separation) => {
       input.expect_token(",")

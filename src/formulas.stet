@@ -5,10 +5,10 @@
 // undefined value of either sort.
 must only panic explicitly
 
-part proofs/formulas
+part proofs/columns, proofs/formulas
 
 import fnv
-import ./columns { Column, Groups, couple }
+import ./columns { Column, Groups, Span, are_couples, couple }
 import ./events { Event, Kind }
 import ./members { Component, Field, Member }
 
@@ -89,48 +89,39 @@ pub type Graph {
   // Its operands have the shapes that it needs.
   claim @shapes.size == @calculations.size
   claim every node, shape in @shapes { @calculations.key_at(node).shape(@shapes) == shape }
+  claim every node, shape in @shapes { shape.uses_only_first(node) }
 
 pub fn Graph.new() -> Graph { Graph {} }
 
 pub fn Graph.size(self) -> Size { @calculations.size }
 
-pub fn Graph.has_pairs(self, list: Node) -> Bool { @shapes[list] is :list(true) }
+pub fn Graph.has_pairs(self, list: Node) -> Bool {
+  require list < @shapes.size
 
-fn Graph.at(self, node: Node) -> Calculation { @calculations.key_at(node) }
+  @shapes[list] is :list(true)
+}
+
+fn Graph.at(self, node: Node) -> Calculation {
+  require node < @size()
+
+  @calculations.key_at(node)
+}
 
 // Returns the node for a calculation, and adds one only if the graph doesn't have it yet.
 pub fn Graph.add(edit self, calculation: Calculation) -> Node {
-  require calculation.uses_only_first(@size()), calculation.shape(@shapes) is not none
+  require calculation.fits(@shapes)
 
   claim result < @size() and @at(result) == calculation.in_standard_order()
   claim @size()
     == (old self).size() + Int(not (old @calculations).has(calculation.in_standard_order()))
   claim every node in 0..(old self).size() { @at(node) == (old self).at(node) }
+  claim (old @shapes).is_prefix_of(@shapes) and @shapes[result] == calculation.shape(old @shapes)
 
   wanted = calculation.in_standard_order()
   if @calculations.position(wanted) is some(node) { return node }
   @shapes.push(wanted.shape(@shapes) else panic("the order of operands changed a shape"))
   @calculations.add(wanted)
   @calculations.size - 1
-}
-
-// Adds an operation on two values. If one has fewer rows, it's repeated to match the other.
-pub fn Graph.combine(edit self, op: Binary, left: Node, right: Node) -> Node {
-  is_right_wider = @shapes[left] is :per_event or @shapes[right] is :per_couple(_)
-  shape = if is_right_wider { @shapes[right] } else { @shapes[left] }
-  @add(:binary(op, @widen(left, shape), @widen(right, shape)))
-}
-
-// Returns a node that has the same value, repeated as often as this shape needs. A member's value
-// goes to the couples in which it's the inner one.
-pub fn Graph.widen(edit self, node: Node, shape: Shape) -> Node {
-  match (@shapes[node], shape) {
-    (:per_event, :per_member(list)) => @add(:spread(list, node))
-    (:per_member(_), :per_couple(couples)) => @add(:spread_inner(couples, node))
-    (:per_event, :per_couple(couples)) if @shapes[couples] is :couples(_, inner) =>
-      @add(:spread_inner(couples, @add(:spread(inner, node))))
-    else => node
-  }
 }
 
 // Returns a number for each node that depends on what it calculates, and not on where it is in the
@@ -153,6 +144,9 @@ pub fn Graph.include(edit self, other: Graph) -> List<Node> {
     moved < @size() and @at(moved) == other.at(node).moved_to(result).in_standard_order()
   }
 
+  claim (old @shapes).is_prefix_of(@shapes)
+  claim every node, moved in result { @shapes[moved] == other.shapes[node].moved_to(result) }
+
   // So every value is what it was, for any event.
   claim every node in 0..(old self).size() { @matches(node, old self, node) } by {
     keeps_values(old self, self, node)
@@ -165,7 +159,15 @@ pub fn Graph.include(edit self, other: Graph) -> List<Node> {
   var nodes = List<Node>()
   for next in 0..other.size() {
     invariant nodes.size == next and @size() >= (old self).size()
+    invariant (old @shapes).is_prefix_of(@shapes)
+    invariant every node in 0..(old self).size() { @at(node) == (old self).at(node) }
+    invariant every node, moved in nodes {
+      moved < @size() and @at(moved) == other.at(node).moved_to(nodes).in_standard_order()
+    }
 
+    invariant every node, moved in nodes { @shapes[moved] == other.shapes[node].moved_to(nodes) }
+
+    proof keeps_shape(other.at(next), other.shapes, nodes, @shapes)
     nodes.push(@add(other.at(next).moved_to(nodes)))
   }
 
@@ -174,12 +176,18 @@ pub fn Graph.include(edit self, other: Graph) -> List<Node> {
 
 // Returns a column for each node.
 pub fn Graph.evaluate(self, events: [Event]) -> List<Column> {
-  claim result.size == @size()
-  claim every node in 0..@size() { @has_column(node, events, result) }
+  claim result.size == @size() and @are_columns(events, result)
   claim Calculation.column.calls.size == @size()
 
   var columns = List<Column>()
-  for node in 0..@size() { columns.push(@at(node).column(events, columns)) }
+  for node in 0..@size() {
+    invariant columns.size == node and @are_columns(events, columns)
+    invariant Calculation.column.calls.size == node
+
+    column = @at(node).column(events, columns, proof_only(self))
+    proof adds_column(self, events, columns, column)
+    columns.push(column)
+  }
 
   columns
 }
@@ -193,6 +201,10 @@ fn Calculation.uses_only_first(self, count: Size) -> Bool {
     :binary(_, a, b) | :couples(a, b) | :spread(a, b) | :spread_inner(a, b) | :reduce(_, a, b) =>
       a < count and b < count
   }
+}
+
+fn Calculation.fits(self, shapes: [Shape]) -> Bool {
+  @uses_only_first(shapes.size) and @shape(shapes) is not none
 }
 
 // Returns none if an operand has the wrong shape.
@@ -232,6 +244,25 @@ fn Calculation.shape(self, shapes: [Shape]) -> Shape? {
   }
 }
 
+spec fn Shape.uses_only_first(self, count: Int) -> Bool {
+  match self {
+    :per_event | :list(_) => true
+    :per_member(groups) | :per_couple(groups) => groups < count
+    :couples(outer, inner) => outer < count and inner < count
+  }
+}
+
+pub spec fn Shape.moved_to(self, nodes: [Node]) -> Shape {
+  require @uses_only_first(nodes.size)
+
+  match self {
+    :per_event | :list(_) => self
+    :per_member(list) => :per_member(nodes[list])
+    :per_couple(couples) => :per_couple(nodes[couples])
+    :couples(outer, inner) => :couples(nodes[outer], nodes[inner])
+  }
+}
+
 fn Shape.is_value(self) -> Bool { self is :per_event | :per_member(_) | :per_couple(_) }
 
 // Makes `a + b` and `b + a` the same calculation.
@@ -246,6 +277,8 @@ fn Calculation.in_standard_order(self) -> Calculation {
 }
 
 fn Calculation.moved_to(self, nodes: [Node]) -> Calculation {
+  require @uses_only_first(nodes.size)
+
   claim if self is :constant(_) | :input(_) { result == self }
   claim if self is :unary(op, a) { result == :unary(op, nodes[a]) }
   claim if self is :binary(op, a, b) { result == :binary(op, nodes[a], nodes[b]) }
@@ -266,37 +299,72 @@ fn Calculation.moved_to(self, nodes: [Node]) -> Calculation {
   }
 }
 
-fn Calculation.column(self, events: [Event], columns: [Column]) -> Column {
+// `columns` are those of the graph's earlier nodes.
+fn Calculation.column(self, events: [Event], columns: [Column], graph: ProofOnly<Graph>) -> Column {
+  proved require columns.size < graph.size() and self == graph.at(columns.size)
+  proved require graph.are_columns(events, columns)
+
+  claim graph.is_column(columns.size, events, columns, result)
+
   match self {
     :constant(bits) => :numbers(List.filled(events.size, F64.from_bits(bits)))
     :input(input) => :numbers(events.map(event => input.read_from(event)))
     :unary(op, operand) => :numbers(op.apply(columns[operand].values()))
     :binary(op, left, right) => :numbers(op.apply(columns[left].values(), columns[right].values()))
-    :list(listing) => :list(listing.groups(events, columns))
+    :list(listing) => :list(listing.groups(events, columns, graph))
     :member(list, field) => :numbers(read_each(columns[list].members(), field, events))
     :couples(outer, inner) => :couples(couple(columns[outer].members(), columns[inner].members()))
-    :spread(groups, operand) =>
+    :spread(groups, operand) => {
+      proof has_couples(graph, events, columns, groups)
       :numbers(gather(columns[operand].values(), columns[groups].grouping().owners))
-    :spread_inner(couples, operand) =>
+    }
+    :spread_inner(couples, operand) => {
+      proof has_couples(graph, events, columns, couples)
       :numbers(gather(columns[operand].values(), columns[couples].inner_rows().items))
+    }
     :reduce(reduction, groups, operand) => {
-      values = columns[operand].values()
-      :numbers(
-        columns[groups].grouping().spans.map(span => reduction.apply(values[span.from..span.to]))
-      )
+      values = reduction.of_each(columns[operand].values(), columns[groups].grouping().spans)
+      proof reduces(graph, events, columns, values)
+      :numbers(values)
     }
   }
 }
 
-fn Listing.groups(self, events: [Event], columns: [Column]) -> Groups<Member> {
+fn Listing.groups(
+  self,
+  events: [Event],
+  columns: [Column],
+  graph: ProofOnly<Graph>,
+) -> Groups<Member> {
+  proved require columns.size < graph.size() and graph.at(columns.size) == :list(self)
+  proved require graph.are_columns(events, columns)
+
+  claim graph.has_members(columns.size, events, result)
+
   var groups = Groups<Member>()
-  for row, event in events { groups.push(@members(event, row, columns)) }
+  for row in 0..events.size {
+    invariant groups.size() == row
+    invariant every done in 0..row { groups.at(done) == graph.members(columns.size, events[done]) }
+
+    groups.push(@members(events, row, columns, graph))
+  }
 
   groups
 }
 
-// `row` is the event's place in the columns' batch.
-fn Listing.members(self, event: Event, row: Size, columns: [Column]) -> List<Member> {
+fn Listing.members(
+  self,
+  events: [Event],
+  row: Size,
+  columns: [Column],
+  graph: ProofOnly<Graph>,
+) -> List<Member> {
+  proved require columns.size < graph.size() and graph.at(columns.size) == :list(self)
+  proved require graph.are_columns(events, columns) and row < events.size
+
+  claim result == graph.members(columns.size, events[row])
+
+  event = events[row]
   match self {
     :kind(kind) => members.of_kind(kind, event)
     :pairs(list) => members.pairs(columns[list].members().at(row), event)
@@ -304,6 +372,16 @@ fn Listing.members(self, event: Event, row: Size, columns: [Column]) -> List<Mem
     :pick(source, condition, key) => {
       list = columns[source].members()
       span = list.grouping.spans[row]
+      proof has_values_over(
+        graph,
+        condition,
+        source,
+        events,
+        list,
+        columns[condition].values(),
+        row,
+      )
+      proof has_values_over(graph, key, source, events, list, columns[key].values(), row)
       conditions = columns[condition].values()[span.from..span.to]
       members.pick(list.at(row), conditions, columns[key].values()[span.from..span.to], event)
     }
@@ -318,6 +396,15 @@ fn read_each(list: Groups<Member>, field: Field, events: [Event]) -> List<F64> {
 }
 
 fn gather(values: [F64], rows: [Size]) -> List<F64> { rows.map(row => values[row]) }
+
+fn Reduction.of_each(self, values: [F64], spans: [Span]) -> List<F64> {
+  proved require every span in spans { span.to <= values.size }
+
+  claim result.size == spans.size
+  claim every i, span in spans { identical(result[i], @of(values[span.from..span.to])) }
+
+  spans.map(span => @apply(values[span.from..span.to]))
+}
 
 fn Reduction.apply(self, values: [F64]) -> F64 {
   claim identical(result, @of(values))
@@ -446,8 +533,63 @@ pub spec fn Graph.members(self, node: Int, event: Event) -> [Member] {
 
   match @calculations.key_at(node) {
     :list(:kind(kind)) => members.first_of_kind(kind, event, event.particles.size)
+    :list(:pairs(list)) => members.pairs_among(@members(list, event), event.particles.size)
+    :list(:union(a, b)) => members.in_either(@members(a, event), @members(b, event))
+    :list(:pick(source, condition, key)) => members.picked(
+      @members(source, event),
+      @members(source, event).map(member => @value_for(condition, event, Focus { member })),
+      @members(source, event).map(member => @value_for(key, event, Focus { member })),
+      event,
+    )
     :couples(_, inner) => @members(inner, event)
     else => []
+  }
+}
+
+// A pick has exactly those members of its source that meet its condition, each once.
+pub proof fn picks_exactly(graph: Graph, node: Int, event: Event, member: Member) {
+  require 0 <= node < graph.size()
+
+  claim if graph.at(node) is :list(:pick(source, condition, _)) {
+    graph.members(node, event).count_of(member) == Int(
+      graph.members(source, event).has(member)
+        and graph.value_for(condition, event, Focus { member }) == 1.0
+    )
+  }
+
+  if graph.at(node) is :list(:pick(source, _, _)) {
+    lists_once(graph, source, event, member)
+    counts_picked(graph, node, event, member)
+  }
+}
+
+// A source has each of the event's particles of its kind, or every two different particles of a
+// list, or whatever is in either of two sources. None of them is there twice.
+pub proof fn has_exact_sources(graph: Graph, node: Int, event: Event, member: Member) {
+  require 0 <= node < graph.size()
+
+  spec count = graph.members(node, event).count_of(member)
+  claim if graph.at(node) is :list(:kind(kind)) {
+    count == Int(member is :single(at) and event.particles.get(at)?.kind == kind)
+  }
+
+  claim if graph.at(node) is :list(:pairs(list)) {
+    count == Int(
+      member is :pair(a, b)
+        and a < b
+        and graph.members(list, event).has(:single(a))
+        and graph.members(list, event).has(:single(b))
+    )
+  }
+
+  claim if graph.at(node) is :list(:union(a, b)) {
+    count == Int(graph.members(a, event).has(member) or graph.members(b, event).has(member))
+  }
+
+  lists_once(graph, node, event, member)
+  if graph.at(node) is :list(:pairs(list)) and member is :pair(a, b) {
+    lists_once(graph, list, event, :single(a))
+    lists_once(graph, list, event, :single(b))
   }
 }
 
@@ -467,12 +609,88 @@ pub spec fn Graph.has_values(self, node: Int, events: [Event], column: [F64]) ->
     and every row, event in events { identical(column[row], @value(node, event)) }
 }
 
-// The node's column has what the node means, for these events.
-pub spec fn Graph.has_column(self, node: Int, events: [Event], columns: [Column]) -> Bool {
-  0 <= node < min(@size(), columns.size) and match (@shapes[node], columns[node]) {
+// The column has what the node means for these events, in the rows that the earlier columns give.
+pub spec fn Graph.is_column(
+  self,
+  node: Int,
+  events: [Event],
+  columns: [Column],
+  column: Column,
+) -> Bool {
+  0 <= node < @size() and match (@shapes[node], column) {
     (:per_event, :numbers(values)) => @has_values(node, events, values)
-    else => true
+    (:per_member(list), :numbers(values)) =>
+      columns.get(list) is some(:list(groups)) and @has_member_values(node, events, groups, values)
+    (:per_couple(couples), :numbers(values)) => @shapes.get(couples) is some(:couples(a, b))
+      and columns.get(a) is some(:list(outer))
+      and columns.get(b) is some(:list(inner))
+      and columns.get(couples) is some(:couples(groups))
+      and @has_couple_values(node, events, outer, inner, groups, values)
+    (:list(_), :list(groups)) => @has_members(node, events, groups)
+    (:couples(a, b), :couples(groups)) => columns.get(a) is some(:list(outer))
+      and columns.get(b) is some(:list(inner))
+      and are_couples(groups, outer, inner)
+    else => false
   }
+}
+
+// These are the columns of the graph's first nodes.
+pub spec fn Graph.are_columns(self, events: [Event], columns: [Column]) -> Bool {
+  every node, column in columns { @is_column(node, events, columns, column) }
+}
+
+pub spec fn Graph.has_members(self, node: Int, events: [Event], list: Groups<Member>) -> Bool {
+  0 <= node < @size()
+    and list.size() == events.size
+    and every row, event in events { list.at(row) == @members(node, event) }
+}
+
+pub spec fn Graph.has_member_values(
+  self,
+  node: Int,
+  events: [Event],
+  list: Groups<Member>,
+  values: [F64],
+) -> Bool {
+  0 <= node < @size()
+    and list.size() == events.size
+    and values.size == list.items.size
+    and every row, member in list.items {
+      identical(values[row], @value_for(node, events[list.grouping.owners[row]], Focus { member }))
+    }
+}
+
+spec fn Graph.has_couple_values(
+  self,
+  node: Int,
+  events: [Event],
+  outer: Groups<Member>,
+  inner: Groups<Member>,
+  couples: Groups<Size>,
+  values: [F64],
+) -> Bool {
+  0 <= node < @size()
+    and outer.size() == events.size
+    and couples.size() == outer.items.size
+    and values.size == couples.items.size
+    and every row, inner_row in couples.items {
+      outer_row = couples.grouping.owners[row]
+      inner_row < inner.items.size
+        and identical(
+          values[row],
+          @value_for(node, events[outer.grouping.owners[outer_row]], Focus {
+            member: inner.items[inner_row],
+            outer: outer.items[outer_row],
+          }),
+        )
+    }
+}
+
+// The node's value for each of a list's members in one event.
+pub spec fn Graph.values_over(self, node: Int, list: Int, event: Event, outer: Member?) -> [F64] {
+  require 0 <= node < @size(), 0 <= list < @size()
+
+  @members(list, event).map(member => @value_for(node, event, Focus { member, outer }))
 }
 
 spec fn Reduction.of(self, values: [F64]) -> F64 {

@@ -40,6 +40,8 @@ pub fn of(graph: Graph) -> Load {
 }
 
 fn width_of(graph: Graph, groups: Node) -> Width {
+  require groups < graph.shapes.size
+
   if graph.shapes[groups] is not :couples(outer, inner) {
     return if graph.has_pairs(groups) { :pairs } else { :particles }
   }

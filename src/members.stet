@@ -80,15 +80,45 @@ pub spec fn first_of_kind(kind: Kind, event: Event, count: Size) -> [Member] {
 
 // Returns every two different particles of a list, once.
 pub fn pairs(list: [Member], event: Event) -> List<Member> {
+  claim result == pairs_among(list, event.particles.size)
+
   var members = List<Member>()
   for second in 0..event.particles.size {
+    invariant members == pairs_among(list, second)
+
     if not list.has(:single(second)) { continue }
     for first in 0..second {
+      invariant members == pairs_among(list, second) + pairs_with(second, list, first)
+
       if list.has(:single(first)) { members.push(:pair(first, second)) }
     }
   }
 
   members
+}
+
+// The pairs of those of a list's particles that are among their event's first `count`.
+pub spec fn pairs_among(list: [Member], count: Size) -> [Member] {
+  claim every member: Member {
+    result.count_of(member) == Int(
+      member is :pair(a, b) and 0 <= a < b < count and list.has(:single(a)) and list.has(:single(b))
+    )
+  }
+
+  if count == 0 { return [] }
+  last = count - 1
+  pairs_among(list, last) + if list.has(:single(last)) { pairs_with(last, list, last) } else { [] }
+}
+
+spec fn pairs_with(second: Size, list: [Member], count: Size) -> [Member] {
+  claim every member: Member {
+    result.count_of(member)
+      == Int(member is :pair(a, b) and 0 <= a < count and list.has(:single(a)) and b == second)
+  }
+
+  if count == 0 { return [] }
+  last = count - 1
+  pairs_with(second, list, last) + if list.has(:single(last)) { [:pair(last, second)] } else { [] }
 }
 
 // Returns the members that are in either list, with those that are in both only once.
@@ -104,6 +134,11 @@ pub fn union(first: [Member], second: [Member]) -> List<Member> {
 }
 
 pub spec fn in_either(first: [Member], second: [Member]) -> [Member] {
+  claim every member: Member {
+    result.count_of(member)
+      == if first.has(member) { first.count_of(member) } else { second.count_of(member) }
+  }
+
   first + second.filter(member => not first.has(member))
 }
 
@@ -111,8 +146,12 @@ pub spec fn in_either(first: [Member], second: [Member]) -> [Member] {
 pub fn pick(members: [Member], conditions: [F64], keys: [F64], event: Event) -> List<Member> {
   require conditions.size == members.size, keys.size == members.size
 
+  claim result == picked(members, conditions, keys, event)
+
   var chosen = List<Candidate>()
   for index, member in members {
+    invariant identical(chosen, first_picked(members, conditions, keys, event, index))
+
     if conditions[index] != 1.0 { continue }
     candidate = Candidate { member, key: keys[index], pt_squared: member.pt_squared(event) }
     place = chosen.find_where(other => candidate.goes_before(other)) else chosen.size
@@ -122,7 +161,60 @@ pub fn pick(members: [Member], conditions: [F64], keys: [F64], event: Event) -> 
   chosen.map(candidate => candidate.member)
 }
 
+pub spec fn picked(members: [Member], conditions: [F64], keys: [F64], event: Event) -> [Member] {
+  require conditions.size == members.size, keys.size == members.size
+
+  claim every member: Member {
+    result.count_of(member)
+      == range_list(0, members.size).count(i => members[i] == member and conditions[i] == 1.0)
+  }
+
+  first_picked(members, conditions, keys, event, members.size).map(candidate => candidate.member)
+}
+
+// What a pick makes of its source's first `count` members.
+spec fn first_picked(
+  members: [Member],
+  conditions: [F64],
+  keys: [F64],
+  event: Event,
+  count: Int,
+) -> [Candidate] {
+  require 0 <= count <= members.size, conditions.size == members.size, keys.size == members.size
+  decreases count
+
+  claim every member: Member {
+    result.count(candidate => candidate.member == member)
+      == range_list(0, count).count(i => members[i] == member and conditions[i] == 1.0)
+  }
+
+  claim every i in 1..result.size { result[i - 1].may_precede(result[i]) }
+
+  if count == 0 { return [] }
+  last = count - 1
+  earlier = first_picked(members, conditions, keys, event, last)
+  if conditions[last] != 1.0 { return earlier }
+  new = Candidate {
+    member: members[last],
+    key: keys[last],
+    pt_squared: members[last].pt_squared(event),
+  }
+
+  place = earlier.find_where(other => new.goes_before(other)) else earlier.size
+  earlier[..place] + [new] + earlier[place..]
+}
+
 data Candidate { member: Member, key: F64, pt_squared: F64 }
+
+// Members go by rising key, with undefined ones last, and by falling pt in a tie.
+spec fn Candidate.may_precede(self, next: Candidate) -> Bool {
+  match (@key.is_nan(), next.key.is_nan()) {
+    (false, true) => true
+    (true, false) => false
+    (true, true) => not (@pt_squared < next.pt_squared)
+    (false, false) => @key < next.key or (@key == next.key and not (@pt_squared < next.pt_squared))
+  }
+}
 
 fn Candidate.goes_before(self, other: Candidate) -> Bool {
   if @key.is_nan() != other.key.is_nan() { return other.key.is_nan() }

@@ -2,8 +2,8 @@
 // mass and the pt of one pair share the sums of its momenta.
 import math
 import ./events { Event, Kind }
-import ./formulas { Graph, Node, Slot }
-import ./members { Component, Field }
+import ./formulas { Binary, Focus, Graph, Node, Shape, Slot }
+import ./members { Component, Field, Member }
 
 // A particle that a formula names: one such as `muon2` or `good2`, or each member of a list in
 // turn. Inside a `sum` or an `any` over the list `inner`, a member that was named outside it is
@@ -21,6 +21,25 @@ pub type Property = pt | eta | phi | mass | energy | charge
 pub type Separation = delta_phi | delta_r
 
 pub fn constant(edit graph: Graph, value: F64) -> Node { graph.add(:constant(value.bits())) }
+
+// Adds an operation on two values. If one has fewer rows, it's repeated to match the other.
+pub fn combine(edit graph: Graph, op: Binary, left: Node, right: Node) -> Node {
+  is_right_wider = graph.shapes[left] is :per_event or graph.shapes[right] is :per_couple(_)
+  shape = if is_right_wider { graph.shapes[right] } else { graph.shapes[left] }
+  graph.add(:binary(op, widen(edit graph, left, shape), widen(edit graph, right, shape)))
+}
+
+// Returns a node that has the same value, repeated as often as this shape needs. A member's value
+// goes to the couples in which it's the inner one.
+pub fn widen(edit graph: Graph, node: Node, shape: Shape) -> Node {
+  match (graph.shapes[node], shape) {
+    (:per_event, :per_member(list)) => graph.add(:spread(list, node))
+    (:per_member(_), :per_couple(couples)) => graph.add(:spread_inner(couples, node))
+    (:per_event, :per_couple(couples)) if graph.shapes[couples] is :couples(_, inner) =>
+      graph.add(:spread_inner(couples, graph.add(:spread(inner, node))))
+    else => node
+  }
+}
 
 pub fn missing_pt(edit graph: Graph) -> Node {
   length(edit graph, graph.add(:input(:missing_x)), graph.add(:input(:missing_y)))
@@ -42,18 +61,29 @@ pub fn Property.of(self, edit graph: Graph, group: Group) -> Node {
     }
   }
 
-  // This is worked out once for the outer member, and not for each of its couples.
-  if group is [:outer(list, inner)] {
-    return for_couples(edit graph, list, inner, @of(edit graph, [:member(list)]))
+  // So is that of each single particle in a list.
+  claim if self is :mass and group is [:member(_)] {
+    result < graph.size() and every event: Event {
+      every at, particle in event.particles {
+        graph.value_for(result, event, Focus { member: Member.single(at) })
+          == mass_in_gev(particle.kind)
+      }
+    }
   }
 
+  // This is worked out once for an outer member, and not for each of its couples.
+  [:outer(list, inner)] = group else return @build(edit graph, group)
+  for_couples(edit graph, list, inner, @build(edit graph, [:member(list)]))
+}
+
+fn Property.build(self, edit graph: Graph, group: Group) -> Node {
   match self {
     :pt => pt(edit graph, group)
     :eta => {
-      slope = graph.combine(:divide, total(edit graph, group, :z), pt(edit graph, group))
+      slope = combine(edit graph, :divide, total(edit graph, group, :z), pt(edit graph, group))
       graph.add(:unary(:asinh, slope))
     }
-    :phi => graph.combine(:atan2, total(edit graph, group, :y), total(edit graph, group, :x))
+    :phi => combine(edit graph, :atan2, total(edit graph, group, :y), total(edit graph, group, :x))
     :mass => mass(edit graph, group)
     :energy => total(edit graph, group, :energy)
     :charge => total(edit graph, group, :charge)
@@ -72,8 +102,8 @@ spec fn mass_in_gev(kind: Kind) -> F64 {
 pub fn Separation.between(self, edit graph: Graph, a: Group, b: Group) -> Node {
   // The angle between the two, from 0 to pi, whichever way round is shorter.
   turn = difference(edit graph, :phi, a, b)
-  other_way = graph.combine(:subtract, constant(edit graph, math.tau), turn)
-  delta_phi = graph.combine(:min, turn, other_way)
+  other_way = combine(edit graph, :subtract, constant(edit graph, math.tau), turn)
+  delta_phi = combine(edit graph, :min, turn, other_way)
   match self {
     :delta_phi => delta_phi
     :delta_r => length(edit graph, difference(edit graph, :eta, a, b), delta_phi)
@@ -82,7 +112,7 @@ pub fn Separation.between(self, edit graph: Graph, a: Group, b: Group) -> Node {
 
 fn difference(edit graph: Graph, property: Property, a: Group, b: Group) -> Node {
   (first, second) = (property.of(edit graph, a), property.of(edit graph, b))
-  graph.add(:unary(:abs, graph.combine(:subtract, first, second)))
+  graph.add(:unary(:abs, combine(edit graph, :subtract, first, second)))
 }
 
 fn pt(edit graph: Graph, group: Group) -> Node {
@@ -95,12 +125,12 @@ fn mass(edit graph: Graph, group: Group) -> Node {
 
   transverse =
     sum_of_squares(edit graph, total(edit graph, group, :x), total(edit graph, group, :y))
-  momentum = graph.combine(:add, transverse, square(edit graph, total(edit graph, group, :z)))
+  momentum = combine(edit graph, :add, transverse, square(edit graph, total(edit graph, group, :z)))
   energy = square(edit graph, total(edit graph, group, :energy))
-  squared = graph.combine(:subtract, energy, momentum)
+  squared = combine(edit graph, :subtract, energy, momentum)
 
   // Rounding can make a nearly massless sum's square slightly negative.
-  graph.add(:unary(:sqrt, graph.combine(:max, squared, constant(edit graph, 0.0))))
+  graph.add(:unary(:sqrt, combine(edit graph, :max, squared, constant(edit graph, 0.0))))
 }
 
 // The particles are added in a standard order, so that it doesn't matter how they were written.
@@ -108,7 +138,7 @@ fn total(edit graph: Graph, group: Group, component: Component) -> Node {
   parts = group.sorted_by(part => part.order())
   var sum = parts[0].read(edit graph, :component(component))
   for part in parts[1..] {
-    sum = graph.combine(:add, sum, part.read(edit graph, :component(component)))
+    sum = combine(edit graph, :add, sum, part.read(edit graph, :component(component)))
   }
 
   sum
@@ -145,7 +175,7 @@ fn length(edit graph: Graph, x: Node, y: Node) -> Node {
 }
 
 fn sum_of_squares(edit graph: Graph, x: Node, y: Node) -> Node {
-  graph.combine(:add, square(edit graph, x), square(edit graph, y))
+  combine(edit graph, :add, square(edit graph, x), square(edit graph, y))
 }
 
-fn square(edit graph: Graph, x: Node) -> Node { graph.combine(:multiply, x, x) }
+fn square(edit graph: Graph, x: Node) -> Node { combine(edit graph, :multiply, x, x) }

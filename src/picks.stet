@@ -43,8 +43,8 @@ fn read_pick(edit input: Scanner, edit graph: Graph, earlier: Names) -> Pick {
   }
 
   input.expect_token(";")
-  conditions = graph.widen(condition, :per_member(source))
-  keys = graph.widen(key, :per_member(source))
+  conditions = physics.widen(edit graph, condition, :per_member(source))
+  keys = physics.widen(edit graph, key, :per_member(source))
   list = graph.add(:list(:pick(source, conditions, keys)))
   Pick { name, list, fingerprint: graph.fingerprints()[list] }
 }

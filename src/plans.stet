@@ -3,6 +3,7 @@ must only panic explicitly
 
 import cores
 import ./binnings { Binning }
+import ./columns { Column }
 import ./events { Event, Stretch, are_consecutive, max_events }
 import ./formulas { Calculation, Graph, Node }
 import ./loads
@@ -40,6 +41,12 @@ spec fn Question.is_faithful(self, graph: Graph) -> Bool {
   query: Query = @query
   identical(@binning, query.binning)
     and graph.matches(@quantity, query.graph, query.quantity)
+    and graph.shapes[@quantity] == queries.shape_for(@each)
+    and match (@each, query.each) {
+      (some(list), some(asked)) => graph.matches(list, query.graph, asked)
+      (list, asked) => list is none and asked is none
+    }
+    and (every node in @conditions { graph.shapes.get(node) == :per_event })
     and @conditions.size == query.conditions.size
     and every i, node in @conditions { graph.matches(node, query.graph, query.conditions[i].node) }
 }
@@ -142,10 +149,34 @@ fn Plan.count_batch(self, edit counts: [Tally], batch: [Event]) {
 
   columns = @graph.evaluate(batch)
   for index, question in @questions {
-    conditions = question.conditions.map(node => columns[node].values())
-    values = columns[question.quantity].values()
-    spans = question.each.map(list => columns[list].members().grouping.spans[..])
-    counts[index].count(batch, conditions, values, spans)
+    question.count(edit counts[index], batch, columns, proof_only(@graph))
+  }
+}
+
+fn Question.count(
+  self,
+  edit tally: Tally,
+  batch: [Event],
+  columns: [Column],
+  graph: ProofOnly<Graph>,
+) {
+  proved require @is_faithful(graph) and identical(tally.query, @query)
+  proved require columns.size == graph.size() and graph.are_columns(batch, columns)
+  proved require tally.events.size + batch.size <= max_events
+
+  claim never panics
+  claim identical(tally.events, old tally.events + batch) and identical(tally.query, @query)
+
+  proof reads_entries(graph, self, batch, columns)
+  prove every node in @conditions {
+    columns[node] is :numbers(values) and graph.has_values(node, batch, values)
+  }
+
+  conditions = @conditions.map(node => columns[node].values())
+  values = columns[@quantity].values()
+  match @each {
+    some(list) => tally.count(batch, conditions, values, columns[list].members().grouping.spans[..])
+    none => tally.count(batch, conditions, values)
   }
 }
 
@@ -163,4 +194,40 @@ fn add_tallies(edit totals: [Tally], more: [Tally]) {
   }
 
   for index, tally in more { totals[index].add(tally) }
+}
+
+proof fn reads_entries(graph: Graph, question: Question, batch: [Event], columns: [Column]) {
+  require question.is_faithful(graph),
+    columns.size == graph.size(),
+    graph.are_columns(batch, columns)
+
+  spec query = question.query
+  claim columns[question.quantity] is :numbers(values) and match question.each {
+    some(list) => columns[list] is :list(groups)
+      and tallies.has_entries(query, batch, values, groups.grouping.spans[..])
+    none => tallies.has_entries(query, batch, values, none)
+  }
+
+  prove graph.is_column(question.quantity, batch, columns, columns[question.quantity])
+  if question.each is some(list)
+      and query.each is some(asked)
+      and columns[list] is :list(groups)
+      and columns[question.quantity] is :numbers(values) {
+    prove graph.is_column(list, batch, columns, columns[list])
+    prove every row, span in groups.grouping.spans {
+      identical(values[span.from..span.to], query.values(batch[row]))
+    } by {
+      formulas.has_values_over(graph, question.quantity, list, batch, groups, values, row)
+      formulas.same_values_over(
+        query.graph,
+        graph,
+        query.quantity,
+        question.quantity,
+        asked,
+        list,
+        batch[row],
+        none,
+      )
+    }
+  }
 }

@@ -4,7 +4,8 @@ import scan { Scanner }
 import ./binnings { Binning, Place, max_bins, max_edge }
 import ./events { Event }
 import ./expressions { Names, expect_keyword, next_offset, word_bytes }
-import ./formulas { Focus, Graph, Node, Shape }
+import ./formulas { Graph, Node, Shape }
+import ./physics
 import ./picks
 
 pub const max_conditions = 32
@@ -35,7 +36,7 @@ pub fn shape_for(each: Node?) -> Shape {
 // What an event enters in the histogram if it's selected: its own value, or one for each member.
 pub spec fn Query.values(self, event: Event) -> [F64] {
   list = @each else return [@graph.value(@quantity, event)]
-  @graph.members(list, event).map(member => @graph.value_for(@quantity, event, Focus { member }))
+  @graph.values_over(@quantity, list, event, none)
 }
 
 // An event doesn't meet a condition that is undefined for it.
@@ -51,16 +52,13 @@ pub spec fn Query.survivors(self, n: Int, events: [Event]) -> Int {
   events.count(event => @meets_first(n, event))
 }
 
-pub spec fn Query.entries(self, place: Place, events: [Event]) -> Int {
-  events.sum(event => if @selects(event) {
-    @values(event).count(value => @binning.place(value) == place)
-  } else {
-    0
-  })
+// The values that these events enter in the histogram.
+pub spec fn Query.entered(self, events: [Event]) -> [F64] {
+  events.flat_map(event => if @selects(event) { @values(event) } else { [] })
 }
 
-pub spec fn Query.entry_count(self, events: [Event]) -> Int {
-  events.sum(event => if @selects(event) { @values(event).size } else { 0 })
+pub spec fn Query.entries(self, place: Place, events: [Event]) -> Int {
+  @entered(events).count(value => @binning.place(value) == place)
 }
 
 // Parses the rest of the input.
@@ -79,7 +77,7 @@ fn read_query(edit input: Scanner) -> Query {
 
   each = subject?.list
   formula = expressions.parse_quantity(edit input, edit graph, Names { ..names, subject })
-  quantity = graph.widen(formula, shape_for(each))
+  quantity = physics.widen(edit graph, formula, shape_for(each))
   binning = read_binning(edit input)
   conditions = read_conditions(edit input, edit graph, names)
   input.expect_end()

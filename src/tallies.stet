@@ -33,26 +33,28 @@ spec fn are_in_range(counts: [Int]) -> Bool {
   every count in counts { 0 <= count <= max_events }
 }
 
+// An event can't make more entries than a list can hold, which is far below 2^56.
+spec fn most_entries(event_count: Int) -> Int { event_count * (1 << 56) }
+
 spec fn Histogram.is_in_range(self) -> Bool {
-  are_in_range(@bins)
-    and 0 <= @underflow <= max_events
-    and 0 <= @overflow <= max_events
-    and 0 <= @undefined <= max_events
+  (every count in @bins { 0 <= count <= most_entries(max_events) })
+    and 0 <= @underflow <= most_entries(max_events)
+    and 0 <= @overflow <= most_entries(max_events)
+    and 0 <= @undefined <= most_entries(max_events)
 }
 
-// Enters the values that are in these rows.
-fn Histogram.fill(edit self, binning: Binning, values: [F64], rows: [Int]) {
+fn Histogram.fill(edit self, binning: Binning, values: [F64]) {
   require @bins.size == binning.count
-  proved require @is_in_range() and every row in rows { 0 <= row < values.size }
+  proved require @is_in_range()
 
   claim @bins.size == old @bins.size
-  claim @entries() == (old self).entries() + rows.size
+  claim @entries() == (old self).entries() + values.size
   claim every place: Place {
-    @at(place) == (old self).at(place) + rows.count(row => binning.place(values[row]) == place)
+    @at(place) == (old self).at(place) + values.count(value => binning.place(value) == place)
   }
 
-  for row in rows {
-    match binning.place(values[row]) {
+  for value in values {
+    match binning.place(value) {
       :underflow => @underflow += 1
       :bin(index) => @bins[index] += 1
       :overflow => @overflow += 1
@@ -94,11 +96,12 @@ pub type Tally {
   // Each row of the table counts the events that meet all of the conditions so far.
   claim every n, count in @survivors { count == @query.survivors(n, @events) }
 
-  // Each bin counts the selected events whose values belong there, as do the three other places.
+  // Each bin counts the selected entries whose values belong there, as do the three other places.
   claim every place: Place { @histogram.at(place) == @query.entries(place, @events) }
 
   // The bins, underflow, overflow and undefined values add up to the selected entries.
-  claim @histogram.entries() == @selected and @selected == @query.entry_count(@events)
+  claim @histogram.entries() == @selected and @selected == @query.entered(@events).size
+  claim @selected <= most_entries(@events.size)
 
   // Without `each`, those are the events that the table ends with.
   claim if @query.each is none { @selected == @survivors[@survivors.size - 1] }
@@ -132,7 +135,7 @@ pub fn Tally.count(
 ) {
   require conditions.size == @survivors.size - 1
   proved require @events.size + batch.size <= max_events
-  proved require @query.graph.has_values(@query.quantity, batch, values)
+  proved require has_entries(@query, batch, values, spans)
   proved require every index, condition in @query.conditions {
     @query.graph.has_values(condition.node, batch, conditions[index])
   }
@@ -154,21 +157,53 @@ pub fn Tally.count(
     proof counts_survivors(@query, index + 1, batch)
   }
 
-  entries = if spans is some(members) { rows_in(members, rows) } else { rows }
+  entries = entries_of(rows, values, spans)
+  prove identical(entries, @query.entered(batch)) by {
+    gathers_entries(@query, batch, values, spans, batch.size)
+  }
+
+  prove if @query.each is none { entries.size == rows.size }
+
   add_each(edit @survivors, survivors)
   @selected += entries.size
-  @histogram.fill(@binning, values, entries)
+  @histogram.fill(@binning, entries)
   @events = proof_only(@events + batch)
 }
 
-// Returns all the rows of the chosen spans.
-fn rows_in(spans: [Span], chosen: [Int]) -> List<Int> {
-  var rows = List<Int>()
-  for index in chosen {
-    for row in spans[index].from..spans[index].to { rows.push(row) }
+// Returns the values that the events in these rows enter.
+fn entries_of(rows: [Int], values: [F64], spans: [Span]?) -> List<F64> {
+  proved require every row in rows { has_row(values, spans, row) }
+
+  claim identical(result, rows.flat_map(row => values_in(values, spans, row)))
+  claim if spans is none { result.size == rows.size }
+
+  members = spans else return rows.map(row => values[row])
+  var entries = List<F64>()
+  for done, row in rows {
+    invariant identical(entries, rows[..done].flat_map(each => values_in(values, spans, each)))
+
+    entries.extend(values[members[row].from..members[row].to])
   }
 
-  rows
+  entries
+}
+
+spec fn has_row(values: [F64], spans: [Span]?, row: Int) -> Bool {
+  members = spans else return 0 <= row < values.size
+  0 <= row < members.size and members[row].to <= values.size
+}
+
+// The values of the event that's in this row.
+spec fn values_in(values: [F64], spans: [Span]?, row: Int) -> [F64] {
+  if not has_row(values, spans, row) { return [] }
+  if spans is some(members) { values[members[row].from..members[row].to] } else { [values[row]] }
+}
+
+// Each of the batch's events has the values that the query asks for.
+pub spec fn has_entries(query: Query, batch: [Event], values: [F64], spans: [Span]?) -> Bool {
+  (spans is none) == (query.each is none) and every row, event in batch {
+    has_row(values, spans, row) and identical(values_in(values, spans, row), query.values(event))
+  }
 }
 
 // Adds the counts of other events, for the same question.

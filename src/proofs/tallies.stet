@@ -36,12 +36,18 @@ proof fn counts_survivors(query: Query, n: Int, batch: [Event]) {
   claim surviving_rows(query, n, batch).size == query.survivors(n, batch)
 }
 
-proof fn counts_entries(query: Query, place: Place, batch: [Event], values: [F64]) {
-  require query.graph.has_values(query.quantity, batch, values)
+proof fn gathers_entries(query: Query, batch: [Event], values: [F64], spans: [Span]?, count: Int) {
+  require has_entries(query, batch, values, spans), 0 <= count <= batch.size
+  decreases count
 
-  claim surviving_rows(query, query.conditions.size, batch)
-      .count(row => query.binning.place(values[row]) == place)
-    == query.entries(place, batch)
+  claim identical(
+    range_list(0, count)
+      .filter(row => query.meets_first(query.conditions.size, batch[row]))
+      .flat_map(row => values_in(values, spans, row)),
+    query.entered(batch[..count]),
+  )
+
+  if count > 0 { gathers_entries(query, batch, values, spans, count - 1) }
 }
 
 proof fn has_counts_in_range(tally: Tally) {
