@@ -95,9 +95,7 @@ pub fn couple(outer: Groups<Member>, inner: Groups<Member>) -> Groups<Size> {
 
   rows: List<Size> = List.filled_by(inner.items.size, row => row)
   var couples = Groups<Size>()
-  for done, event in outer.grouping.owners {
-    invariant couples.size() == done and are_partners(couples, outer, inner)
-
+  for event in outer.grouping.owners {
     span = inner.grouping.spans[event]
     couples.push(rows[span.from..span.to])
   }
@@ -105,18 +103,14 @@ pub fn couple(outer: Groups<Member>, inner: Groups<Member>) -> Groups<Size> {
   couples
 }
 
+// Each row of `outer` has a group, with the rows of `inner` that are in the same event.
 pub spec fn are_couples(
   couples: Groups<Size>,
   outer: Groups<Member>,
   inner: Groups<Member>,
 ) -> Bool {
-  couples.size() == outer.items.size and are_partners(couples, outer, inner)
-}
-
-// Each group so far has the rows of `inner` that are in the same event as its row of `outer`.
-spec fn are_partners(couples: Groups<Size>, outer: Groups<Member>, inner: Groups<Member>) -> Bool {
   outer.size() == inner.size()
-    and couples.size() <= outer.items.size
+    and couples.size() == outer.items.size
     and every group in 0..couples.size() {
       span = inner.grouping.spans[outer.grouping.owners[group]]
       couples.at(group).size == span.to - span.from

@@ -159,13 +159,9 @@ pub fn Graph.include(edit self, other: Graph) -> List<Node> {
   var nodes = List<Node>()
   for next in 0..other.size() {
     invariant nodes.size == next and @size() >= (old self).size()
-    invariant (old @shapes).is_prefix_of(@shapes)
-    invariant every node in 0..(old self).size() { @at(node) == (old self).at(node) }
     invariant every node, moved in nodes {
       moved < @size() and @at(moved) == other.at(node).moved_to(nodes).in_standard_order()
     }
-
-    invariant every node, moved in nodes { @shapes[moved] == other.shapes[node].moved_to(nodes) }
 
     proof keeps_shape(other.at(next), other.shapes, nodes, @shapes)
     nodes.push(@add(other.at(next).moved_to(nodes)))
@@ -182,11 +178,8 @@ pub fn Graph.evaluate(self, events: [Event]) -> List<Column> {
   var columns = List<Column>()
   for node in 0..@size() {
     invariant columns.size == node and @are_columns(events, columns)
-    invariant Calculation.column.calls.size == node
 
-    column = @at(node).column(events, columns, proof_only(self))
-    proof adds_column(self, events, columns, column)
-    columns.push(column)
+    columns.push(@at(node).column(events, columns, proof_only(self)))
   }
 
   columns
@@ -344,7 +337,6 @@ fn Listing.groups(
   var groups = Groups<Member>()
   for row in 0..events.size {
     invariant groups.size() == row
-    invariant every done in 0..row { groups.at(done) == graph.members(columns.size, events[done]) }
 
     groups.push(@members(events, row, columns, graph))
   }
@@ -610,7 +602,7 @@ pub spec fn Graph.has_values(self, node: Int, events: [Event], column: [F64]) ->
 }
 
 // The column has what the node means for these events, in the rows that the earlier columns give.
-pub spec fn Graph.is_column(
+spec fn Graph.is_column(
   self,
   node: Int,
   events: [Event],
@@ -639,13 +631,13 @@ pub spec fn Graph.are_columns(self, events: [Event], columns: [Column]) -> Bool 
   every node, column in columns { @is_column(node, events, columns, column) }
 }
 
-pub spec fn Graph.has_members(self, node: Int, events: [Event], list: Groups<Member>) -> Bool {
+spec fn Graph.has_members(self, node: Int, events: [Event], list: Groups<Member>) -> Bool {
   0 <= node < @size()
     and list.size() == events.size
     and every row, event in events { list.at(row) == @members(node, event) }
 }
 
-pub spec fn Graph.has_member_values(
+spec fn Graph.has_member_values(
   self,
   node: Int,
   events: [Event],

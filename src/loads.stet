@@ -23,8 +23,6 @@ pub fn of(graph: Graph) -> Load {
 
   var load = Load {}
   for node, shape in graph.shapes {
-    invariant load.usual <= 200 * node and load.busiest <= 600_000 * node
-
     // A row of a list or of couples also says where it belongs, and those columns grow by doubling.
     (words, width) = match shape {
       :per_event => (1, Width.event)

@@ -56,8 +56,6 @@ pub fn of_kind(kind: Kind, event: Event) -> List<Member> {
 
   var members = List<Member>()
   for position, particle in event.particles {
-    invariant members == first_of_kind(kind, event, position)
-
     if particle.kind == kind { members.push(:single(position)) }
   }
 
@@ -84,8 +82,6 @@ pub fn pairs(list: [Member], event: Event) -> List<Member> {
 
   var members = List<Member>()
   for second in 0..event.particles.size {
-    invariant members == pairs_among(list, second)
-
     if not list.has(:single(second)) { continue }
     for first in 0..second {
       invariant members == pairs_among(list, second) + pairs_with(second, list, first)

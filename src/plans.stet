@@ -208,26 +208,12 @@ proof fn reads_entries(graph: Graph, question: Question, batch: [Event], columns
     none => tallies.has_entries(query, batch, values, none)
   }
 
-  prove graph.is_column(question.quantity, batch, columns, columns[question.quantity])
   if question.each is some(list)
       and query.each is some(asked)
       and columns[list] is :list(groups)
       and columns[question.quantity] is :numbers(values) {
-    prove graph.is_column(list, batch, columns, columns[list])
     prove every row, span in groups.grouping.spans {
       identical(values[span.from..span.to], query.values(batch[row]))
-    } by {
-      formulas.has_values_over(graph, question.quantity, list, batch, groups, values, row)
-      formulas.same_values_over(
-        query.graph,
-        graph,
-        query.quantity,
-        question.quantity,
-        asked,
-        list,
-        batch[row],
-        none,
-      )
     }
   }
 }

@@ -179,11 +179,7 @@ fn entries_of(rows: [Int], values: [F64], spans: [Span]?) -> List<F64> {
 
   members = spans else return rows.map(row => values[row])
   var entries = List<F64>()
-  for done, row in rows {
-    invariant identical(entries, rows[..done].flat_map(each => values_in(values, spans, each)))
-
-    entries.extend(values[members[row].from..members[row].to])
-  }
+  for row in rows { entries.extend(values[members[row].from..members[row].to]) }
 
   entries
 }

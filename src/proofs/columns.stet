@@ -1,14 +1,8 @@
 // Why the columns of a batch have what their nodes mean for each event.
 part of formulas
 
-proof fn adds_column(graph: Graph, events: [Event], columns: [Column], column: Column) {
-  require graph.are_columns(events, columns), graph.is_column(columns.size, events, columns, column)
-
-  claim graph.are_columns(events, columns + [column])
-}
-
 // An event's rows of a column have the values for its members.
-pub proof fn has_values_over(
+proof fn has_values_over(
   graph: Graph,
   node: Int,
   list: Int,
@@ -23,29 +17,6 @@ pub proof fn has_values_over(
 
   spec span = groups.grouping.spans[row]
   claim identical(values[span.from..span.to], graph.values_over(node, list, events[row], none))
-
-  prove groups.at(row) == graph.members(list, events[row])
-  prove every i in 0..span.to - span.from {
-    groups.grouping.owners[span.from + i] == row
-      and groups.items[span.from + i] == groups.at(row)[i]
-  }
-}
-
-// A couple's two members are in the same event.
-proof fn are_in_one_event(
-  couples: Groups<Size>,
-  outer: Groups<Member>,
-  inner: Groups<Member>,
-  row: Int,
-) {
-  require are_couples(couples, outer, inner), 0 <= row < couples.items.size
-
-  claim couples.items[row] < inner.items.size
-  claim inner.grouping.owners[couples.items[row]]
-    == outer.grouping.owners[couples.grouping.owners[row]]
-
-  spec group = couples.grouping.owners[row]
-  prove couples.items[row] == couples.at(group)[row - couples.grouping.spans[group].from]
 }
 
 proof fn has_couples(graph: Graph, events: [Event], columns: [Column], node: Int) {
@@ -63,22 +34,6 @@ proof fn has_couples(graph: Graph, events: [Event], columns: [Column], node: Int
           and inner.grouping.owners[inner_row]
             == outer.grouping.owners[couples.grouping.owners[row]]
       }
-  }
-
-  prove graph.is_column(node, events, columns, columns[node])
-
-  if graph.shapes[node] is :couples(a, b)
-      and columns[node] is :couples(couples)
-      and columns.get(a) is some(:list(outer))
-      and columns.get(b) is some(:list(inner)) {
-    prove graph.is_column(a, events, columns, columns[a])
-      and graph.is_column(b, events, columns, columns[b])
-    prove every row, inner_row in couples.items {
-      inner_row < inner.items.size
-        and inner.grouping.owners[inner_row] == outer.grouping.owners[couples.grouping.owners[row]]
-    } by {
-      are_in_one_event(couples, outer, inner, row)
-    }
   }
 }
 
@@ -104,14 +59,6 @@ proof fn has_values_for_outer(
     values[span.from..span.to],
     graph.values_over(node, list, events[event], outer.items[row]),
   )
-
-  prove inner.at(event) == graph.members(list, events[event])
-  prove couples.at(row).size == inner.at(event).size
-  prove every i in 0..span.to - span.from {
-    couples.grouping.owners[span.from + i] == row
-      and couples.items[span.from + i] == couples.at(row)[i]
-      and inner.items[couples.items[span.from + i]] == inner.at(event)[i]
-  }
 }
 
 proof fn reduces(graph: Graph, events: [Event], columns: [Column], totals: [F64]) {

@@ -79,13 +79,9 @@ proof fn same_value(from: Graph, to: Graph, nodes: [Node], node: Int, event: Eve
   if from.at(node) is :binary(op, left, right) {
     order_is_ignored(op, from.value_for(left, event, focus), from.value_for(right, event, focus))
   }
-
-  if from.at(node) is :reduce(_, groups, operand) {
-    same_values_over(from, to, operand, nodes[operand], groups, nodes[groups], event, focus.member)
-  }
 }
 
-pub proof fn same_values_over(
+proof fn same_values_over(
   from: Graph,
   to: Graph,
   node: Int,
@@ -141,7 +137,6 @@ proof fn lists_once(graph: Graph, node: Int, event: Event, member: Member) {
   }
 
   counts_picked(graph, node, event, member)
-  prove graph.members(node, event).has(member) == (graph.members(node, event).count_of(member) > 0)
 }
 
 proof fn counts_picked(graph: Graph, node: Int, event: Event, member: Member) {
