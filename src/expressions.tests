@@ -87,6 +87,12 @@ test "a pair acts as the sum of its particles, to the last bit" {
   )
 }
 
+test "a single particle keeps its exact mass in a pick, even among pairs" {
+  picks = "pick a from muons, pairs of muons by mass(a);"
+  expect holds_always("{picks} muons == 0 or mass(a1) == 0.10566")
+  expect holds_always("{picks} pick b from as if any(muon: mass(b) == 0.10566); bs == muons")
+}
+
 test "a particle or a pair that's in several sources is one member" {
   picks = "pick a from jets, muons by eta(a); pick b from pairs of jets, as, pairs of as, jets;"
   expect holds_always("{picks} as == jets + muons and bs == as + as * (as - 1) / 2")

@@ -36,6 +36,15 @@ test "the name after `each` stands for a member in the quantity, and nowhere els
   expect error_in("each jet pt(jet) {range}").starts_with("10: ")
 }
 
+test "steps on members are counted as README.md says" {
+  expect query("each jet: pt(jet) bins 1 from 0 to 1").graph.size() == 7
+
+  picks = "pick lepton from muons, electrons;"
+    + " pick z from pairs of leptons if charge(z) == 0 by abs(mass(z) - 91.19);"
+  expect query("{picks} mass(z1) bins 30 from 76 to 106 where leptons >= 3; zs >= 1").graph.size()
+    == 26
+}
+
 test "a query may reach the limits on conditions and calculations, but not pass them" {
   start = "met bins 1000 from 0 to 1 where met > 0"
   expect error_in(start + "; met > 0".repeat(31)) == "no error"
