@@ -2,7 +2,10 @@
 
 ## Open questions about the spec
 
-None.
+- Should a step on members count as more than one calculation? It counts once, since the ticket
+  gives no weights, and weighing it by its cost could refuse a real analysis with eight picks. But
+  an address that sets out to can then slow everyone about 17 times as much as its 2000 allowed
+  before (README.md, "Limits and speed").
 
 ## Rules that must always hold
 
@@ -41,8 +44,9 @@ None.
   aboard. A call that's over that budget and over another limit gets the other limit's error.
 - When a reader hangs up before it has its result, the server lets go of the connection.
 - A call is also refused unless there's memory to scan it and all the running calls as if they shared
-  nothing. On four cores that's about 5 MB for one of the largest. A quarter of memory is set aside
-  for connections, so about 95 of those calls fit in 1G.
+  nothing. On four cores that's about 5 MB for one of the largest without members, and 320 MB for one
+  that matches pairs with pairs throughout. A quarter of memory is set aside for connections, so about
+  90 of the first sort fit in 1G, or two of the second.
 - `false and undefined` is false, and `true or undefined` is true. Anything else that uses an
   undefined value is undefined.
 - A `sum` adds its terms in the members' order, as `+` would.
