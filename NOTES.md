@@ -2,10 +2,9 @@
 
 ## Open questions about the spec
 
-- Should a step on members count as more than one calculation? It counts once, since the ticket
-  gives no weights, and weighing it by its cost could refuse a real analysis with eight picks. But
-  an address that sets out to can then slow everyone about 17 times as much as its 2000 allowed
-  before (README.md, "Limits and speed").
+- What should a mean be when all of its values are within about 2.5e-315 of 0? Floats there are 5e-324
+  apart, so the nearest one may be off by more than a billionth of the largest value, as for 0 and
+  5e-324. It's that nearest float, since nothing finer would read back as the same number.
 
 ## Rules that must always hold
 
@@ -13,7 +12,7 @@
 2. My bins, underflow, overflow and undefined values add up to my selected entries, in every picture.
 3. My table starts with all the events, and never grows from one condition to the next. Without
    `each`, it ends with my selected entries.
-4. My answer is the same whoever else is aboard.
+4. My answer is the same whoever else is aboard, down to the last digit of its mean.
 5. A calculation that several calls need is done once for each event.
 6. A slow reader holds up nobody, and still gets its final result.
 7. A result that no reader has received is kept for its hour, whatever anyone else calls for.
@@ -23,6 +22,8 @@
 10. My pick has exactly those members of its sources that meet my condition, each once, however many
     particles the event has.
 11. With `each`, every member of every surviving event is entered exactly once.
+12. My mean covers exactly the entries that are in my picture's bins, and is never below LOW or above
+    HIGH.
 
 ## Other rules
 
@@ -54,6 +55,8 @@
 - A pick is drawn from pairs if any one of its sources is.
 - The words of a call itself, such as `histogram`, `of` and `bins`, already mean something, so a pick
   can't be called `of`, `bin` or `pair`.
+- A step on members is meant to count as one calculation, however much it costs, so that real
+  analyses aren't refused.
 - A pick is calculated and counted even if nothing uses it.
 - `delta_phi` is from 0 to pi. Photons and jets have no charge.
 - A histogram's edges have to be within 1e15 of 0, and a formula may be nested 255 deep.
