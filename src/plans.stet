@@ -23,7 +23,7 @@ pub fn memory_for(query: Query, core_count: Int) -> Size {
 
   load = loads.of(query.graph)
   batch_bytes = 8 * batch_size * load.usual + 256 * query.graph.size()
-  tally_bytes = 16 * query.binning.count + 1024
+  tally_bytes = 16 * query.binning.count + 1600
   min(core_count, piece_count) * batch_bytes + 8 * load.busiest + 2 * piece_count * tally_bytes
 }
 

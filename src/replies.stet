@@ -19,9 +19,10 @@ pub fn final_result(lap: Lap) -> Text {
 
 fn picture(lap: Lap) -> Text {
   Histogram { bins, underflow, overflow, undefined } = lap.tally.histogram
+  mean = if lap.tally.mean() is some(value) { "{value}" } else { "none" }
   "start={lap.start} seen={lap.tally.seen()} events={lap.event_count} "
     + "selected={lap.tally.selected} underflow={underflow} overflow={overflow} "
-    + "undefined={undefined} bins={bins.map(count => "{count}").join(",")}"
+    + "undefined={undefined} mean={mean} bins={bins.map(count => "{count}").join(",")}"
 }
 
 pub fn status(now: Status) -> Text {

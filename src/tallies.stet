@@ -1,8 +1,9 @@
-// The counts that answer a call: its histogram, and how many events survived each condition.
+// What answers a call: its histogram, its mean, and how many events survived each condition.
 must only panic explicitly
 
 part proofs/tallies
 
+import ./averages { Average }
 import ./binnings { Binning, Place }
 import ./columns { Span }
 import ./events { Event, max_events }
@@ -78,12 +79,14 @@ fn Histogram.add(edit self, other: Histogram) {
 }
 
 // `survivors[n]` is how many events passed all of the first n conditions, so it starts with the
-// number that were seen. `selected` is how many entries those that passed them all have made.
+// number that were seen. `selected` is how many entries those that passed them all have made, and
+// `average` is of those entries that are in the bins.
 pub type Tally {
   pub readonly binning: Binning,
   pub readonly survivors: List<Int>,
   pub readonly selected: i128 = 0,
   pub readonly histogram: Histogram,
+  pub readonly average: Average = Average.new(),
 
   // What was asked, and the events that were counted, in order.
   pub readonly query: ProofOnly<Query>,
@@ -124,6 +127,12 @@ pub fn Tally.new(binning: Binning, condition_count: Size, take query: ProofOnly<
 
 pub fn Tally.seen(self) -> Int { @survivors[0] }
 
+// Returns the mean of the entries that are in the bins, or none if there aren't any.
+pub fn Tally.mean(self) -> F64? {
+  // The exact mean is in the range, so this could only undo rounding, as of a count over 2^53.
+  (try @average.mean()).clamp(@binning.low, @binning.high)
+}
+
 // Counts a batch of events. Each of the `conditions` has a row for each event, which survives it
 // where that is 1. So do the `values`, unless there are `spans` to give each event's rows of them.
 pub fn Tally.count(
@@ -157,7 +166,7 @@ pub fn Tally.count(
     proof counts_survivors(@query, index + 1, batch)
   }
 
-  entries = entries_of(rows, values, spans)
+  var entries = entries_of(rows, values, spans)
   prove identical(entries, @query.entered(batch)) by {
     gathers_entries(@query, batch, values, spans, batch.size)
   }
@@ -167,6 +176,10 @@ pub fn Tally.count(
   add_each(edit @survivors, survivors)
   @selected += entries.size
   @histogram.fill(@binning, entries)
+
+  // This is in place because a `filter` made a lap for 100 light calls a tenth slower.
+  entries.retain(value => @binning.low <= value < @binning.high)
+  @average.add_all(entries)
   @events = proof_only(@events + batch)
 }
 
@@ -218,6 +231,7 @@ pub fn Tally.add(edit self, other: Tally) {
   add_each(edit @survivors, other.survivors)
   @selected += other.selected
   @histogram.add(other.histogram)
+  @average.merge(other.average)
   @events = proof_only(@events + other.events)
 }
 

@@ -20,6 +20,7 @@ test "conditions apply in order, and an undefined one isn't survived" {
   tally.count(batch_of(7), [first[..], second[..]], [0.5, 0.5, 0.5, -1.0, 1.5, 2.0, undefined])
   expect tally.survivors == [7, 5, 4]
   expect tally.histogram == Histogram { bins: [0, 1], underflow: 1, overflow: 1, undefined: 1 }
+  expect tally.mean() == 1.5
 }
 
 test "two tallies add up to the tally of all their events" (first: List<F64>, second: List<F64>) {
@@ -34,6 +35,7 @@ test "two tallies add up to the tally of all their events" (first: List<F64>, se
   }
 
   expect sum.survivors == whole.survivors and sum.histogram == whole.histogram
+  expect sum.mean() == whole.mean()
 }
 
 test "each of a surviving event's values is entered once, and it may have none" {
@@ -43,4 +45,5 @@ test "each of a surviving event's values is entered once, and it may have none" 
   tally.count(batch_of(4), [passes[..]], [0.5, 0.5, undefined, 1.5, -1.0, 1.5], spans[..])
   expect tally.survivors == [4, 3] and tally.selected == 5
   expect tally.histogram == Histogram { bins: [2, 1], underflow: 1, undefined: 1 }
+  expect tally.mean() == 2.5 / 3.0
 }

@@ -47,7 +47,7 @@ fn main() {
 fn dozens_share_the_full_scan(port: net.Port) {
   each_event = "histogram event bins 1000 from 0 to 1e7"
   z_peak = "histogram mass(muon1 + muon2) bins 60 from 60 to 120 where muons >= 2; pt(muon2) > 20"
-  even_bins = "bins=" + List.filled(1000, "10000").join(",") + "\n"
+  even_bins = "mean=4999999.5 bins=" + List.filled(1000, "10000").join(",") + "\n"
 
   // This client closes its sending side, and reads nothing until all the others have finished.
   stalled = send(port, each_event)
