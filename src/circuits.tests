@@ -1,5 +1,5 @@
 import runtime
-import ./helpers { as_answer, query }
+import ./helpers { expect_answers, query }
 import ./model { Request }
 
 type Few = Int where 1 <= it <= 12
@@ -43,9 +43,10 @@ test "wherever a call boards, it gets the model's answer" (event_count: Few, ste
   while not circuit.riders.is_empty() { finished += circuit.step(5) }
 
   expect finished.map(rider => rider.ticket).sorted() == asked.keys().sorted()
-  for rider in finished {
-    expect as_answer(rider.lap.tally) == requests[asked[rider.ticket]].answer(5, event_count)
-  }
+  expect_answers(
+    finished.map(rider => rider.lap.tally),
+    finished.map(rider => requests[asked[rider.ticket]].answer(5, event_count)),
+  )
 }
 
 test "a call that boards midway wraps round, and stops just before where it boarded" {

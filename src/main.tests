@@ -328,6 +328,7 @@ test "a call's answer is the model's, for the server's seed" {
     line = final_line(ask("ann", "histogram {request.written()}\n"))
     expected = request.answer(7, 1000)
     expect bins(line) == expected.bins and number(line, "selected") == expected.survivors[1]
+    expect expected.has_mean(mean(line))
   })
 }
 

@@ -33,12 +33,27 @@ pub type Cut =
 // Its histogram has 8 bins from 2 to 66.
 pub data Request { quantity: Formula, cuts: List<Cut> }
 
+// `binned` has the values that went in the bins.
 pub data Answer {
   survivors: List<Int>,
   bins: List<Int>,
   underflow: Int = 0,
   overflow: Int = 0,
   undefined: Int = 0,
+  binned: List<F64> = [],
+}
+
+// Returns whether this is their average, to within a billionth of the largest of them.
+pub fn Answer.has_mean(self, mean: F64?) -> Bool {
+  largest = @binned.map(x => x.abs()).max() else return mean is none
+  mean is some(x) and (x - total(@binned) / F64(@binned.size)).abs() <= 1e-9 * largest
+}
+
+fn total(values: [F64]) -> F64 {
+  var sum = 0.0
+  for value in values { sum += value }
+
+  sum
 }
 
 pub fn Request.written(self) -> Text {
@@ -100,7 +115,10 @@ pub fn Answer.enter(edit self, value: F64?) {
     some(x) if x < 2.0 => @underflow += 1
     some(x) if x >= 66.0 => @overflow += 1
     some(x) => for bin in 0..8 {
-      if F64(2 + 8 * bin) <= x < F64(10 + 8 * bin) { @bins[bin] += 1 }
+      if F64(2 + 8 * bin) <= x < F64(10 + 8 * bin) {
+        @bins[bin] += 1
+        @binned.push(x)
+      }
     }
   }
 }

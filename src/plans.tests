@@ -1,4 +1,4 @@
-import ./helpers { as_answer, query }
+import ./helpers { as_answer, expect_answers, query }
 import ./model { Answer, Cut, Formula, Request }
 import ./pick_model { Analysis }
 import ./queries { Query }
@@ -21,7 +21,7 @@ test "each query gets the model's answer, whichever others share its plan" (
     expected.push(request.answer(seed, 40))
   }
 
-  expect plan.count(seed, Stretch { from: 0, to: 40 }).map(tally => as_answer(tally)) == expected
+  expect_answers(plan.count(seed, Stretch { from: 0, to: 40 }), expected)
 }
 
 test "a stretch of several pieces has each of its events counted once" {
@@ -103,7 +103,7 @@ fn piled_up(seed: Int, number: Int, count: Int) -> Event {
   }
 }
 
-fn answers_for(texts: [Text], batch: [Event]) -> List<Answer> {
+fn tallies_for(texts: [Text], batch: [Event]) -> List<Tally> {
   var plan = Plan.new(), counts = List<Tally>()
   for text in texts {
     asked = query(text)
@@ -112,7 +112,7 @@ fn answers_for(texts: [Text], batch: [Event]) -> List<Answer> {
   }
 
   plan.count_batch(edit counts, batch)
-  counts.map(tally => as_answer(tally))
+  counts
 }
 
 type Analyses = List<Analysis> where 1 <= it.size <= 3
@@ -123,8 +123,10 @@ test "calls with picks get the model's answers together, in empty events and bus
 ) {
   batch = List.filled_by(8, i => piled_up(seed, 10 * i, count: i % 4))
   calls = drawn.flat_map(analysis => analysis.with_probes())
-  expect answers_for(calls.map(call => call.written()), batch)
-    == calls.map(call => call.answer(batch))
+  expect_answers(
+    tallies_for(calls.map(call => call.written()), batch),
+    calls.map(call => call.answer(batch)),
+  )
 }
 
 test "an event may have far more particles than any that the scan makes" {
@@ -134,12 +136,12 @@ test "an event may have far more particles than any that the scan makes" {
   expect n > 64
 
   picks = "pick a from muons, electrons, photons, jets; pick b from pairs of as, as, pairs of jets;"
-  answers = answers_for(
+  counts = tallies_for(
     [
       "{picks} each b: sum(a: pt(b) / pt(b)) bins 1 from {n} to {n + 1}",
       "{picks} pt(a{n}) + pt(b{n * (n + 1) / 2}) bins 1 from 0 to 1000",
     ],
     [event],
   )
-  expect answers.map(answer => answer.bins) == [[n * (n + 1) / 2], [1]]
+  expect counts.map(tally => as_answer(tally).bins) == [[n * (n + 1) / 2], [1]]
 }

@@ -38,6 +38,19 @@ test "two tallies add up to the tally of all their events" (first: List<F64>, se
   expect sum.mean() == whole.mean()
 }
 
+test "a mean takes in a value at LOW and not one at HIGH, in the narrowest and widest ranges" {
+  (low, high) = each((0.1, 0.1.nextafter(1.0)), (0.0, 5e-324), (-1e15, 1e15), (-0.7, -0.1))
+  inside = each(low, high.nextafter(low))
+  var tally = tally_for("met bins 3 from {low} to {high}")
+  tally.count(batch_of(3), [], [low.nextafter(-2e15), high, undefined])
+  expect tally.mean() is none
+
+  for _ in 0..20 {
+    tally.count(batch_of(2), [], [inside, high])
+    expect tally.mean() == inside
+  }
+}
+
 test "each of a surviving event's values is entered once, and it may have none" {
   var tally = tally_for("each jet: pt(jet) bins 2 from 0 to 2 where met > 0")
   spans = [(0, 3), (3, 4), (4, 4), (4, 6)].map(((from, to)) => Span { from, to })
