@@ -18,6 +18,8 @@ pub fn Average.add_all(edit self, values: [F64]) {
   proved require @values.size + values.size <= i128.max_value()
 
   claim identical(@values, old @values + values)
+  claim ExactSum.add_all.calls.size == 1
+  claim before ExactSum.add_all(_, added) { identical(added, values) }
 
   @sum.add_all(values)
   @count += values.size
@@ -28,6 +30,8 @@ pub fn Average.merge(edit self, other: Average) {
   proved require @values.size + other.values.size <= i128.max_value()
 
   claim identical(@values, old @values + other.values)
+  claim ExactSum.merge.calls.size == 1
+  claim before ExactSum.merge(_, added) { identical(added, other.sum) }
 
   @sum.merge(other.sum)
   @count += other.count

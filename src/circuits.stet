@@ -21,14 +21,15 @@ pub type Lap {
     event.number == wrapped(@start + i, @event_count) and event.is_from(@seed)
   }
 
-// A finished lap has its query's counts for the whole set. They depend on nothing else, such as
-// where it boarded or who else was aboard.
+// A finished lap has its query's counts for the whole set, and its mean is of that set's values.
+// They depend on nothing else, such as where it boarded or who else was aboard.
 pub proof fn answers_for_the_whole_set(lap: Lap, set: [Event], place: Place) {
   require lap.is_finished(), are_consecutive(set, lap.seed, 0, lap.event_count)
 
   claim every n, count in lap.tally.survivors { count == lap.query.survivors(n, set) }
   claim lap.tally.histogram.at(place) == lap.query.entries(place, set)
   claim lap.tally.selected == lap.query.entered(set).size
+  claim is_permutation(lap.tally.average.values, lap.query.binned(set))
 
   prove identical(lap.tally.events, set[lap.start..] + set[..lap.start])
   prove identical(set, set[..lap.start] + set[lap.start..])
@@ -39,6 +40,7 @@ pub proof fn answers_for_the_whole_set(lap: Lap, set: [Event], place: Place) {
 proof fn enters_in_any_order(query: Query, first: [Event], second: [Event], place: Place) {
   claim query.entries(place, second + first) == query.entries(place, first + second)
   claim query.entered(second + first).size == query.entered(first + second).size
+  claim is_permutation(query.binned(second + first), query.binned(first + second))
 }
 
 // A finished lap has counted every event exactly once, and nothing else.

@@ -61,6 +61,11 @@ pub spec fn Query.entries(self, place: Place, events: [Event]) -> Int {
   @entered(events).count(value => @binning.place(value) == place)
 }
 
+// The values that go in the bins, which are those that the mean is of.
+pub spec fn Query.binned(self, events: [Event]) -> [F64] {
+  @entered(events).filter(value => @binning.place(value) is :bin(_))
+}
+
 // Parses the rest of the input.
 pub fn parse(edit input: Scanner) -> Query fails scan.ParseError {
   read_query(edit input) catch TooDeep(_) { fail input.error("this is nested too deeply") }

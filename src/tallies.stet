@@ -50,6 +50,7 @@ fn Histogram.fill(edit self, binning: Binning, values: [F64]) {
 
   claim @bins.size == old @bins.size
   claim @entries() == (old self).entries() + values.size
+  claim @bins.sum() == (old @bins).sum() + values.count(value => binning.place(value) is :bin(_))
   claim every place: Place {
     @at(place) == (old self).at(place) + values.count(value => binning.place(value) == place)
   }
@@ -70,6 +71,7 @@ fn Histogram.add(edit self, other: Histogram) {
 
   claim @bins.size == old @bins.size
   claim @entries() == (old self).entries() + other.entries()
+  claim @bins.sum() == (old @bins).sum() + other.bins.sum()
   claim every place: Place { @at(place) == (old self).at(place) + other.at(place) }
 
   for i, count in other.bins { @bins[i] += count }
@@ -109,6 +111,10 @@ pub type Tally {
   // Without `each`, those are the events that the table ends with.
   claim if @query.each is none { @selected == @survivors[@survivors.size - 1] }
 
+  // The mean is of exactly the entries that the bins count.
+  claim identical(@average.values, @query.binned(@events))
+  claim @average.values.size == @histogram.bins.sum()
+
   // No condition is survived by more events than the one before it.
   claim every n in 1..@survivors.size { @survivors[n] <= @survivors[n - 1] }
 
@@ -129,6 +135,9 @@ pub fn Tally.seen(self) -> Int { @survivors[0] }
 
 // Returns the mean of the entries that are in the bins, or none if there aren't any.
 pub fn Tally.mean(self) -> F64? {
+  claim (result is none) == (@histogram.bins.sum() == 0)
+  claim if result is some(mean) { not (mean < @binning.low or mean > @binning.high) }
+
   // The exact mean is in the range, so this could only undo rounding, as of a count over 2^53.
   (try @average.mean()).clamp(@binning.low, @binning.high)
 }
@@ -179,6 +188,8 @@ pub fn Tally.count(
 
   // This is in place because a `filter` made a lap for 100 light calls a tenth slower.
   entries.retain(value => @binning.low <= value < @binning.high)
+  prove identical(entries, @query.binned(batch)) by { keeps_binned(@query, batch) }
+  proof bins_in_turn(@query, @events, batch)
   @average.add_all(entries)
   @events = proof_only(@events + batch)
 }

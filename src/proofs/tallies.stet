@@ -50,6 +50,17 @@ proof fn gathers_entries(query: Query, batch: [Event], values: [F64], spans: [Sp
   if count > 0 { gathers_entries(query, batch, values, spans, count - 1) }
 }
 
+proof fn keeps_binned(query: Query, batch: [Event]) {
+  claim identical(
+    query.entered(batch).filter(value => query.binning.low <= value < query.binning.high),
+    query.binned(batch),
+  )
+}
+
+proof fn bins_in_turn(query: Query, first: [Event], second: [Event]) {
+  claim identical(query.binned(first + second), query.binned(first) + query.binned(second))
+}
+
 proof fn has_counts_in_range(tally: Tally) {
   claim are_in_range(tally.survivors) and tally.histogram.is_in_range()
 
