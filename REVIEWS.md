@@ -1,5 +1,52 @@
 # Reviews
 
+## 2027-01-09, at ea05ed3
+
+No new bug. This review looked where the one below didn't. That one's bug is still there: with 64M, call
+1370 is refused. The script can go on again once its results' hour is over.
+
+### For the owner to decide
+
+- **Should one address be able to take all of the memory for running calls?** NOTES.md sets memory aside
+  for each call as if it shared nothing, so this isn't counted as a bug. But unlike the other limits, it
+  has no share for each address, and an ordinary scan of cuts reaches it.
+  - With `STET_MEMORY=1G`, send README.md's `each clean` call from one address on 120 connections, with
+    0 to 119 in place of its last `50`. 110 get tickets, and they need only 300 calculations and 19 MB.
+    Another address then gets `error busy: memory is short`, even for `met bins 10 from 0 to 100`.
+  - While 128 such connections kept calling, another address's Z call was refused 19 times in 28. With
+    2G it was never refused. With 256M, 27 calls fill the server.
+  - A large machine doesn't stop someone who means it. With 24 GB, 59 copies of a call that matches pairs
+    with pairs, and two small calls, shut another address out for their 9 s lap. The server used 30 MB.
+
+### Too small to count
+
+- A very long `--min-lap` isn't kept to. With `8760h` and 10^12 events, a stretch takes 1.2 s, not 2.07 s.
+- README.md allows a connection for each megabyte, but the limit on open files counts too. With a hard
+  limit of 1024, three addresses took 704 connections, and each later address got one.
+
+### What was tried, and was right
+
+- A real hour. A result was there at 59 minutes and gone at 63, and an address with 2048 undelivered
+  results was refused until then. A lap of 62 minutes finished. Readers that stalled for 66 minutes got
+  their results, though two of those had expired.
+- 96 ways for a stalled reader to hang up, with up to 14 MB of further commands waiting to be sent.
+  Each connection was let go within 2 s.
+- 380,000 calls on 32 connections, with forgets and reset watchers. Every answer was right, and the
+  server stayed at 14 MB. Scripts that connect for each call, and then close or reset, were never refused.
+- Memory filled with five shapes of call, from 16M to 1G, and large calls forgotten and replaced without
+  pause, with `STET_CORES` up to 16. The server never ended.
+- `status` and shutdown under the heaviest calls, on four processors and on one. A process stopped for
+  70 s in mid-lap, 5000 watchers of one call, a call sent a byte at a time, a port in use, and two IPv4
+  addresses on an IPv6 listener.
+- 2200 values of `sin`, `cos`, `exp`, `log` and `sqrt` against Python's, across the range of floats.
+  Sixteen identities between picks, pairs and named particles, on all 10 million events.
+- 150 generated sets of picks, each sent under four namings and orders. They shared every calculation.
+  Picks with names such as `jet_`, `e` and `s`, and calls of up to 6566 calculations, which are refused.
+- Laps against the program before it had means. One call takes 7% longer, and 100 or 200 light calls
+  at once take up to a quarter longer.
+
+Not tried: a real network, or several IPv6 clients. The server library counts a whole /48 as one address.
+
 ## 2027-01-09, at b365cb6
 
 One bug, which takes a small memory limit. No wrong count, wrong mean, lost result or panic was found.
