@@ -2,9 +2,8 @@
 import io
 import net
 import settings
-import sockets { Sockets }
 import tasks
-import ./harness { call_and_read, fetch, with_server }
+import ./harness { call_and_read, fetch, stalled_reader, with_server }
 
 const reader_count = 20
 
@@ -25,7 +24,9 @@ fn main() {
 
 fn stalled_readers_are_let_go(port: net.Port, process: Int) {
   var readers = List<net.Conn>()
-  for _ in 0..reader_count { readers.push(stalled_reader(port)) }
+  for _ in 0..reader_count {
+    readers.push(stalled_reader(port, "histogram event bins 1000 from 0 to 1e5"))
+  }
 
   _ = tasks.sleep(2s)
   without_readers = open_file_count(process) - reader_count
@@ -47,18 +48,6 @@ fn their_results_are_not_delivered(port: net.Port) {
     _ => call_and_read(net.connect("127.0.0.1", port)),
   )
   if fetch(port, first_delivered) { panic("a result gave way that no reader had received") }
-}
-
-// Makes a call whose result is more than the reader's machine can take in.
-fn stalled_reader(port: net.Port) -> net.Conn {
-  :ok(reader) = Sockets.open(:ipv4) else panic("can't open a socket")
-  if Sockets.set_option(reader, :receive_buffer, :number(1024)) is not :done {
-    panic("can't shrink the buffer")
-  }
-
-  if Sockets.connect(reader, "127.0.0.1", port) is not :connected { panic("can't connect") }
-  reader.add("histogram event bins 1000 from 0 to 1e5\n".bytes)
-  reader
 }
 
 fn open_file_count(process: Int) -> Int { io.list_names("/proc/{process}/fd").size }

@@ -46,12 +46,35 @@ pub fn read_ticket(client: net.Conn) -> Text {
   reply.trim().strip_prefix("ticket ") else panic("a call was refused: {reply}")
 }
 
-// Makes a light call and reads its result, and returns its ticket.
-pub fn call_and_read(client: net.Conn) -> Text {
-  client.add("{light_call}\n".bytes)
+// Makes a call and reads its result, and returns its ticket.
+pub fn call_and_read(client: net.Conn, call: Str = light_call) -> Text {
+  client.add("{call}\n".bytes)
   ticket = read_ticket(client)
   _ = read_result(client)
   ticket
+}
+
+// Makes calls in turn on one connection, reads each, and returns their tickets.
+pub fn run_script(
+  port: net.Port,
+  from: net.Host,
+  call_count: Int,
+  call: Str = light_call,
+) -> List<Text> {
+  client = connect_from(from, port) else panic("can't connect")
+  List.filled_by(call_count, _ => call_and_read(client, call))
+}
+
+// Makes a call from a machine that can take in only a kilobyte or two of the reply.
+pub fn stalled_reader(port: net.Port, call: Str) -> net.Conn {
+  :ok(reader) = Sockets.open(:ipv4) else panic("can't open a socket")
+  if Sockets.set_option(reader, :receive_buffer, :number(1024)) is not :done {
+    panic("can't shrink the buffer")
+  }
+
+  if Sockets.connect(reader, "127.0.0.1", port) is not :connected { panic("can't connect") }
+  reader.add("{call}\n".bytes)
+  reader
 }
 
 // Fetches a finished call's result, and returns false if it's gone.

@@ -3,8 +3,7 @@ import net
 import settings
 import tasks
 import ./harness {
-  address, call_and_read, connect_from, fetch, first_line, light_call, read_result, read_ticket,
-  send, with_server,
+  address, fetch, first_line, light_call, read_result, read_ticket, run_script, send, with_server,
 }
 
 const too_many_kept = "error busy: too many results are being kept, so forget those that you have"
@@ -19,12 +18,6 @@ fn main() {
     watchers_get_a_result_that_gives_way(port)
     if not fetch(port, tickets[0]) { panic("a result went that nobody had received") }
   })
-}
-
-// Makes calls in turn on one connection, reads each, and returns their tickets.
-fn run_script(port: net.Port, from: net.Host, call_count: Int) -> List<Text> {
-  client = connect_from(from, port) else panic("can't connect")
-  List.filled_by(call_count, _ => call_and_read(client))
 }
 
 fn a_script_can_go_on_calling(port: net.Port) {
