@@ -35,15 +35,26 @@ pub fn connect_from(address: net.Host, port: net.Port) -> net.Conn? {
 // Returns one of this machine's addresses. Each number from 1 to 254 has its own.
 pub fn address(number: Int) -> net.Host { net.any_host("127.0.0.{number}") }
 
-// Reads a call's first line, and returns its ticket.
-pub fn read_ticket(client: net.Conn) -> Text {
+// Reads a line, and nothing after it.
+pub fn read_line(client: net.Conn) -> Text {
   var line = List<u8>()
   while not line.ends_with("\n") {
     if Net.read(client, edit line, 1) is not :ok(_) { panic("the server ended") }
   }
 
-  reply = line.utf8_lossy()
-  reply.trim().strip_prefix("ticket ") else panic("a call was refused: {reply}")
+  line.trim().utf8_lossy()
+}
+
+// Reads a call's first line, and returns its ticket.
+pub fn read_ticket(client: net.Conn) -> Text {
+  reply = read_line(client)
+  reply.strip_prefix("ticket ") else panic("a call was refused: {reply}")
+}
+
+// The server answers another command once it knows that the last result has arrived.
+pub fn confirm_delivery(client: net.Conn) {
+  client.add("status\n".bytes)
+  _ = first_line(client)
 }
 
 // Makes a call and reads its result, and returns its ticket.
@@ -62,7 +73,9 @@ pub fn run_script(
   call: Str = light_call,
 ) -> List<Text> {
   client = connect_from(from, port) else panic("can't connect")
-  List.filled_by(call_count, _ => call_and_read(client, call))
+  tickets = List.filled_by(call_count, _ => call_and_read(client, call))
+  confirm_delivery(client)
+  tickets
 }
 
 // Makes a call from a machine that can take in only a kilobyte or two of the reply.

@@ -3,7 +3,8 @@ import net
 import settings
 import tasks
 import ./harness {
-  address, fetch, first_line, light_call, read_result, read_ticket, run_script, send, with_server,
+  address, confirm_delivery, fetch, first_line, light_call, read_result, read_ticket, run_script,
+  send, with_server,
 }
 
 const too_many_kept = "error busy: too many results are being kept, so forget those that you have"
@@ -48,11 +49,9 @@ fn abandon_calls(port: net.Port) -> List<Text> {
 fn only_a_delivered_result_gives_way(port: net.Port, tickets: [Text]) {
   if first_line(send(port, light_call)) != too_many_kept { panic("a 2049th call was let in") }
 
-  // The server answers the second command once it knows that the result has arrived.
   reader = send(port, "watch {tickets[99]}", from: address(2))
   _ = read_result(reader)
-  reader.add("status\n".bytes)
-  _ = first_line(reader)
+  confirm_delivery(reader)
 
   _ = run_script(port, address(1), 1)
   if fetch(port, tickets[99]) { panic("the delivered result didn't give way") }

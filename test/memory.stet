@@ -1,10 +1,11 @@
 // Checks whose calls the built server lets in when memory is short. A scene has no memory limit.
 import exec
 import net
+import random
 import settings
 import ./harness {
-  address, call_and_read, fetch, first_line, light_call, read_result, read_ticket, run_script, send,
-  stalled_reader, with_server,
+  address, call_and_read, confirm_delivery, fetch, first_line, read_line, read_result, read_ticket,
+  run_script, send, stalled_reader, with_server,
 }
 
 const z_peak = "histogram mass(muon1 + muon2) bins 1000 from 76 to 106"
@@ -19,6 +20,7 @@ fn main() {
   with_memory(port, "1G", () => plenty_of_memory_keeps_2048_results(port))
   with_memory(port, "64M", () => a_refused_call_makes_none_give_way(port))
   with_memory(port, "256M", () => _ = read_result(send(port, large_call())))
+  with_memory(port, "32M", () => read_results_change_no_answer(port))
 }
 
 fn with_memory<E>(port: net.Port, limit: Setting, min_lap: Str = "0s", check: fn() fails E) {
@@ -30,13 +32,21 @@ fn with_memory<E>(port: net.Port, limit: Setting, min_lap: Str = "0s", check: fn
   )
 }
 
-// This needs about 100 MB.
-fn large_call() -> Text {
+// This needs about 7 MB, and 400 KB more for each sine.
+fn large_call(sine_count: Int = 200) -> Text {
   "histogram pick p from muons, electrons, photons, jets; pick b from pairs of ps; pick c from bs;"
-    + " each b: sum(c: {sines(200, "mass(b) + mass(c)")}) bins 1 from 0 to 1"
+    + " each b: sum(c: {sines(sine_count, "mass(b) + mass(c)")}) bins 1 from 0 to 1"
 }
 
 fn sines(count: Int, operand: Str) -> Text { "{"sin(".repeat(count)}{operand}{")".repeat(count)}" }
+
+// Each thing that takes room in a result may be small or large.
+fn draw_call(edit rng: random.Rng) -> Text {
+  condition = "met > 0.{"0".repeat(1 + rng.below(60))}"
+  conditions = List.filled(1 + rng.below(32), condition).join("; ")
+  "histogram {sines(rng.below(250), "met")} bins {1 + rng.below(1000)} from -1 to 1"
+    + " where {conditions}"
+}
 
 fn expect_kept(port: net.Port, tickets: [Text]) {
   for ticket in tickets {
@@ -67,4 +77,33 @@ fn a_refused_call_makes_none_give_way(port: net.Port) {
   client.add("{large_call()}\n".bytes)
   if first_line(client) != memory_is_short { panic("the large call wasn't refused for memory") }
   expect_kept(port, tickets)
+}
+
+// Whatever has been read before, and by whom, the server lets in just what it did when it was new.
+fn read_results_change_no_answer(port: net.Port) {
+  var most_sines = 0
+  while is_answered(port, large_call(most_sines + 1)) { most_sines += 1 }
+
+  if most_sines == 0 { panic("a new server let nothing in") }
+
+  var rng = random.new(1)
+  for _ in 0..6 {
+    for number in 1..=3 {
+      _ = run_script(port, address(number), rng.below(400), draw_call(edit rng))
+    }
+
+    if is_answered(port, large_call(most_sines + 1)) { panic("too large a call was let in") }
+    if not is_answered(port, large_call(most_sines)) { panic("read results got a call refused") }
+  }
+}
+
+// Returns false if memory is short.
+fn is_answered(port: net.Port, call: Str) -> Bool {
+  client = send(port, call)
+  reply = read_line(client)
+  if reply == memory_is_short { return false }
+  if not reply.starts_with("ticket ") { panic("a call got {reply}") }
+  _ = read_result(client)
+  confirm_delivery(client)
+  true
 }
