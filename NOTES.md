@@ -24,6 +24,8 @@
 11. With `each`, every member of every surviving event is entered exactly once.
 12. My mean covers exactly the entries that are in my picture's bins, and is never below LOW or above
     HIGH.
+13. Results that have been delivered never get my call refused.
+14. Short memory never ends the server.
 
 ## Other rules
 
@@ -44,10 +46,12 @@
 - An address's calculations are counted as `status` would count them with only its running calls
   aboard. A call that's over that budget and over another limit gets the other limit's error.
 - When a reader hangs up before it has its result, the server lets go of the connection.
-- A call is also refused unless there's memory to scan it and all the running calls as if they shared
-  nothing. On four cores that's about 5 MB for one of the largest without members, and 320 MB for one
-  that matches pairs with pairs throughout. A quarter of memory is set aside for connections, so about
-  90 of the first sort fit in 1G, or two of the second.
+- The memory that there is for calls and results is 70% of the limit, less a quarter of the limit for
+  connections and 1 MB for the server, which makes 460 MB in 1G. It shrinks if the server finds that it's
+  using well over what it has counted.
+- A running call counts as if it shared nothing. On four cores that's about 5 MB for one of the largest
+  without members, and 320 MB for one that matches pairs with pairs throughout. A result counts for 2 to
+  90 KB, and about 26 KB if it's an ordinary one of 1000 bins.
 - `false and undefined` is false, and `true or undefined` is true. Anything else that uses an
   undefined value is undefined.
 - A `sum` adds its terms in the members' order, as `+` would.

@@ -6,6 +6,7 @@ must only panic explicitly
 import shared_state { SharedState, Table, Tx, Visitor }
 import tasks
 import ./circuits { Lap, Rider }
+import ./memory { Footprint }
 import ./plans { Plan }
 import ./queries { Query }
 
@@ -26,12 +27,12 @@ pub fn call_ended(ticket: Str) -> tasks.Notify { any_call_ended.derive_from_text
 pub shared port Shared = SharedState<Desk>
 
 // `lap` is the latest picture, or none until the scan has counted something for this call.
-// `source` stands for the caller's address, and `memory` is what the scan may need for it.
+// `source` stands for the caller's address.
 // Watchers are counted here, because a table of them couldn't grow while memory is short.
 pub data Call {
   source: u64,
   query: Frozen<Query>,
-  memory: Size,
+  footprint: Footprint,
   lap: Frozen<Lap>? = none,
   finished_at: MonotonicTime? = none,
   watchers: Size = 0,
@@ -40,11 +41,21 @@ pub data Call {
 
 pub fn Call.is_finished(self) -> Bool { @lap is some(lap) and lap.is_finished() }
 
+// When it finished, if its result has been delivered and so may give way.
+fn Call.delivered_finish(self) -> MonotonicTime? {
+  if @is_delivered { @finished_at } else { none }
+}
+
+fn Call.memory(self) -> Size {
+  if @is_finished() { @footprint.result } else { @footprint.while_running() }
+}
+
 fn Call.has_expired(self, now: MonotonicTime) -> Bool {
   @finished_at is some(time) and now - time > keep_results_for
 }
 
 pub table Refusal  | reason: Str {
+  memory_short     | "memory is short"
   too_many_running | "too many calls are running"
   too_many_kept    | "too many results are being kept, so forget those that you have"
   over_budget      | "your running calls need too many calculations"
@@ -62,7 +73,8 @@ pub data Status {
 pub data Arrival { ticket: Text, query: Frozen<Query> }
 
 // `arrivals` has the calls that have yet to board, which are at most `max_running`.
-// `dropped` has the results that are gone, except for those who were already watching them.
+// `dropped` has the results that are gone, except for those who were already watching them. They
+// count as those connections' memory.
 pub type Desk {
   calls: Table<Text, Call> = Table(),
   dropped: Table<Text, Call> = Table(),
@@ -132,6 +144,23 @@ fn Desk.drop_result(edit self, ticket: Str) {
   @calls.remove(ticket)
 }
 
+fn Desk.drop_results(edit self, tickets: [Text]) {
+  claim identical(@arrivals, old @arrivals)
+  claim every ticket: Text { @keeps_for_watchers(ticket, old self) }
+  claim every ticket: Text {
+    if tickets.has(ticket) { not @calls.has(ticket) } else { @keeps(ticket, old self) }
+  }
+
+  for done, gone in tickets {
+    invariant every ticket: Text { @keeps_for_watchers(ticket, old self) }
+    invariant every ticket: Text {
+      if tickets[..done].has(ticket) { not @calls.has(ticket) } else { @keeps(ticket, old self) }
+    }
+
+    @drop_result(gone)
+  }
+}
+
 fn Desk.keep_for_watchers(edit self, ticket: Str, call: Call) {
   if call.watchers > 0 { @dropped.put(ticket, call) } else { @dropped.remove(ticket) }
 }
@@ -143,23 +172,26 @@ spec fn Desk.keeps_for_watchers(self, ticket: Str, before: Desk) -> Bool {
   }
 }
 
-// Every other call is just as it was.
-spec fn Desk.keeps_all_but(self, ticket: Str, before: Desk) -> Bool {
-  every other: Text {
-    other == ticket
-      or (identical(@calls.get(other), before.calls.get(other))
-        and identical(@dropped.get(other), before.dropped.get(other)))
-  }
+// This call is just as it was.
+spec fn Desk.keeps(self, ticket: Str, before: Desk) -> Bool {
+  identical(@calls.get(ticket), before.calls.get(ticket))
+    and identical(@dropped.get(ticket), before.dropped.get(ticket))
 }
 
-// When there's no room, a delivered result gives way, or else the new call is refused.
+spec fn Desk.keeps_all_but(self, ticket: Str, before: Desk) -> Bool {
+  every other: Text { other == ticket or @keeps(other, before) }
+}
+
+// `room` is the memory that there is for all the calls and results. When there's no place or no
+// memory for the new call, delivered results give way, or else it's refused.
 pub fn Desk.submit(
   edit self,
   edit tx: Tx,
   ticket: Str,
   source: u64,
   query: Frozen<Query>,
-  memory: Size,
+  footprint: Footprint,
+  room: Size,
 ) fails Refusal {
   // No call is touched that's running, or whose result hasn't been delivered.
   claim every other: Text {
@@ -173,13 +205,12 @@ pub fn Desk.submit(
   // No watcher loses its result, even if that gives way.
   claim every other: Text { other == ticket or @keeps_for_watchers(other, old self) }
 
-  // Only the result that gives way is touched, and it goes.
+  // Only the results that give way are touched, and they go.
   claim if succeeds {
-    match (old self).result_to_drop(source) {
-      some(gone) => (gone == ticket or not @calls.has(gone)) and every other: Text {
-        other == ticket or other == gone or identical(@calls.get(other), (old @calls).get(other))
-      }
-      none => @keeps_all_but(ticket, old self)
+    spec gone = (old self).results_to_drop(source, (old self).shortfall(footprint, room))
+    every other: Text {
+      other == ticket
+        or if gone.has(other) { not @calls.has(other) } else { @keeps(other, old self) }
     }
   }
 
@@ -198,14 +229,15 @@ pub fn Desk.submit(
   // Nothing else starts a call, so nothing else adds to what an address needs.
   claim if succeeds { (old self).calculations_with(source, query.value) <= 2000 }
 
+  if @undelivered_memory() + footprint.while_running() > room { fail Refusal.memory_short }
   if not @has_room_to_run(source) { fail Refusal.too_many_running }
-  giving_way = @result_to_drop(source)
+  giving_way = @results_to_drop(source, @shortfall(footprint, room))
   if @calculations_with(source, query.value) > max_calculations_per_address {
     fail Refusal.over_budget
   }
 
-  if giving_way is some(gone) { @drop_result(gone) }
-  @calls.put(ticket, Call { source, query, memory })
+  @drop_results(giving_way)
+  @calls.put(ticket, Call { source, query, footprint })
   @arrivals.push(Arrival { ticket, query })
   tx.wake_all(call_arrived)
 }
@@ -214,6 +246,89 @@ fn Desk.has_room_to_run(self, source: u64) -> Bool {
   @calls.count((_, call) => not call.is_finished()) < max_running
     and @calls.count((_, call) => not call.is_finished() and call.source == source)
       < max_running / 2
+}
+
+// Returns the results that give way to a new call: any whose place it takes, and then the oldest,
+// until this many bytes are freed.
+fn Desk.results_to_drop(self, source: u64, bytes: Int) -> List<Text> fails Refusal {
+  claim if succeeds {
+    spec displaced = @result_to_drop(source)
+    (every ticket in result { @finish_if_delivered(ticket, none) is not none })
+      and (if displaced is some(ticket) { result.first() == ticket })
+      and (every ticket in result { ticket == displaced or @is_older_than_rest(ticket, result) })
+  }
+
+  // Enough go, unless there are no more, and the last of them was needed.
+  claim if succeeds and @memory_of(result) < bytes {
+    every ticket: Text {
+      result.has(ticket) or @finish_if_delivered(ticket, none) is none
+    }
+  }
+
+  claim if succeeds and result.last() is some(last) and last != @result_to_drop(source) {
+    @memory_of(result[..result.size - 1]) < bytes
+  }
+
+  var gone = List<Text>(), missing = bytes
+  displaced = @result_to_drop(source)
+  if displaced is some(ticket) {
+    gone.push(ticket)
+    missing = max(missing, 0) - @calls.at(ticket).footprint.result
+  }
+
+  if missing <= 0 { return gone }
+  candidates = @delivered_by_age()
+  for done, ticket in candidates {
+    invariant 0 < missing and missing == bytes - @memory_of(gone)
+    invariant every other: Text {
+      gone.has(other) == (other == displaced or candidates[..done].has(other))
+    }
+
+    invariant if displaced is some(first) { gone.first() == first }
+    invariant if gone.last() is some(last) and last != displaced {
+      @memory_of(gone[..gone.size - 1]) < bytes
+    }
+
+    if ticket == displaced { continue }
+    gone.push(ticket)
+    missing -= @calls.at(ticket).footprint.result
+    if missing <= 0 { break }
+  }
+
+  gone
+}
+
+fn Desk.delivered_by_age(self) -> List<Text> {
+  claim every ticket: Text {
+    result.has(ticket) == (@finish_if_delivered(ticket, none) is not none)
+  }
+
+  claim every i in 0..result.size {
+    every j in i..result.size { @finished_no_later(result[i], result[j]) }
+  }
+
+  tickets = @calls.keys()
+  prove every other: Text { tickets.has(other) or not @calls.has(other) }
+  tickets
+    .filter_map(ticket => (try @calls.get(ticket)?.delivered_finish(), ticket))
+    .sorted_by(((time, _)) => time)
+    .map(((_, ticket)) => ticket)
+}
+
+spec fn Desk.memory_of(self, results: [Text]) -> Int {
+  results.sum(ticket => @calls.get(ticket)?.footprint.result else 0)
+}
+
+// If both are delivered results, the first is no newer.
+spec fn Desk.finished_no_later(self, first: Str, second: Str) -> Bool {
+  if @finish_if_delivered(first, none) is some(a)
+      and @finish_if_delivered(second, none) is some(b) {
+    a <= b
+  }
+}
+
+spec fn Desk.is_older_than_rest(self, ticket: Str, gone: [Text]) -> Bool {
+  every other: Text { gone.has(other) or @finished_no_later(ticket, other) }
 }
 
 // Returns the result whose place a new call from this address would take, or none if there's room.
@@ -280,11 +395,22 @@ fn Desk.calculations_with(self, source: u64, query: Query) -> Size {
   plan.calculation_count()
 }
 
-// Returns how much memory the scan may need for the calls that are running.
-pub fn Desk.promised_memory(self) -> Int {
-  var total = 0
-  @calls.each((_, call) => if not call.is_finished() {
-    total = total.checked_add(call.memory) else panic("more was promised than any machine has")
+// Returns how many bytes of results would have to go for a new call to fit.
+fn Desk.shortfall(self, footprint: Footprint, room: Size) -> Int {
+  @total(call => call.memory()) + footprint.while_running() - room
+}
+
+// Returns the memory of the running calls and the undelivered results, which can't give way.
+fn Desk.undelivered_memory(self) -> Size {
+  @total(call => if call.delivered_finish() is none { call.memory() } else { 0 })
+}
+
+pub fn Desk.result_memory(self) -> Size { @total(call => call.footprint.result) }
+
+fn Desk.total(self, bytes_of: fn(Call) -> Size) -> Size {
+  var total: Size = 0
+  @calls.each((_, call) => {
+    total = Size.of(total + bytes_of(call)) else panic("more was promised than any machine has")
   })
 
   total

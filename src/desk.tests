@@ -1,5 +1,8 @@
 import ./circuits { Circuit }
 import ./helpers { heavy, query }
+import ./memory
+
+const small = Footprint { scan: 1000, result: 100 }
 
 fn empty_desk() -> Desk { Desk { status: Status { events: 1 } } }
 
@@ -8,12 +11,14 @@ fn Desk.submit_many(edit self, source: u64, count: Int) {
   var tx = Tx.for_test()
   jets = Frozen.of(query("jets bins 1 from 0 to 1"))
   first = @calls.count((_, call) => call.source == source)
-  for n in first..first + count { @submit(edit tx, "{source}-{n}", source, jets, memory: 1000) }
+  for n in first..first + count {
+    @submit(edit tx, "{source}-{n}", source, jets, small, memory.unlimited)
+  }
 }
 
 fn Desk.submit_one(edit self, ticket: Str, source: u64, text: Str) {
   var tx = Tx.for_test()
-  @submit(edit tx, ticket, source, Frozen.of(query(text)), memory: 1000)
+  @submit(edit tx, ticket, source, Frozen.of(query(text)), small, memory.unlimited)
 }
 
 // Takes the calls that have arrived round a scan of one event.
@@ -60,14 +65,14 @@ test "a full desk refuses new calls, and drops no undelivered result until its h
   expect desk.calls.keys() == ["3-0"]
 }
 
-test "memory is promised to a call until it finishes or is forgotten" {
+test "a call has the scan's memory until it finishes, and its result's until it's forgotten" {
   var desk = empty_desk(), tx = Tx.for_test()
   desk.submit_many(1, 3)
-  expect desk.promised_memory() == 3000
+  expect desk.undelivered_memory() == 3300
   expect desk.forget(edit tx, "1-0")
-  expect desk.promised_memory() == 2000
+  expect desk.undelivered_memory() == 2200
   desk.finish_arrivals(Clock.monotonic())
-  expect desk.promised_memory() == 0
+  expect desk.undelivered_memory() == 200
 }
 
 test "a call that's forgotten before it boards never does" {
@@ -237,5 +242,117 @@ test "a call is refused just when its address would need over 2000 calculations"
         running.push(call)
       }
     }
+  }
+}
+
+// Returns why the call was refused, if it was.
+fn Desk.submit_sized(
+  edit self,
+  ticket: Str,
+  source: u64,
+  footprint: Footprint,
+  room: Size,
+) -> Refusal? {
+  var tx = Tx.for_test()
+  jets = Frozen.of(query("jets bins 1 from 0 to 1"))
+  @submit(edit tx, ticket, source, jets, footprint, room) catch refusal { return refusal }
+  none
+}
+
+fn Desk.finish_one(edit self, ticket: Str, now: MonotonicTime) {
+  var circuit = Circuit.new(1, 1), tx = Tx.for_test()
+  circuit.board(ticket, @calls.at(ticket).query)
+  _ = circuit.advance(1)
+  @publish(edit tx, circuit.riders, now)
+}
+
+test "the result that the limit of 2048 chooses counts towards the memory that's needed" {
+  set_time_limit(120s)
+  (missing, gone) = each((100, "1-900"), (101, "1-900 2-0"), (201, "1-900 2-0 2-1"))
+  var desk = empty_desk()
+  now = Clock.monotonic()
+  desk.submit_many(2, 3)
+  for n in 0..3 { desk.finish_one("2-{n}", now + 1s * n) }
+
+  _ = desk.take_arrivals()
+  desk.fill(1, now + 1m)
+  for ticket in ["1-900", "1-1500", "2-2", "2-1", "2-0"] { desk.mark_delivered(ticket) }
+
+  before = desk.calls.keys()
+  room = 2051 * small.result + small.while_running() - missing
+  expect desk.submit_sized("new", 1, small, room) is none
+  expect before.filter(kept => not desk.calls.has(kept)).sorted().join(" ") == gone
+}
+
+type Address = u64 where 1 <= it <= 3
+type Bytes = Int where 1 <= it <= 9
+
+// The last three act on the call in this position, among those that they could act on.
+type Action =
+  | call(Address, scan: Bytes, result: Bytes)
+  | call_and_read(Address, scan: Bytes, result: Bytes)
+  | finish(u8)
+  | read(u8)
+  | forget(u8)
+
+type Actions = List<Action> where it.size <= 60
+data Held { ticket: Text, source: u64, scan: Int, result: Int }
+
+// A plain model of memory. `finished` is in the order that they finished, and they need no scan.
+data Ledger { running: List<Held> = [], finished: List<Held> = [], read: Set<Text> = Set() }
+
+fn bytes_of(calls: [Held]) -> Int { calls.sum(call => call.scan + call.result) }
+
+fn Ledger.unread(self) -> List<Held> {
+  @running + @finished.filter(call => not @read.has(call.ticket))
+}
+
+fn Ledger.submit(edit self, call: Held, room: Int) -> Refusal? {
+  if bytes_of(@unread() + [call]) > room { return :memory_short }
+  @running.push(call)
+  while bytes_of(@running + @finished) > room {
+    oldest = @finished.find_where(kept => @read.has(kept.ticket)) else panic("none was read")
+    _ = @finished.remove(oldest)
+  }
+
+  none
+}
+
+test "calls are let in, and results give way, as in a plain model of memory" (actions: Actions) {
+  room = each(17, 30, 61)
+  var desk = empty_desk(), ledger = Ledger {}, tx = Tx.for_test()
+  for index, action in actions {
+    var to_finish: Int? = none, to_read: Int? = none
+    match action {
+      :call(source, scan, result) | :call_and_read(source, scan, result) => {
+        refusal = ledger.submit(Held { ticket: "{index}", source, scan, result }, room)
+        expect desk.submit_sized("{index}", source, Footprint { scan, result }, room) == refusal
+        if action is :call_and_read(_, _, _) and refusal is none {
+          to_finish = ledger.running.size - 1
+          to_read = ledger.finished.size
+        }
+      }
+      :finish(position) => to_finish = Int(position)
+      :read(position) => to_read = Int(position)
+      :forget(position) => if not ledger.finished.is_empty() {
+        gone = ledger.finished.remove(Int(position) % ledger.finished.size)
+        expect desk.forget(edit tx, gone.ticket)
+      }
+    }
+
+    if to_finish is some(position) and not ledger.running.is_empty() {
+      call = ledger.running.remove(position % ledger.running.size)
+      desk.finish_one(call.ticket, Clock.monotonic() + 1s * index)
+      ledger.finished.push(Held { ..call, scan: 0 })
+    }
+
+    if to_read is some(position) and not ledger.finished.is_empty() {
+      ticket = ledger.finished[position % ledger.finished.size].ticket
+      desk.mark_delivered(ticket)
+      ledger.read.add(ticket)
+    }
+
+    expect desk.calls.keys().sorted()
+      == (ledger.running + ledger.finished).map(call => call.ticket).sorted()
   }
 }

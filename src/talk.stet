@@ -5,10 +5,9 @@ import net
 import scan
 import shared_state
 import tasks
-import server/config
 import server/listener
 import ./desk { Call, Shared }
-import ./plans
+import ./memory
 import ./queries
 import ./replies
 
@@ -69,19 +68,18 @@ fn start_call(edit connection: listener.Connection, line: Str) {
 
   // The scan takes its memory later, and running out then would end the server. By then there may
   // be any number of connections, up to the listener's limit.
-  memory = plans.memory_for(query.value, cores.count())
-  promised = shared_state.read(Shared, state => state.promised_memory())
-  for_connections = options.effective_max_connections() * connection_memory
-  if not config.has_memory_for_growth(promised + memory + for_connections) {
-    return connection.send("error busy: memory is short\n")
-  }
+  footprint = memory.footprint(query.value, cores.count())
+  room = memory.room(
+    for_connections: options.effective_max_connections() * connection_memory,
+    for_results: shared_state.read(Shared, state => state.result_memory()),
+  )
 
   // Whoever has the ticket can read or cancel the call, so it mustn't be guessable.
   ticket = codec.hex(Random.bytes(16))
   source = connection.source()
   shared_state.change(
     Shared,
-    (state, tx) => state.submit(edit tx, ticket, source, query, memory),
+    (state, tx) => state.submit(edit tx, ticket, source, query, footprint, room),
   ) catch refusal {
     return connection.send("error busy: {refusal.reason}\n")
   }

@@ -23,10 +23,11 @@ fn main() {
   with_memory(port, "32M", () => read_results_change_no_answer(port))
 }
 
+// What a call counts for doesn't depend on the events, so one is enough, and makes a lap quick.
 fn with_memory<E>(port: net.Port, limit: Setting, min_lap: Str = "0s", check: fn() fails E) {
   with_server(
     port,
-    ["--events", "1000", "--min-lap", min_lap],
+    ["--events", "1", "--min-lap", min_lap],
     [exec.EnvVar { name: "STET_MEMORY", value: limit }],
     _ => check(),
   )
