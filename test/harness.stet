@@ -4,6 +4,7 @@ import net
 import sockets { Sockets }
 
 pub const light_call = "histogram met bins 10 from 0 to 100"
+pub const memory_is_short = "error busy: memory is short"
 
 // `check` is given the server's process id.
 pub fn with_server<E>(
@@ -24,6 +25,16 @@ pub fn with_server<E>(
 
   check(Exec.pid(server))
   if exec.stop(server, :term, 10s) is not :exited(0) { panic("the server didn't stop cleanly") }
+}
+
+// What a call counts for doesn't depend on the events, so one is enough, and makes a lap quick.
+pub fn with_memory<E>(port: net.Port, limit: Setting, min_lap: Str = "0s", check: fn() fails E) {
+  with_server(
+    port,
+    ["--events", "1", "--min-lap", min_lap],
+    [exec.EnvVar { name: "STET_MEMORY", value: limit }],
+    _ => check(),
+  )
 }
 
 pub fn connect_from(address: net.Host, port: net.Port) -> net.Conn? {
@@ -96,6 +107,12 @@ pub fn fetch(port: net.Port, ticket: Str, from: net.Host = "127.0.0.1") -> Bool 
   if reply == "error ticket: there's no such call" { return false }
   if not reply.starts_with("final ") { panic("a watch got {reply}") }
   true
+}
+
+pub fn expect_kept(port: net.Port, tickets: [Text]) {
+  for ticket in tickets {
+    if not fetch(port, ticket) { panic("a result went too soon") }
+  }
 }
 
 pub fn first_line(client: net.Conn) -> Text {

@@ -1,17 +1,12 @@
 // Checks whose calls the built server lets in when memory is short. A scene has no memory limit.
-import exec
 import net
 import random
 import settings
+import ./calls { draw_call, large_call, z_peak }
 import ./harness {
-  address, call_and_read, confirm_delivery, fetch, first_line, read_line, read_result, read_ticket,
-  run_script, send, stalled_reader, with_server,
+  address, call_and_read, confirm_delivery, expect_kept, fetch, first_line, memory_is_short,
+  read_line, read_result, read_ticket, run_script, send, stalled_reader, with_memory,
 }
-
-const z_peak = "histogram mass(muon1 + muon2) bins 1000 from 76 to 106"
-  + " where muons >= 2; charge(muon1 + muon2) == 0; pt(muon2) > 20"
-
-const memory_is_short = "error busy: memory is short"
 
 fn main() {
   port = settings.port("PORT") else panic("PORT isn't set")
@@ -21,38 +16,6 @@ fn main() {
   with_memory(port, "64M", () => a_refused_call_makes_none_give_way(port))
   with_memory(port, "256M", () => _ = read_result(send(port, large_call())))
   with_memory(port, "32M", () => read_results_change_no_answer(port))
-}
-
-// What a call counts for doesn't depend on the events, so one is enough, and makes a lap quick.
-fn with_memory<E>(port: net.Port, limit: Setting, min_lap: Str = "0s", check: fn() fails E) {
-  with_server(
-    port,
-    ["--events", "1", "--min-lap", min_lap],
-    [exec.EnvVar { name: "STET_MEMORY", value: limit }],
-    _ => check(),
-  )
-}
-
-// This needs about 7 MB, and 400 KB more for each sine.
-fn large_call(sine_count: Int = 200) -> Text {
-  "histogram pick p from muons, electrons, photons, jets; pick b from pairs of ps; pick c from bs;"
-    + " each b: sum(c: {sines(sine_count, "mass(b) + mass(c)")}) bins 1 from 0 to 1"
-}
-
-fn sines(count: Int, operand: Str) -> Text { "{"sin(".repeat(count)}{operand}{")".repeat(count)}" }
-
-// Each thing that takes room in a result may be small or large.
-fn draw_call(edit rng: random.Rng) -> Text {
-  condition = "met > 0.{"0".repeat(1 + rng.below(60))}"
-  conditions = List.filled(1 + rng.below(32), condition).join("; ")
-  "histogram {sines(rng.below(250), "met")} bins {1 + rng.below(1000)} from -1 to 1"
-    + " where {conditions}"
-}
-
-fn expect_kept(port: net.Port, tickets: [Text]) {
-  for ticket in tickets {
-    if not fetch(port, ticket) { panic("a result went too soon") }
-  }
 }
 
 fn scripts_go_on_calling(port: net.Port) {

@@ -1,0 +1,89 @@
+// Checks that the built server doesn't let one address take all of its memory.
+import net
+import settings
+import tasks
+import ./calls { z_peak }
+import ./harness {
+  address, confirm_delivery, connect_from, light_call, read_line, read_result, read_ticket,
+  run_script, send, with_memory,
+}
+
+const over_share = "error busy: your calls and unread results need too much memory"
+
+fn main() {
+  port = settings.port("PORT") else panic("PORT isn't set")
+  with_memory(port, "1G", min_lap: "3s", () => a_scan_of_cuts_leaves_room(port))
+  with_memory(port, "4G", min_lap: "1h", () => {
+    for cut in 0..120 { _ = read_ticket(send(port, clean_jets(cut))) }
+  })
+
+  with_memory(port, "64M", min_lap: "20ms", () => unread_results_leave_room(port))
+}
+
+fn clean_jets(cut: Int) -> Text {
+  "histogram pick lepton from muons, electrons;"
+    + " pick z from pairs of leptons if charge(z) == 0 and 76 < mass(z) < 106;"
+    + " pick clean from jets if abs(eta(clean)) < 2.5"
+    + " and not any(lepton: delta_r(lepton, clean) < 0.4);"
+    + " each clean: pt(clean) bins 20 from 20 to 120 where zs >= 1; sum(clean: pt(clean)) > {cut}"
+}
+
+// All of its calls are sent before any reply is read.
+fn a_scan_of_cuts_leaves_room(port: net.Port) {
+  var running = List<net.Conn>()
+  clients = List.filled_by(120, cut => send(port, clean_jets(cut)))
+  for client in take clients {
+    reply = read_line(client)
+    if reply.starts_with("ticket ") {
+      running.push(client)
+    } else if reply == over_share {
+      confirm_delivery(client)  // The connection is still open.
+    } else {
+      panic("a call got {reply}")
+    }
+  }
+
+  if not (50 <= running.size <= 60) { panic("{running.size} calls were let in") }
+  for call in [clean_jets(50), z_peak, light_call] {
+    _ = read_ticket(send(port, call, from: address(2)))
+  }
+
+  for client in running { _ = read_result(client) }
+}
+
+fn unread_results_leave_room(port: net.Port) {
+  tickets = abandon_calls(port, address(1), z_peak)
+  _ = run_script(port, address(2), 1, z_peak)
+
+  client = connect_from(address(1), port) else panic("can't connect")
+  for ticket in tickets {
+    client.add("watch {ticket}\n".bytes)
+    _ = read_result(client)
+  }
+
+  confirm_delivery(client)
+  _ = run_script(port, address(1), 1, z_peak)
+}
+
+// Calls and hangs up, until that's refused even after many laps, and returns the tickets.
+fn abandon_calls(port: net.Port, from: net.Host, call: Str) -> List<Text> {
+  var tickets = List<Text>(), refusals = 0
+  while refusals < 20 {
+    if try_call(port, from, call) is some(ticket) {
+      tickets.push(ticket)
+      refusals = 0
+    } else {
+      refusals += 1
+      _ = tasks.sleep(15ms)
+    }
+  }
+
+  tickets
+}
+
+// Makes a call and hangs up. Returns its ticket, or none if the address has had its share.
+fn try_call(port: net.Port, from: net.Host, call: Str) -> Text? {
+  reply = read_line(send(port, call, from))
+  if reply == over_share { return none }
+  reply.strip_prefix("ticket ") else panic("a call got {reply}")
+}
