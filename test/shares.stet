@@ -1,11 +1,12 @@
 // Checks that the built server doesn't let one address take all of its memory.
 import net
+import random
 import settings
 import tasks
-import ./calls { z_peak }
+import ./calls { draw_call, z_peak }
 import ./harness {
-  address, confirm_delivery, connect_from, light_call, read_line, read_result, read_ticket,
-  run_script, send, with_memory,
+  address, confirm_delivery, connect_from, first_line, light_call, read_line, read_result,
+  read_ticket, run_script, send, with_memory,
 }
 
 const over_share = "error busy: your calls and unread results need too much memory"
@@ -18,6 +19,11 @@ fn main() {
   })
 
   with_memory(port, "64M", min_lap: "20ms", () => unread_results_leave_room(port))
+
+  // With the long lap its calls are all running, and with the short one they're unread results.
+  for min_lap in ["1h", "5ms"] {
+    with_memory(port, "24M", min_lap, () => a_second_address_gets_as_much(port))
+  }
 }
 
 fn clean_jets(cut: Int) -> Text {
@@ -63,6 +69,23 @@ fn unread_results_leave_room(port: net.Port) {
 
   confirm_delivery(client)
   _ = run_script(port, address(1), 1, z_peak)
+}
+
+// Whatever one address calls for, and however often, another can then do the same.
+fn a_second_address_gets_as_much(port: net.Port) {
+  var rng = random.new(1)
+  for _ in 0..5 {
+    call = draw_call(edit rng)
+    first = abandon_calls(port, address(1), call)
+    second = abandon_calls(port, address(2), call)
+    if first.size < 2 or second.size < first.size * 9 / 10 {
+      panic("one address got {first.size} tickets, and then another got {second.size}")
+    }
+
+    for ticket in first + second {
+      if first_line(send(port, "forget {ticket}", address(3))) != "ok" { panic("a call went") }
+    }
+  }
 }
 
 // Calls and hangs up, until that's refused even after many laps, and returns the tickets.
