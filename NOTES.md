@@ -25,7 +25,9 @@
 12. My mean covers exactly the entries that are in my picture's bins, and is never below LOW or above
     HIGH.
 13. Results that have been delivered never get my call refused.
-14. Short memory never ends the server.
+14. An address with several running calls or undelivered results never has more than half the memory
+    for them.
+15. Short memory never ends the server.
 
 ## Other rules
 
@@ -47,8 +49,10 @@
   aboard. A call that's over that budget and over another limit gets the other limit's error.
 - When a reader hangs up before it has its result, the server lets go of the connection.
 - The memory that there is for calls and results is 70% of the limit, less a quarter of the limit for
-  connections and 1 MB for the server, which makes 460 MB in 1G. It shrinks if the server finds that it's
-  using well over what it has counted.
+  connections and 1 MB for the server, which makes 460 MB in 1G. Less of it is handed out while the server
+  finds that it's using well over what it has counted.
+- A call that's over its address's half of memory gets that error, whatever other limit it's over. Next
+  comes `memory is short`.
 - A running call counts as if it shared nothing. On four cores that's about 5 MB for one of the largest
   without members, and 320 MB for one that matches pairs with pairs throughout. A result counts for 2 to
   90 KB, and about 26 KB if it's an ordinary one of 1000 bins.

@@ -6,7 +6,7 @@ must only panic explicitly
 import shared_state { SharedState, Table, Tx, Visitor }
 import tasks
 import ./circuits { Lap, Rider }
-import ./memory { Footprint }
+import ./memory { Footprint, Room }
 import ./plans { Plan }
 import ./queries { Query }
 
@@ -55,6 +55,7 @@ fn Call.has_expired(self, now: MonotonicTime) -> Bool {
 }
 
 pub table Refusal  | reason: Str {
+  over_share       | "your calls and unread results need too much memory"
   memory_short     | "memory is short"
   too_many_running | "too many calls are running"
   too_many_kept    | "too many results are being kept, so forget those that you have"
@@ -182,8 +183,7 @@ spec fn Desk.keeps_all_but(self, ticket: Str, before: Desk) -> Bool {
   every other: Text { other == ticket or @keeps(other, before) }
 }
 
-// `room` is the memory that there is for all the calls and results. When there's no place or no
-// memory for the new call, delivered results give way, or else it's refused.
+// When there's no place or no memory for a new call, delivered results give way, or it's refused.
 pub fn Desk.submit(
   edit self,
   edit tx: Tx,
@@ -191,7 +191,7 @@ pub fn Desk.submit(
   source: u64,
   query: Frozen<Query>,
   footprint: Footprint,
-  room: Size,
+  room: Room,
 ) fails Refusal {
   // No call is touched that's running, or whose result hasn't been delivered.
   claim every other: Text {
@@ -228,8 +228,15 @@ pub fn Desk.submit(
 
   // Nothing else starts a call, so nothing else adds to what an address needs.
   claim if succeeds { (old self).calculations_with(source, query.value) <= 2000 }
+  claim if succeeds and (old self).undelivered_memory(source) > 0 {
+    2 * ((old self).undelivered_memory(source) + footprint.scan + footprint.result) <= room.total
+  }
 
-  if @undelivered_memory() + footprint.while_running() > room { fail Refusal.memory_short }
+  // An address's only call may be of any size, so that a large one that fits alone is answered.
+  held = @undelivered_memory(owner: source)
+  needed = footprint.while_running()
+  if held > 0 and held + needed > room.total / 2 { fail Refusal.over_share }
+  if @undelivered_memory() + needed > room.usable() { fail Refusal.memory_short }
   if not @has_room_to_run(source) { fail Refusal.too_many_running }
   giving_way = @results_to_drop(source, @shortfall(footprint, room))
   if @calculations_with(source, query.value) > max_calculations_per_address {
@@ -396,13 +403,17 @@ fn Desk.calculations_with(self, source: u64, query: Query) -> Size {
 }
 
 // Returns how many bytes of results would have to go for a new call to fit.
-fn Desk.shortfall(self, footprint: Footprint, room: Size) -> Int {
-  @total(call => call.memory()) + footprint.while_running() - room
+fn Desk.shortfall(self, footprint: Footprint, room: Room) -> Int {
+  @total(call => call.memory()) + footprint.while_running() - room.usable()
 }
 
-// Returns the memory of the running calls and the undelivered results, which can't give way.
-fn Desk.undelivered_memory(self) -> Size {
-  @total(call => if call.delivered_finish() is none { call.memory() } else { 0 })
+// Returns the memory of the running calls and the undelivered results, which can't give way. With
+// an `owner`, only that address's count.
+fn Desk.undelivered_memory(self, owner: u64? = none) -> Size {
+  @total(call => {
+    is_counted = call.delivered_finish() is none and (owner is none or owner == call.source)
+    if is_counted { call.memory() } else { 0 }
+  })
 }
 
 pub fn Desk.result_memory(self) -> Size { @total(call => call.footprint.result) }

@@ -251,7 +251,7 @@ fn Desk.submit_sized(
   ticket: Str,
   source: u64,
   footprint: Footprint,
-  room: Size,
+  room: Room,
 ) -> Refusal? {
   var tx = Tx.for_test()
   jets = Frozen.of(query("jets bins 1 from 0 to 1"))
@@ -268,7 +268,7 @@ fn Desk.finish_one(edit self, ticket: Str, now: MonotonicTime) {
 
 test "the result that the limit of 2048 chooses counts towards the memory that's needed" {
   set_time_limit(120s)
-  (missing, gone) = each((100, "1-900"), (101, "1-900 2-0"), (201, "1-900 2-0 2-1"))
+  (missing, gone) = each((100, "1-127"), (101, "1-127 2-0"), (201, "1-127 2-0 2-1"))
   var desk = empty_desk()
   now = Clock.monotonic()
   desk.submit_many(2, 3)
@@ -276,10 +276,14 @@ test "the result that the limit of 2048 chooses counts towards the memory that's
 
   _ = desk.take_arrivals()
   desk.fill(1, now + 1m)
-  for ticket in ["1-900", "1-1500", "2-2", "2-1", "2-0"] { desk.mark_delivered(ticket) }
+
+  // Of its first 128, which finished together, only one is delivered.
+  for n in 127..2048 { desk.mark_delivered("1-{n}") }
+
+  for n in 0..3 { desk.mark_delivered("2-{n}") }
 
   before = desk.calls.keys()
-  room = 2051 * small.result + small.while_running() - missing
+  room = Room { total: 2051 * small.result + small.while_running() - missing }
   expect desk.submit_sized("new", 1, small, room) is none
   expect before.filter(kept => not desk.calls.has(kept)).sorted().join(" ") == gone
 }
@@ -307,10 +311,12 @@ fn Ledger.unread(self) -> List<Held> {
   @running + @finished.filter(call => not @read.has(call.ticket))
 }
 
-fn Ledger.submit(edit self, call: Held, room: Int) -> Refusal? {
-  if bytes_of(@unread() + [call]) > room { return :memory_short }
+fn Ledger.submit(edit self, call: Held, room: Room) -> Refusal? {
+  own = @unread().filter(other => other.source == call.source) + [call]
+  if own.size > 1 and 2 * bytes_of(own) > room.total { return :over_share }
+  if bytes_of(@unread() + [call]) + room.lost > room.total { return :memory_short }
   @running.push(call)
-  while bytes_of(@running + @finished) > room {
+  while bytes_of(@running + @finished) + room.lost > room.total {
     oldest = @finished.find_where(kept => @read.has(kept.ticket)) else panic("none was read")
     _ = @finished.remove(oldest)
   }
@@ -319,7 +325,7 @@ fn Ledger.submit(edit self, call: Held, room: Int) -> Refusal? {
 }
 
 test "calls are let in, and results give way, as in a plain model of memory" (actions: Actions) {
-  room = each(17, 30, 61)
+  room = Room { total: each(17, 30, 61), lost: each(0, 7) }
   var desk = empty_desk(), ledger = Ledger {}, tx = Tx.for_test()
   for index, action in actions {
     var to_finish: Int? = none, to_read: Int? = none
@@ -354,5 +360,10 @@ test "calls are let in, and results give way, as in a plain model of memory" (ac
 
     expect desk.calls.keys().sorted()
       == (ledger.running + ledger.finished).map(call => call.ticket).sorted()
+
+    // However it came about, no address has over half, unless that's for a single call.
+    for _, own in ledger.unread().group_by(call => call.source) {
+      expect own.size == 1 or 2 * bytes_of(own) <= room.total
+    }
   }
 }

@@ -9,8 +9,6 @@ import ./queries { Query }
 const usable_percent = 70
 const server_bytes = 1 << 20
 
-pub const unlimited = 1 << 56
-
 // `scan` is needed only while the call is running, and `result` for as long as it's kept.
 pub data Footprint { scan: Size, result: Size }
 
@@ -18,18 +16,24 @@ pub fn Footprint.while_running(self) -> Size {
   Size.of(@scan + @result) else panic("no call needs this much")
 }
 
-// Returns the bytes that there are for all the footprints. `for_results` is what the results that
-// are here now are counted as.
-pub fn room(for_connections: Int, for_results: Size) -> Size {
+// `total` is what there is for all the footprints. `lost` is how much of that is in use though
+// nothing counts it, as when a result that stays holds a page that it shared with some that went.
+pub data Room { total: Size, lost: Size = 0 }
+
+pub fn Room.usable(self) -> Int { @total - @lost }
+
+pub const unlimited = Room { total: 1 << 56 }
+
+// `for_results` is what the results that are here now count for.
+pub fn room(for_connections: Int, for_results: Size) -> Room {
   limit = runtime.read(:memory_limit) else return unlimited
   in_use = runtime.read(:memory_long_lived) else panic("memory is limited, but not measured")
 
-  // More may be in use than is counted, as when a result that stays holds a page that it shared
-  // with some that went. Half of the connections' memory is slack for that, and past it there's
-  // less room.
-  uncounted = in_use - for_results
-  overhead = max(server_bytes, uncounted - for_connections / 2)
-  max(limit / 100 * usable_percent - for_connections - overhead, 0)
+  // Half of the connections' memory is slack, so that ordinarily none counts as lost.
+  Room {
+    total: max(limit / 100 * usable_percent - for_connections - server_bytes, 0),
+    lost: max(in_use - for_results - server_bytes - for_connections / 2, 0),
+  }
 }
 
 pub fn footprint(query: Query, core_count: Int) -> Footprint {

@@ -125,7 +125,8 @@ fn every_jet_is_entered(port: net.Port) {
 }
 
 // Nearly all of these calls' 500 calculations are done for every two of an event's particles and
-// pairs. Together they'd need over twice the server's memory.
+// pairs. Together they'd need over twice the server's memory, and any two are over an address's
+// share.
 fn widest_calls_finish_or_are_refused(port: net.Port) {
   picks =
     "pick a from muons, electrons, photons, jets; pick b from as, pairs of as; pick c from bs;"
@@ -133,7 +134,7 @@ fn widest_calls_finish_or_are_refused(port: net.Port) {
   for i in 0..64 {
     term = "sin(".repeat(253) + "mass(b) + mass(c) + {i + 2}" + ")".repeat(253) + " / 9".repeat(215)
     call = "histogram {picks} each c: sum(b: {term}) bins 1000 from -1 to 1"
-    client = send(port, call, from: address(2 + i / 4))
+    client = send(port, call, from: address(2 + i))
     reply = first_line(client)
     if reply.starts_with("ticket ") {
       clients.push(client)
@@ -155,7 +156,7 @@ fn widest_calls_finish_or_are_refused(port: net.Port) {
 fn full_connections_leave_the_scan_running(port: net.Port, megabytes: Int) {
   var ticket_line = "", count = 0
   loop {
-    line = first_line(send_largest_call(port, count))
+    line = first_line(send(port, largest_call(count), from: address(2 + count)))
     if not line.starts_with("ticket ") { break }
     ticket_line = line
     count += 1

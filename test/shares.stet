@@ -106,7 +106,11 @@ fn abandon_calls(port: net.Port, from: net.Host, call: Str) -> List<Text> {
 
 // Makes a call and hangs up. Returns its ticket, or none if the address has had its share.
 fn try_call(port: net.Port, from: net.Host, call: Str) -> Text? {
-  reply = read_line(send(port, call, from))
+  client = send(port, call, from)
+  reply = read_line(client)
+
+  // After a plain close, the server would hold the connection until the lap ends.
+  net.reset(client)
   if reply == over_share { return none }
   reply.strip_prefix("ticket ") else panic("a call got {reply}")
 }
