@@ -41,6 +41,8 @@
 - A result counts as delivered when the server sees that it has been acknowledged, which can be a
   fraction of a second after it arrived, but is before that connection's next command. If the reader
   resets its connection first, the result counts as not delivered.
+- A call that would have memory if the results that are being sent were delivered waits up to half a
+  second for that, before it's refused.
 - The oldest result is the one that finished first, and either will do in a tie. A result belongs to
   the address that made the call, whoever read it.
 - A refused call makes no result give way.

@@ -228,15 +228,10 @@ pub fn Desk.submit(
 
   // Nothing else starts a call, so nothing else adds to what an address needs.
   claim if succeeds { (old self).calculations_with(source, query.value) <= 2000 }
-  claim if succeeds and (old self).undelivered_memory(source) > 0 {
-    2 * ((old self).undelivered_memory(source) + footprint.scan + footprint.result) <= room.total
-  }
+  spec held = (old self).undelivered_memory(owner: source)
+  claim if succeeds and held > 0 { 2 * (held + footprint.scan + footprint.result) <= room.total }
 
-  // An address's only call may be of any size, so that a large one that fits alone is answered.
-  held = @undelivered_memory(owner: source)
-  needed = footprint.while_running()
-  if held > 0 and held + needed > room.total / 2 { fail Refusal.over_share }
-  if @undelivered_memory() + needed > room.usable() { fail Refusal.memory_short }
+  if @memory_refusal(source, footprint, room) is some(refusal) { fail refusal }
   if not @has_room_to_run(source) { fail Refusal.too_many_running }
   giving_way = @results_to_drop(source, @shortfall(footprint, room))
   if @calculations_with(source, query.value) > max_calculations_per_address {
@@ -407,11 +402,36 @@ fn Desk.shortfall(self, footprint: Footprint, room: Room) -> Int {
   @total(call => call.memory()) + footprint.while_running() - room.usable()
 }
 
-// Returns the memory of the running calls and the undelivered results, which can't give way. With
-// an `owner`, only that address's count.
-fn Desk.undelivered_memory(self, owner: u64? = none) -> Size {
+// Returns why there would be no memory for a new call, even if every delivered result gave way.
+fn Desk.memory_refusal(
+  self,
+  source: u64,
+  footprint: Footprint,
+  room: Room,
+  skip_sent: Bool = false,
+) -> Refusal? {
+  needed = footprint.while_running()
+  held = @undelivered_memory(owner: source, skip_sent)
+
+  // An address's only call may be of any size, so that a large one that fits alone is answered.
+  if held > 0 and held + needed > room.total / 2 { return :over_share }
+  if @undelivered_memory(owner: none, skip_sent) + needed > room.usable() { return :memory_short }
+  none
+}
+
+// Whether all that keeps a new call out of memory is results that are on their way to readers.
+pub fn Desk.awaits_delivery(self, source: u64, footprint: Footprint, room: Room) -> Bool {
+  @memory_refusal(source, footprint, room) is not none
+    and @memory_refusal(source, footprint, room, skip_sent: true) is none
+}
+
+// Returns the memory of the running calls and the undelivered results. With an `owner`, only that
+// address's count. `skip_sent` leaves out the results that are being sent.
+fn Desk.undelivered_memory(self, owner: u64?, skip_sent: Bool = false) -> Size {
   @total(call => {
-    is_counted = call.delivered_finish() is none and (owner is none or owner == call.source)
+    is_counted = call.delivered_finish() is none
+      and (owner is none or owner == call.source)
+      and not (skip_sent and call.is_finished() and call.watchers > 0)
     if is_counted { call.memory() } else { 0 }
   })
 }

@@ -7,12 +7,13 @@ import shared_state
 import tasks
 import server/listener
 import ./desk { Call, Shared }
-import ./memory
+import ./memory { Footprint, Room }
 import ./queries
 import ./replies
 
 const max_line_size = 4096
 const picture_interval = 200ms
+const max_acknowledgment_delay = 500ms
 const no_such_call = "error ticket: there's no such call\n"
 
 // The most that a connection holds while it waits: its stack, both buffers and one result.
@@ -66,17 +67,12 @@ fn start_call(edit connection: listener.Connection, line: Str) {
 
   shared_state.change(Shared, (state, _) => state.drop_expired(Clock.monotonic()))
 
-  // The scan takes its memory later, and running out then would end the server. By then there may
-  // be any number of connections, up to the listener's limit.
+  source = connection.source()
   footprint = memory.footprint(query.value, cores.count())
-  room = memory.room(
-    for_connections: options.effective_max_connections() * connection_memory,
-    for_results: shared_state.read(Shared, state => state.result_memory()),
-  )
+  room = room_for(edit connection, footprint)
 
   // Whoever has the ticket can read or cancel the call, so it mustn't be guessable.
   ticket = codec.hex(Random.bytes(16))
-  source = connection.source()
   shared_state.change(
     Shared,
     (state, tx) => state.submit(edit tx, ticket, source, query, footprint, room),
@@ -88,6 +84,28 @@ fn start_call(edit connection: listener.Connection, line: Str) {
   watcher = start_watch(ticket) else panic("the call was filed just now")
   connection.send("ticket {ticket}\n")
   watch(edit connection, watcher)
+}
+
+// Returns the memory that there is for a new call. Results that readers already have mustn't get it
+// refused, so if they might, this first gives their acknowledgments time to come.
+fn room_for(edit connection: listener.Connection, footprint: Footprint) -> Room {
+  source = connection.source()
+  deadline = Clock.monotonic() + max_acknowledgment_delay
+  loop {
+    // The scan takes its memory later, and running out then would end the server. By then there may
+    // be any number of connections, up to the listener's limit.
+    room = memory.room(
+      for_connections: options.effective_max_connections() * connection_memory,
+      for_results: shared_state.read(Shared, state => state.result_memory()),
+    )
+    if Clock.monotonic() >= deadline
+        or not shared_state.read(Shared, state => state.awaits_delivery(source, footprint, room)) {
+      return room
+    }
+
+    connection.flush()
+    if tasks.sleep(10ms) is not :woke { fail listener.EndReason.aborted }
+  }
 }
 
 // For as long as this lasts, the call's result is kept for its reader, unless it's forgotten.

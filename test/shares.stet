@@ -3,10 +3,10 @@ import net
 import random
 import settings
 import tasks
-import ./calls { draw_call, z_peak }
+import ./calls { draw_call, large_call, z_peak }
 import ./harness {
-  address, confirm_delivery, connect_from, first_line, light_call, read_line, read_result,
-  read_ticket, run_script, send, with_memory,
+  address, call_and_read, confirm_delivery, connect_from, first_line, light_call, read_line,
+  read_result, read_ticket, run_script, send, stalled_reader, with_memory,
 }
 
 const over_share = "error busy: your calls and unread results need too much memory"
@@ -19,6 +19,7 @@ fn main() {
   })
 
   with_memory(port, "64M", min_lap: "20ms", () => unread_results_leave_room(port))
+  with_memory(port, "256M", () => only_an_undelivered_result_keeps_a_large_call_out(port))
 
   // With the long lap its calls are all running, and with the short one they're unread results.
   for min_lap in ["1h", "5ms"] {
@@ -69,6 +70,21 @@ fn unread_results_leave_room(port: net.Port) {
 
   confirm_delivery(client)
   _ = run_script(port, address(1), 1, z_peak)
+}
+
+// After a few calls, a reader's machine starts to delay its acknowledgments.
+fn only_an_undelivered_result_keeps_a_large_call_out(port: net.Port) {
+  (first, second) = (net.connect("127.0.0.1", port), net.connect("127.0.0.1", port))
+  for _ in 0..30 { _ = call_and_read(first) }
+
+  _ = call_and_read(second, large_call())
+  confirm_delivery(second)
+
+  reader = stalled_reader(port, "{z_peak}; met > 0.{"0".repeat(3900)}")
+  _ = read_ticket(reader)
+  if read_line(send(port, large_call())) != over_share { panic("an address went over its share") }
+  _ = read_result(reader)
+  _ = call_and_read(second, large_call())
 }
 
 // Whatever one address calls for, and however often, another can then do the same.
