@@ -16,6 +16,7 @@ fn main() {
   with_memory(port, "64M", () => a_refused_call_makes_none_give_way(port))
   with_memory(port, "256M", () => _ = read_result(send(port, large_call())))
   with_memory(port, "32M", () => read_results_change_no_answer(port))
+  with_memory(port, "16M", () => scattered_results_leave_the_server_running(port))
 }
 
 fn scripts_go_on_calling(port: net.Port) {
@@ -61,9 +62,29 @@ fn read_results_change_no_answer(port: net.Port) {
   }
 }
 
+// An unread result among many that go keeps their pages in use, and the next round's results are of
+// other sizes, so they can't use those pages. Calls may be refused, but nothing may be lost.
+fn scattered_results_leave_the_server_running(port: net.Port) {
+  var unread = List<Text>()
+  for condition_count in [32, 24, 16, 12, 8, 6, 4, 3, 2, 1] {
+    condition = "met > 0.{"0".repeat(3500 / condition_count)}"
+    call = "histogram met bins {40 + 12 * condition_count} from 0 to 1"
+      + " where {List.filled(condition_count, condition).join("; ")}"
+    for n in 0..400 {
+      if n % 25 > 0 {
+        _ = is_answered(port, call, from: address(2))
+      } else if read_line(stalled_reader(port, call)).strip_prefix("ticket ") is some(ticket) {
+        unread.push(ticket)
+      }
+    }
+  }
+
+  expect_kept(port, unread)
+}
+
 // Returns false if memory is short.
-fn is_answered(port: net.Port, call: Str) -> Bool {
-  client = send(port, call)
+fn is_answered(port: net.Port, call: Str, from: net.Host = "127.0.0.1") -> Bool {
+  client = send(port, call, from)
   reply = read_line(client)
   if reply == memory_is_short { return false }
   if not reply.starts_with("ticket ") { panic("a call got {reply}") }
