@@ -51,6 +51,15 @@ test "so is an edge that's a fraction, such as a third" (count: Count) {
   }
 }
 
+test "0 is the middle edge from -pi to pi, and from minus a third to a third" {
+  end = each("3.141592653589793", "0.3333333333333333")
+  for half in 1..=500 {
+    binning = binning_for("{2 * half} from -{end} to {end}")
+    expect binning.place(0.0) == :bin(half)
+    expect binning.place(-1e-300) == :bin(half - 1)
+  }
+}
+
 test "the widest and narrowest ranges have working bins" {
   widest = Binning.new(1000, -max_edge, max_edge)
   expect widest.place(0.0) == :bin(500)

@@ -123,6 +123,14 @@ fn is_a_count(word: Str) -> Bool {
   word.cut('=').0 is "selected" | "underflow" | "overflow" | "undefined" | "bins"
 }
 
+test "a sum of no angles is in the bin that starts at 0" {
+  with_server(min_lap: "0s", seed: "1", () => {
+    expect counts_for("sum(jet: phi(jet)) bins 26 from -3.141592653589793 to 3.141592653589793")
+      == "selected=1000 underflow=8 overflow=4"
+        + " bins=9,5,7,8,10,8,4,6,15,8,6,10,8,772,7,11,10,16,8,9,6,12,11,6,11,5 | 1000"
+  })
+}
+
 test "a sum is undefined if any term is, and `any` joins its answers as `or` does" {
   with_server(min_lap: "0s", seed: "1", () => {
     expect counts_for("sum(jet: delta_r(jet, muon1)) bins 1 from 0 to 100")
