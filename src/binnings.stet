@@ -75,12 +75,42 @@ proof fn keeps_even_spacing(ends: Fractions, step: F64, steps: F64) {
   }
 }
 
+// Rounding can't take any other edge across the middle of a range from -X to X.
+proof fn keeps_to_its_side(binning: Binning, index: Int) {
+  require binning.low == -binning.high, binning.high >= 1e-30, 0 <= index <= binning.count
+
+  claim if 2 * index < binning.count { binning.edge(index) < 0.0 }
+  claim if 2 * index > binning.count { binning.edge(index) > 0.0 }
+
+  has_sign(binning.edge(index), binning.low, binning.high, F64(index), F64(binning.count))
+}
+
+proof fn has_sign(point: F64, low: F64, high: F64, step: F64, steps: F64) {
+  require is_evenly_spaced(point, low, high, step, steps), low == -high, 1e-30 <= high <= 1e15
+  require 1.0 <= steps <= 1000.0, 0.0 <= step <= steps
+
+  claim if step <= steps / 2.0 - 0.25 { point < 0.0 }
+  claim if step >= steps / 2.0 + 0.25 { point > 0.0 }
+
+  spec share = step / steps
+  prove 0.0 <= share <= 1.0001
+  prove if step <= steps / 2.0 - 0.25 { share <= 0.4998 }
+  prove if step >= steps / 2.0 + 0.25 { share >= 0.5002 }
+  spec offset = (high - low) * step / steps
+  prove (offset - 2.0 * high * share).abs() <= 1e-14 * high + 1e-40
+  prove if share <= 0.4998 { offset <= 0.9997 * high }
+  prove if share >= 0.5002 { offset >= 1.0003 * high }
+  prove if share <= 0.4998 { low + offset <= -0.0002 * high }
+  prove if share >= 0.5002 { low + offset >= 0.0002 * high }
+}
+
 // Returns where this bin starts. Working in fractions makes an edge at 0.3 the very number that 0.3
 // is in a formula.
 fn Binning.edge(self, index: Int) -> F64 {
   require 0 <= index <= @count
 
   claim is_evenly_spaced(result, @low, @high, F64(index), F64(@count))
+  claim if @low == -@high and 2 * index == @count { result == 0.0 }
 
   if index == 0 { return @low }
   if index == @count { return @high }
@@ -103,6 +133,11 @@ pub fn Binning.place(self, value: F64) -> Place {
     0 <= index < @count and (value == @edge(index) or @edge(index) < value < @edge(index + 1))
   }
 
+  // From -X to X, the lower half of an even number of bins has just the negative values.
+  claim if @low == -@high and @count % 2 == 0 and @high >= 1e-30 and result is :bin(index) {
+    (2 * index < @count) == (value < 0.0)
+  }
+
   if value.is_nan() { return :undefined }
   if value < @low { return :underflow }
   if value >= @high { return :overflow }
@@ -110,6 +145,11 @@ pub fn Binning.place(self, value: F64) -> Place {
   // This is right unless the value is within rounding of an edge.
   guess = ((value - @low) * F64(@count) / (@high - @low)).to_int_clamped(0, @count - 1)
   start = @edge(guess)
+  proof if @low == -@high and @high >= 1e-30 {
+    keeps_to_its_side(self, guess)
+    keeps_to_its_side(self, guess + 1)
+  }
+
   if value == start or start < value < @edge(guess + 1) { return :bin(guess) }
 
   var below = 0, above = @count
@@ -118,6 +158,11 @@ pub fn Binning.place(self, value: F64) -> Place {
 
     middle = (below + above) / 2
     if value < @edge(middle) { above = middle } else { below = middle }
+  }
+
+  proof if @low == -@high and @high >= 1e-30 {
+    keeps_to_its_side(self, below)
+    keeps_to_its_side(self, above)
   }
 
   :bin(below)

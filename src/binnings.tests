@@ -60,6 +60,25 @@ test "0 is the middle edge from -pi to pi, and from minus a third to a third" {
   }
 }
 
+type Half = Int where 1 <= it <= max_bins / 2
+
+// Returns one of the positive floats up to `limit`, whose sizes and digits are all as likely.
+fn float_up_to(limit: F64, draw: u64) -> F64 { F64.from_bits(1 + draw % limit.bits()) }
+
+test "from -X to X, the lower half of the bins has just the negative values" (
+  half: Half,
+  end_draw: u64,
+  value_draw: u64,
+) {
+  end = float_up_to(max_edge, end_draw)
+  binning = Binning.new(2 * half, -end, end)
+  expect binning.place(0.0) == :bin(half) and binning.place(-0.0) == :bin(half)
+  for size in [5e-324, float_up_to(end, value_draw)] {
+    expect binning.place(-size) is :bin(index) and index < half
+    expect size == end or (binning.place(size) is :bin(index) and index >= half)
+  }
+}
+
 test "the widest and narrowest ranges have working bins" {
   widest = Binning.new(1000, -max_edge, max_edge)
   expect widest.place(0.0) == :bin(500)
