@@ -72,7 +72,7 @@
 - A histogram's edges have to be within 1e15 of 0, and a formula may be nested 255 deep.
 - A bin has just the values that `EDGE <= x < NEXT_EDGE` selects, if the range's ends can be written
   with the same number of decimal places, at most 18, in at most 12 digits after any leading zeros.
-  Otherwise an inner edge may be off by rounding.
+  Otherwise an inner edge may be off by rounding, unless it's the middle one from -X to X.
 - A connection is never closed for reading slowly. Its next command, and its minute of silence, wait
   until its machine has received the whole result.
 - A line that isn't a command, or is too long, closes the connection, and so does a minute of silence

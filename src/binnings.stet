@@ -114,6 +114,7 @@ fn Binning.edge(self, index: Int) -> F64 {
 
   if index == 0 { return @low }
   if index == @count { return @high }
+  if 2 * index == @count and @low == -@high { return 0.0 }
   ends = @fractions else return @low + (@high - @low) * F64(index) / F64(@count)
   proof keeps_even_spacing(ends, F64(index), F64(@count))
   ends.between(F64(index), F64(@count))
