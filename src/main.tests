@@ -541,6 +541,19 @@ test "a lap may outlast the timeout for a silent client, who can then call again
   })
 }
 
+// Makes a call, and returns how many events its pictures show after this long.
+fn seen_after(time: Duration) -> Int {
+  call = "histogram event bins 1 from 0 to 1\n"
+  lines = write_bytes_until("ann", call, time, _ => false).bytes().utf8_lossy().lines()
+  lines.filter(line => line.contains(" seen=")).map(line => number(line, "seen")).last() else 0
+}
+
+test "a lap of the most events can be made to take a year" {
+  with_server(min_lap: "8760h", event_count: "1000000000000", () => {
+    expect 0 < seen_after(8s) <= 254_000
+  })
+}
+
 test "requests that are sent together are answered in turn" {
   with_server(() => {
     reply = write_bytes_until(
