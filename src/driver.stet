@@ -52,7 +52,7 @@ pub fn run(seed: Int, event_count: EventCount, min_lap: Duration) {
     started = Clock.monotonic()
     size = circuit.advance(stretch_limit(event_count, circuit.plan.work_per_event()))
     elapsed = max(Clock.monotonic() - started, 0s)
-    if not pause(min_lap * size / event_count - elapsed) { return }
+    if not pause(share_of(min_lap, size, event_count) - elapsed) { return }
     shared_state.change(
       Shared,
       (state, tx) => state.publish(edit tx, circuit.riders, Clock.monotonic()),
@@ -74,6 +74,16 @@ fn pause(time: Duration) -> Bool {
   claim never uses tasks except [tasks.sleep]
 
   tasks.sleep(time) is :woke
+}
+
+// Returns how long a stretch of this size has to take.
+fn share_of(min_lap: Duration, size: Int, event_count: EventCount) -> Duration {
+  proved require 1 <= size <= event_count
+
+  // So the stretches of a lap can't add up to less than `min_lap`.
+  claim result.micros() * event_count >= min_lap.micros() * size
+
+  min_lap * size / event_count
 }
 
 fn stretch_limit(event_count: EventCount, work_per_event: Size) -> EventCount {
