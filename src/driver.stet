@@ -83,7 +83,9 @@ fn share_of(min_lap: Duration, size: Int, event_count: EventCount) -> Duration {
   // So the stretches of a lap can't add up to less than `min_lap`.
   claim result.micros() * event_count >= min_lap.micros() * size
 
-  min_lap * size / event_count
+  // `min_lap * size` would be clamped at about 36,000 years.
+  micros = min_lap.micros().mul_div(size, event_count, :ceiling) else never
+  micros * 1us
 }
 
 fn stretch_limit(event_count: EventCount, work_per_event: Size) -> EventCount {
