@@ -24,6 +24,10 @@ fn Fractions.between(self, step: F64, steps: F64) -> F64 {
   (@low * steps + (@high - @low) * step) / (@denominator * steps)
 }
 
+fn Fractions.has_middle_at_zero(self, steps: Int) -> Bool {
+  @between(F64(steps / 2), F64(steps)) == 0.0
+}
+
 // Returns none if the ends have too many digits.
 fn as_fractions(low: F64, high: F64) -> Fractions? {
   claim if result is some(ends) { ends.stand_for(low, high) }
@@ -49,13 +53,25 @@ pub type Binning {
   fractions: Fractions?,
 } where 1 <= count <= max_bins and -max_edge <= low < high <= max_edge
   claim if @fractions is some(ends) { ends.stand_for(@low, @high) }
+  claim if @fractions is some(ends) and @low == -@high and @count % 2 == 0 {
+    ends.has_middle_at_zero(@count)
+  }
 
 pub fn Binning.new(count: Int, low: F64, high: F64) -> Binning {
   require 1 <= count <= max_bins, -max_edge <= low < high <= max_edge
 
   claim result.count == count and result.low == low and result.high == high
 
-  Binning { count, low, high, fractions: as_fractions(low, high) }
+  // Fractions are exact, so with them `edge` needn't spend time looking out for the middle.
+  fractions = as_fractions(low, high)
+  if fractions is some(ends)
+      and low == -high
+      and count % 2 == 0
+      and not ends.has_middle_at_zero(count) {
+    panic("the middle edge was rounded")
+  }
+
+  Binning { count, low, high, fractions }
 }
 
 // The point is `step` of `steps` along the range, to within rounding.
@@ -114,8 +130,11 @@ fn Binning.edge(self, index: Int) -> F64 {
 
   if index == 0 { return @low }
   if index == @count { return @high }
-  if 2 * index == @count and @low == -@high { return 0.0 }
-  ends = @fractions else return @low + (@high - @low) * F64(index) / F64(@count)
+  ends = @fractions else {
+    if 2 * index == @count and @low == -@high { return 0.0 }
+    return @low + (@high - @low) * F64(index) / F64(@count)
+  }
+
   proof keeps_even_spacing(ends, F64(index), F64(@count))
   ends.between(F64(index), F64(@count))
 }

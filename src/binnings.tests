@@ -70,7 +70,8 @@ test "from -X to X, the lower half of the bins has just the negative values" (
   end_draw: u64,
   value_draw: u64,
 ) {
-  end = float_up_to(max_edge, end_draw)
+  // The second has few enough digits for its edges to be worked out in fractions.
+  end = each(float_up_to(max_edge, end_draw), F64(1 + end_draw % 4_000_000_000_000) / 1000.0)
   binning = Binning.new(2 * half, -end, end)
   expect binning.place(0.0) == :bin(half) and binning.place(-0.0) == :bin(half)
   for size in [5e-324, float_up_to(end, value_draw)] {
