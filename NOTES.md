@@ -2,9 +2,10 @@
 
 ## Open questions about the spec
 
-- What should a mean be when all of its values are within about 2.5e-315 of 0? Floats there are 5e-324
-  apart, so the nearest one may be off by more than a billionth of the largest value, as for 0 and
-  5e-324. It's that nearest float, since nothing finer would read back as the same number.
+- Do rules 13 and 14 have to hold for memory that's stranded on pages? An unread result keeps the pages
+  that it shared with results that gave way, and that isn't counted as its address's. With 16M to 64M, one
+  address left a result unread after every 30 of others' that were read, through nine sizes of result.
+  That got everyone `memory is short`. For now rule 15 comes first, and the calls are refused.
 
 ## Rules that must always hold
 
@@ -17,7 +18,7 @@
 6. A slow reader holds up nobody, and still gets its final result.
 7. A result that no reader has received is kept for its hour, whatever anyone else calls for.
 8. A reader that's already watching a call gets its result, even if another reader has had it and its
-   place is needed.
+   place or its memory is needed.
 9. One address's running calls never need more than 2000 calculations, even when they arrive at once.
 10. My pick has exactly those members of its sources that meet my condition, each once, however many
     particles the event has.
@@ -50,7 +51,7 @@
 - An address's calculations are counted as `status` would count them with only its running calls
   aboard. A call that's over that budget and over another limit gets the other limit's error.
 - When a reader hangs up before it has its result, the server lets go of the connection.
-- The memory that there is for calls and results is 70% of the limit, less a quarter of the limit for
+- The memory that there is for calls and results is 70% of the limit, less up to a quarter of it for
   connections and 1 MB for the server, which makes 460 MB in 1G. Less of it is handed out while the server
   finds that it's using well over what it has counted.
 - A call that's over its address's half of memory gets that error, whatever other limit it's over. Next
