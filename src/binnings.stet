@@ -109,13 +109,7 @@ proof fn has_sign(point: F64, low: F64, high: F64, step: F64, steps: F64) {
   claim if step >= steps / 2.0 + 0.25 { point > 0.0 }
 
   spec share = step / steps
-  prove 0.0 <= share <= 1.0001
-  prove if step <= steps / 2.0 - 0.25 { share <= 0.4998 }
-  prove if step >= steps / 2.0 + 0.25 { share >= 0.5002 }
   spec offset = (high - low) * step / steps
-  prove (offset - 2.0 * high * share).abs() <= 1e-14 * high + 1e-40
-  prove if share <= 0.4998 { offset <= 0.9997 * high }
-  prove if share >= 0.5002 { offset >= 1.0003 * high }
   prove if share <= 0.4998 { low + offset <= -0.0002 * high }
   prove if share >= 0.5002 { low + offset >= 0.0002 * high }
 }
