@@ -415,8 +415,15 @@ fn Desk.memory_refusal(
 
   // An address's only call may be of any size, so that a large one that fits alone is answered.
   if held > 0 and held + needed > room.total / 2 { return :over_share }
-  if @undelivered_memory(owner: none, skip_sent) + needed > room.usable() { return :memory_short }
-  none
+  total = @undelivered_memory(owner: none, skip_sent) + needed
+  if total <= room.usable() or (total <= room.total and @can_free_every_page()) { return none }
+  :memory_short
+}
+
+// Whether there are results and all of them may give way, which would bring back what's been lost.
+fn Desk.can_free_every_page(self) -> Bool {
+  @calls.any((_, call) => call.is_delivered)
+    and not @calls.any((_, call) => call.is_finished() and not call.is_delivered)
 }
 
 // Whether all that keeps a new call out of memory is results that are on their way to readers.

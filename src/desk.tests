@@ -329,10 +329,14 @@ fn Ledger.unread(self) -> List<Held> {
 fn Ledger.submit(edit self, call: Held, room: Room) -> Refusal? {
   own = @unread().filter(other => other.source == call.source) + [call]
   if own.size > 1 and 2 * bytes_of(own) > room.total { return :over_share }
-  if bytes_of(@unread() + [call]) + room.lost > room.total { return :memory_short }
+
+  // Lost memory comes back if there are results, and all of them go.
+  all_may_go = not @finished.is_empty() and @finished.all(kept => @read.has(kept.ticket))
+  lost = if all_may_go { 0 } else { room.lost }
+  if bytes_of(@unread() + [call]) + lost > room.total { return :memory_short }
   @running.push(call)
   while bytes_of(@running + @finished) + room.lost > room.total {
-    oldest = @finished.find_where(kept => @read.has(kept.ticket)) else panic("none was read")
+    oldest = @finished.find_where(kept => @read.has(kept.ticket)) else break
     _ = @finished.remove(oldest)
   }
 

@@ -60,6 +60,15 @@ fn read_results_change_no_answer(port: net.Port) {
     if is_answered(port, large_call(most_sines + 1)) { panic("too large a call was let in") }
     if not is_answered(port, large_call(most_sines)) { panic("read results got a call refused") }
   }
+
+  // The few small results that aren't forgotten keep the pages of the rest in use.
+  conditions = List.filled(32, "met > 0.{"0".repeat(100)}").join("; ")
+  small = "histogram met bins 200 from 0 to 1 where {conditions}"
+  for n, ticket in run_script(port, address(1), 800, small) {
+    if n % 25 > 0 { _ = first_line(send(port, "forget {ticket}")) }
+  }
+
+  if not is_answered(port, large_call(most_sines)) { panic("scattered results got a call refused") }
 }
 
 // An unread result among many that go keeps their pages in use, and the next round's results are of
