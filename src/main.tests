@@ -3,7 +3,7 @@ import net
 import runtime
 import tasks
 import server/scenarios {
-  checkpoint, close, host, send_sigterm, wait, write_bytes, write_bytes_until,
+  checkpoint, close, host, run_command, send_sigterm, wait, write_bytes, write_bytes_until,
 }
 import ./helpers { heavy }
 import ./model { Request }
@@ -770,5 +770,110 @@ test "a stalled reader delays a shutdown by seconds at most, whether or not its 
     send_sigterm()
     expect since.exit_codes() == [0]
     expect checkpoint().at - since.at < 5000
+  })
+}
+
+test "a restart forgets a result, and the same call then gives the same answer" {
+  call = "histogram mass(muon1 + muon2) bins 6 from 76 to 106"
+    + " where muons >= 2; charge(muon1 + muon2) == 0; pt(muon2) > 20\n"
+  with_server(min_lap: "0s", seed: "1", () => {
+    lines = ask("ann", call)
+    expect lines[1..] == [
+      "final start=0 seen=1000 events=1000 selected=97 underflow=16 overflow=2 undefined=0"
+        + " mean=90.86831532102664 bins=1,4,40,31,1,2",
+      "survived 1000 all events",
+      "survived 206 muons >= 2",
+      "survived 204 charge(muon1 + muon2) == 0",
+      "survived 97 pt(muon2) > 20",
+      "end",
+    ]
+
+    scenarios.start([])
+    expect ask("bob", "{lines[0].replace("ticket", "watch")}\n")
+      == ["error ticket: there's no such call"]
+    expect ask("bob", call)[1..] == lines[1..]
+  })
+}
+
+test "with nobody aboard, the scan rests where it is, and the next call boards there" {
+  with_server(min_lap: "4s", seed: "1", () => {
+    ticket = start_call("ann")
+    wait(1s)
+    expect send("bob", "forget {ticket}\n") == "ok\n"
+    resting = send("bob", "status\n")
+    expect number(resting, "aboard") == 0 and number(resting, "position") > 0
+
+    wait(10s)
+    expect send("bob", "status\n") == resting
+    line = final_line(ask("bob", "histogram event bins 4 from 0 to 1000\n"))
+    expect number(line, "start") == number(resting, "position")
+    expect line.ends_with(" mean=499.5 bins=250,250,250,250")
+  })
+}
+
+const clean_jets = "pick lepton from muons, electrons;"
+  + " pick z from pairs of leptons if charge(z) == 0 and 76 < mass(z) < 106;"
+  + " pick clean from jets if abs(eta(clean)) < 2.5"
+  + " and not any(lepton: delta_r(lepton, clean) < 0.4);"
+  + " each clean: pt(clean) bins 20 from 20 to 120 where zs >= 1; sum(clean: pt(clean)) > 50"
+
+test "status counts a call's calculations, with those of a pick that nothing uses" {
+  (call, count) = each(
+    ("event bins 1 from 0 to 1", 1),
+    ("pick a from jets; event bins 1 from 0 to 1", 5),
+    (clean_jets, 86),
+  )
+
+  with_server(min_lap: "4s", seed: "1", () => {
+    _ = send("ann", "histogram {call}\n")
+    expect send("bob", "status\n").contains(" aboard=1 calculations={count} ")
+  })
+}
+
+test "a command has to be in lowercase and have just its own words, or the connection closes" {
+  line = each("", "watch", "status now", "forget a b", "Status")
+  with_server(min_lap: "0s", seed: "1", () => {
+    reply = write_bytes("ann", "{line}\n", 1s)
+    expect reply.bytes() == "error command: expected histogram, watch, forget or status\n"
+    expect reply.is_closed()
+  })
+}
+
+test "`histogram` alone is a bad query, and the connection stays open" {
+  with_server(min_lap: "0s", seed: "1", () => {
+    reply = write_bytes("ann", "histogram\n", 1s)
+    expect reply.bytes() == "error query: column 10: expected a number, a name or (\n"
+    expect not reply.is_closed() and send("ann", "status\n").starts_with("status ")
+  })
+}
+
+test "a line may end in a carriage return and a line feed" {
+  with_server(min_lap: "0s", seed: "1", () => {
+    expect send("ann", "histogram met bins 1 from 0 to 1 where jets >= 1\r\n")
+      .ends_with("\nsurvived 233 jets >= 1\nend\n")
+    expect send("ann", "status\r\n").starts_with("status ")
+  })
+}
+
+test "a silent client's connection is closed after a minute, with nothing more sent" {
+  with_server(min_lap: "0s", seed: "1", () => {
+    since = checkpoint()
+    expect send("ann", "status\n").starts_with("status ")
+    rest = write_bytes("ann", "", 2m)
+    expect rest.is_closed() and rest.bytes().is_empty()
+    expect 60_000 <= checkpoint().at - since.at < 61_000
+  })
+}
+
+test "the program exits with 2 for a bad or missing option, and with 1 if its port is in use" {
+  (arguments, exit_code) = each(
+    ("--listen 0.0.0.0:8091 --events 0", 2),
+    ("--listen 0.0.0.0:8091 --events 1000000000001", 2),
+    ("--events 1000", 2),
+    ("--listen 0.0.0.0:8090 --events 1000", 1),
+  )
+
+  with_server(min_lap: "0s", seed: "1", () => {
+    expect run_command(arguments).exit_code == exit_code
   })
 }

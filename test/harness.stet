@@ -27,11 +27,18 @@ pub fn with_server<E>(
   if exec.stop(server, :term, 10s) is not :exited(0) { panic("the server didn't stop cleanly") }
 }
 
-// What a call counts for doesn't depend on the events, so one is enough, and makes a lap quick.
-pub fn with_memory<E>(port: net.Port, limit: Setting, min_lap: Str = "0s", check: fn() fails E) {
+// What a call counts for doesn't depend on the events, so one is usually enough, and makes a lap
+// quick.
+pub fn with_memory<E>(
+  port: net.Port,
+  limit: Setting,
+  min_lap: Str = "0s",
+  event_count: Str = "1",
+  check: fn() fails E,
+) {
   with_server(
     port,
-    ["--events", "1", "--min-lap", min_lap],
+    ["--events", event_count, "--min-lap", min_lap],
     [exec.EnvVar { name: "STET_MEMORY", value: limit }],
     _ => check(),
   )

@@ -20,6 +20,13 @@ fn main() {
 
   with_memory(port, "64M", min_lap: "20ms", () => unread_results_leave_room(port))
   with_memory(port, "256M", () => only_an_undelivered_result_keeps_a_large_call_out(port))
+  with_memory(
+    port,
+    "320M",
+    min_lap: "1h",
+    event_count: "1000",
+    () => the_share_is_named_first(port),
+  )
 
   // With the long lap its calls are all running, and with the short one they're unread results.
   for min_lap in ["1h", "5ms"] {
@@ -85,6 +92,18 @@ fn only_an_undelivered_result_keeps_a_large_call_out(port: net.Port) {
   if read_line(send(port, large_call())) != over_share { panic("an address went over its share") }
   _ = read_result(reader)
   _ = call_and_read(second, large_call())
+}
+
+// The large call is over both its address's share and its quota of running calls.
+fn the_share_is_named_first(port: net.Port) {
+  for _ in 0..128 { _ = read_ticket(send(port, light_call)) }
+
+  if read_line(send(port, light_call)) != "error busy: too many calls are running" {
+    panic("no quota")
+  }
+
+  if read_line(send(port, large_call())) != over_share { panic("the share wasn't named first") }
+  _ = read_ticket(send(port, large_call(), from: address(2)))
 }
 
 // Whatever one address calls for, and however often, another can then do the same.
