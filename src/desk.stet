@@ -5,19 +5,11 @@ must only panic explicitly
 
 import shared_state { SharedState, Table, Tx, Visitor }
 import tasks
-import ./circuits { Lap, Rider }
+import ./admission { Refusal }
+import ./calls { Call, Calls }
+import ./circuits { Rider }
 import ./memory { Footprint, Room }
-import ./plans { Plan }
 import ./queries { Query }
-
-// One address may use half of each of these.
-const max_running = 256
-const max_calls = 4096  // This counts the results that are being kept too.
-
-// Everyone rides at the same speed, so this limits how much one address can slow the others.
-const max_calculations_per_address = 2000
-
-const keep_results_for = 1h
 
 pub const call_arrived = tasks.Notify.new()
 const any_call_ended = tasks.Notify.new()
@@ -25,42 +17,6 @@ const any_call_ended = tasks.Notify.new()
 pub fn call_ended(ticket: Str) -> tasks.Notify { any_call_ended.derive_from_text(ticket) }
 
 pub shared port Shared = SharedState<Desk>
-
-// `lap` is the latest picture, or none until the scan has counted something for this call.
-// `source` stands for the caller's address.
-// Watchers are counted here, because a table of them couldn't grow while memory is short.
-pub data Call {
-  source: u64,
-  query: Frozen<Query>,
-  footprint: Footprint,
-  lap: Frozen<Lap>? = none,
-  finished_at: MonotonicTime? = none,
-  watchers: Size = 0,
-  is_delivered: Bool = false,
-}
-
-pub fn Call.is_finished(self) -> Bool { @lap is some(lap) and lap.is_finished() }
-
-// When it finished, if its result has been delivered and so may give way.
-fn Call.delivered_finish(self) -> MonotonicTime? {
-  if @is_delivered { @finished_at } else { none }
-}
-
-fn Call.memory(self) -> Size {
-  if @is_finished() { @footprint.result } else { @footprint.while_running() }
-}
-
-fn Call.has_expired(self, now: MonotonicTime) -> Bool {
-  @finished_at is some(time) and now - time > keep_results_for
-}
-
-pub table Refusal  | reason: Str {
-  over_share       | "your calls and unread results need too much memory"
-  memory_short     | "memory is short"
-  too_many_running | "too many calls are running"
-  too_many_kept    | "too many results are being kept, so forget those that you have"
-  over_budget      | "your running calls need too many calculations"
-}
 
 // What the scan is doing. `unshared` is how many calculations its calls would need separately.
 pub data Status {
@@ -77,8 +33,8 @@ pub data Arrival { ticket: Text, query: Frozen<Query> }
 // `dropped` has the results that are gone, except for those who were already watching them. They
 // count as those connections' memory.
 pub type Desk {
-  calls: Table<Text, Call> = Table(),
-  dropped: Table<Text, Call> = Table(),
+  pub readonly calls: Calls = Table(),
+  dropped: Calls = Table(),
   arrivals: List<Arrival> = [],
   pub status: Status,
 }
@@ -207,7 +163,11 @@ pub fn Desk.submit(
 
   // Only the results that give way are touched, and they go.
   claim if succeeds {
-    spec gone = (old self).results_to_drop(source, (old self).shortfall(footprint, room))
+    spec gone = admission.results_giving_way(
+      old @calls,
+      source,
+      admission.shortfall(old @calls, footprint, room),
+    )
     every other: Text {
       other == ticket
         or if gone.has(other) { not @calls.has(other) } else { @keeps(other, old self) }
@@ -227,231 +187,18 @@ pub fn Desk.submit(
   }
 
   // Nothing else starts a call, so nothing else adds to what an address needs.
-  claim if succeeds { (old self).calculations_with(source, query.value) <= 2000 }
-  spec held = (old self).undelivered_memory(owner: source)
-  claim if succeeds and held > 0 { 2 * (held + footprint.scan + footprint.result) <= room.total }
-
-  if @memory_refusal(source, footprint, room) is some(refusal) { fail refusal }
-  if not @has_room_to_run(source) { fail Refusal.too_many_running }
-  giving_way = @results_to_drop(source, @shortfall(footprint, room))
-  if @calculations_with(source, query.value) > max_calculations_per_address {
-    fail Refusal.over_budget
+  claim if succeeds {
+    admission.calculations_with(old @calls, source, query.value) <= 2000
   }
 
+  spec held = admission.undelivered_memory(old @calls, owner: source)
+  claim if succeeds and held > 0 { 2 * (held + footprint.scan + footprint.result) <= room.total }
+
+  giving_way = admission.decide(@calls, source, query.value, footprint, room)
   @drop_results(giving_way)
   @calls.put(ticket, Call { source, query, footprint })
   @arrivals.push(Arrival { ticket, query })
   tx.wake_all(call_arrived)
-}
-
-fn Desk.has_room_to_run(self, source: u64) -> Bool {
-  @calls.count((_, call) => not call.is_finished()) < max_running
-    and @calls.count((_, call) => not call.is_finished() and call.source == source)
-      < max_running / 2
-}
-
-// Returns the results that give way to a new call: any whose place it takes, and then the oldest,
-// until this many bytes are freed.
-fn Desk.results_to_drop(self, source: u64, bytes: Int) -> List<Text> fails Refusal {
-  claim if succeeds {
-    spec displaced = @result_to_drop(source)
-    (every ticket in result { @finish_if_delivered(ticket, none) is not none })
-      and (if displaced is some(ticket) { result.first() == ticket })
-      and (every ticket in result { ticket == displaced or @is_older_than_rest(ticket, result) })
-  }
-
-  // Enough go, unless there are no more, and the last of them was needed.
-  claim if succeeds and @memory_of(result) < bytes {
-    every ticket: Text {
-      result.has(ticket) or @finish_if_delivered(ticket, none) is none
-    }
-  }
-
-  claim if succeeds and result.last() is some(last) and last != @result_to_drop(source) {
-    @memory_of(result[..result.size - 1]) < bytes
-  }
-
-  var gone = List<Text>(), missing = bytes
-  displaced = @result_to_drop(source)
-  if displaced is some(ticket) {
-    gone.push(ticket)
-    missing = max(missing, 0) - @calls.at(ticket).footprint.result
-  }
-
-  if missing <= 0 { return gone }
-  candidates = @delivered_by_age()
-  for done, ticket in candidates {
-    invariant 0 < missing and missing == bytes - @memory_of(gone)
-    invariant every other: Text {
-      gone.has(other) == (other == displaced or candidates[..done].has(other))
-    }
-
-    invariant if displaced is some(first) { gone.first() == first }
-    invariant if gone.last() is some(last) and last != displaced {
-      @memory_of(gone[..gone.size - 1]) < bytes
-    }
-
-    if ticket == displaced { continue }
-    gone.push(ticket)
-    missing -= @calls.at(ticket).footprint.result
-    if missing <= 0 { break }
-  }
-
-  gone
-}
-
-fn Desk.delivered_by_age(self) -> List<Text> {
-  claim every ticket: Text {
-    result.has(ticket) == (@finish_if_delivered(ticket, none) is not none)
-  }
-
-  claim every i in 0..result.size {
-    every j in i..result.size { @finished_no_later(result[i], result[j]) }
-  }
-
-  tickets = @calls.keys()
-  prove every other: Text { tickets.has(other) or not @calls.has(other) }
-  tickets
-    .filter_map(ticket => (try @calls.get(ticket)?.delivered_finish(), ticket))
-    .sorted_by(((time, _)) => time)
-    .map(((_, ticket)) => ticket)
-}
-
-spec fn Desk.memory_of(self, results: [Text]) -> Int {
-  results.sum(ticket => @calls.get(ticket)?.footprint.result else 0)
-}
-
-// If both are delivered results, the first is no newer.
-spec fn Desk.finished_no_later(self, first: Str, second: Str) -> Bool {
-  if @finish_if_delivered(first, none) is some(a)
-      and @finish_if_delivered(second, none) is some(b) {
-    a <= b
-  }
-}
-
-spec fn Desk.is_older_than_rest(self, ticket: Str, gone: [Text]) -> Bool {
-  every other: Text { gone.has(other) or @finished_no_later(ticket, other) }
-}
-
-// Returns the result whose place a new call from this address would take, or none if there's room.
-fn Desk.result_to_drop(self, source: u64) -> Text? fails Refusal {
-  spec owner = if @call_count(source) >= 2048 { some(source) } else { none }
-  claim if owner is none and @calls.size() < 4096 {
-    succeeds and result is none
-  } else if succeeds {
-    result is some(ticket) and @is_oldest_delivered(ticket, owner)
-  } else {
-    every ticket: Text { @finish_if_delivered(ticket, owner) is none }
-  }
-
-  has_its_share = @call_count(source) >= max_calls / 2
-  if not has_its_share and @calls.size() < max_calls { return none }
-
-  var oldest: (Text, MonotonicTime)? = none
-  tickets = @calls.keys()
-  prove every other: Text { tickets.has(other) or not @calls.has(other) }
-  for done, ticket in tickets {
-    invariant if oldest is some((found, time)) { @finish_if_delivered(found, owner) == time }
-    invariant every other in tickets[..done] {
-      if @finish_if_delivered(other, owner) is some(time) {
-        oldest is some((_, earliest)) and earliest <= time
-      }
-    }
-
-    call = @calls.at(ticket)
-    if not call.is_delivered or (has_its_share and call.source != source) { continue }
-    time = call.finished_at else continue
-    if oldest is not some((_, earliest)) or time < earliest { oldest = (ticket, time) }
-  }
-
-  (oldest else fail Refusal.too_many_kept).0
-}
-
-fn Desk.call_count(self, source: u64) -> Int { @calls.count((_, call) => call.source == source) }
-
-// When a delivered result finished. With an `owner`, only that address's results count.
-spec fn Desk.finish_if_delivered(self, ticket: Str, owner: u64?) -> MonotonicTime? {
-  call = try @calls.get(ticket)
-  if call.is_delivered and (owner is none or owner == call.source) {
-    call.finished_at
-  } else {
-    none
-  }
-}
-
-spec fn Desk.is_oldest_delivered(self, ticket: Str, owner: u64?) -> Bool {
-  @finish_if_delivered(ticket, owner) is some(time) and every other: Text {
-    if @finish_if_delivered(other, owner) is some(other_time) { time <= other_time }
-  }
-}
-
-// Returns how many calculations the scan would do for just this query and the address's running
-// calls.
-fn Desk.calculations_with(self, source: u64, query: Query) -> Size {
-  var plan = Plan.new()
-  plan.add(query)
-  for ticket in @calls.keys_where((_, call) => call.source == source and not call.is_finished()) {
-    plan.add(@calls.at(ticket).query.value)
-  }
-
-  plan.calculation_count()
-}
-
-// Returns how many bytes of results would have to go for a new call to fit.
-fn Desk.shortfall(self, footprint: Footprint, room: Room) -> Int {
-  @total(call => call.memory()) + footprint.while_running() - room.usable()
-}
-
-// Returns why there would be no memory for a new call, even if every delivered result gave way.
-fn Desk.memory_refusal(
-  self,
-  source: u64,
-  footprint: Footprint,
-  room: Room,
-  skip_sent: Bool = false,
-) -> Refusal? {
-  needed = footprint.while_running()
-  held = @undelivered_memory(owner: source, skip_sent)
-
-  // An address's only call may be of any size, so that a large one that fits alone is answered.
-  if held > 0 and held + needed > room.total / 2 { return :over_share }
-  total = @undelivered_memory(owner: none, skip_sent) + needed
-  if total <= room.usable() or (total <= room.total and @can_free_every_page()) { return none }
-  :memory_short
-}
-
-// Whether there are results and all of them may give way, which would bring back what's been lost.
-fn Desk.can_free_every_page(self) -> Bool {
-  @calls.any((_, call) => call.is_delivered)
-    and not @calls.any((_, call) => call.is_finished() and not call.is_delivered)
-}
-
-// Whether all that keeps a new call out of memory is results that are on their way to readers.
-pub fn Desk.awaits_delivery(self, source: u64, footprint: Footprint, room: Room) -> Bool {
-  @memory_refusal(source, footprint, room) is not none
-    and @memory_refusal(source, footprint, room, skip_sent: true) is none
-}
-
-// Returns the memory of the running calls and the undelivered results. With an `owner`, only that
-// address's count. `skip_sent` leaves out the results that are being sent.
-fn Desk.undelivered_memory(self, owner: u64?, skip_sent: Bool = false) -> Size {
-  @total(call => {
-    is_counted = call.delivered_finish() is none
-      and (owner is none or owner == call.source)
-      and not (skip_sent and call.is_finished() and call.watchers > 0)
-    if is_counted { call.memory() } else { 0 }
-  })
-}
-
-pub fn Desk.result_memory(self) -> Size { @total(call => call.footprint.result) }
-
-fn Desk.total(self, bytes_of: fn(Call) -> Size) -> Size {
-  var total: Size = 0
-  @calls.each((_, call) => {
-    total = Size.of(total + bytes_of(call)) else panic("more was promised than any machine has")
-  })
-
-  total
 }
 
 pub fn Desk.drop_expired(edit self, now: MonotonicTime) {

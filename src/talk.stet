@@ -6,7 +6,9 @@ import scan
 import shared_state
 import tasks
 import server/listener
-import ./desk { Call, Shared }
+import ./admission
+import ./calls { Call }
+import ./desk { Shared }
 import ./memory { Footprint, Room }
 import ./queries
 import ./replies
@@ -96,10 +98,13 @@ fn room_for(edit connection: listener.Connection, footprint: Footprint) -> Room 
     // be any number of connections, up to the listener's limit.
     room = memory.room(
       for_connections: options.effective_max_connections() * connection_memory,
-      for_results: shared_state.read(Shared, state => state.result_memory()),
+      for_results: shared_state.read(Shared, state => admission.result_memory(state.calls)),
     )
     if Clock.monotonic() >= deadline
-        or not shared_state.read(Shared, state => state.awaits_delivery(source, footprint, room)) {
+        or not shared_state.read(
+          Shared,
+          state => admission.awaits_delivery(state.calls, source, footprint, room),
+        ) {
       return room
     }
 

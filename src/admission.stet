@@ -1,0 +1,252 @@
+// Decides whether a new call is let in, and which results give way to it. It changes nothing.
+must only panic explicitly
+
+import ./calls { Call, Calls }
+import ./memory { Footprint, Room }
+import ./plans { Plan }
+import ./queries { Query }
+
+// One address may use half of each of these.
+const max_running = 256
+const max_calls = 4096  // This counts the results that are being kept too.
+
+// Everyone rides at the same speed, so this limits how much one address can slow the others.
+const max_calculations_per_address = 2000
+
+pub table Refusal  | reason: Str {
+  over_share       | "your calls and unread results need too much memory"
+  memory_short     | "memory is short"
+  too_many_running | "too many calls are running"
+  too_many_kept    | "too many results are being kept, so forget those that you have"
+  over_budget      | "your running calls need too many calculations"
+}
+
+// Returns the results that have to give way for a new call to be let in. If it's over several
+// limits, it's told of the one that's checked first here.
+pub fn decide(
+  calls: Calls,
+  source: u64,
+  query: Query,
+  footprint: Footprint,
+  room: Room,
+) -> List<Text> fails Refusal {
+  if memory_refusal(calls, source, footprint, room) is some(refusal) { fail refusal }
+  if not has_room_to_run(calls, source) { fail Refusal.too_many_running }
+  giving_way = results_giving_way(calls, source, shortfall(calls, footprint, room))
+  if calculations_with(calls, source, query) > max_calculations_per_address {
+    fail Refusal.over_budget
+  }
+
+  giving_way
+}
+
+fn has_room_to_run(calls: Calls, source: u64) -> Bool {
+  calls.count((_, call) => not call.is_finished()) < max_running
+    and calls.count((_, call) => not call.is_finished() and call.source == source) < max_running / 2
+}
+
+// Returns the results that give way to a new call: any whose place it takes, and then the oldest,
+// until this many bytes are freed.
+pub fn results_giving_way(calls: Calls, source: u64, bytes: Int) -> List<Text> fails Refusal {
+  claim if succeeds {
+    spec displaced = displaced_result(calls, source)
+    (every ticket in result { finish_if_delivered(calls, ticket, none) is not none })
+      and (if displaced is some(ticket) { result.first() == ticket })
+      and (every ticket in result {
+        ticket == displaced or is_older_than_rest(calls, ticket, result)
+      })
+  }
+
+  // Enough go, unless there are no more, and the last of them was needed.
+  claim if succeeds and memory_of(calls, result) < bytes {
+    every ticket: Text {
+      result.has(ticket) or finish_if_delivered(calls, ticket, none) is none
+    }
+  }
+
+  claim if succeeds and result.last() is some(last) and last != displaced_result(calls, source) {
+    memory_of(calls, result[..result.size - 1]) < bytes
+  }
+
+  var gone = List<Text>(), missing = bytes
+  displaced = displaced_result(calls, source)
+  if displaced is some(ticket) {
+    gone.push(ticket)
+    missing = max(missing, 0) - calls.at(ticket).footprint.result
+  }
+
+  if missing <= 0 { return gone }
+  candidates = delivered_by_age(calls)
+  for done, ticket in candidates {
+    invariant 0 < missing and missing == bytes - memory_of(calls, gone)
+    invariant every other: Text {
+      gone.has(other) == (other == displaced or candidates[..done].has(other))
+    }
+
+    invariant if displaced is some(first) { gone.first() == first }
+    invariant if gone.last() is some(last) and last != displaced {
+      memory_of(calls, gone[..gone.size - 1]) < bytes
+    }
+
+    if ticket == displaced { continue }
+    gone.push(ticket)
+    missing -= calls.at(ticket).footprint.result
+    if missing <= 0 { break }
+  }
+
+  gone
+}
+
+fn delivered_by_age(calls: Calls) -> List<Text> {
+  claim every ticket: Text {
+    result.has(ticket) == (finish_if_delivered(calls, ticket, none) is not none)
+  }
+
+  claim every i in 0..result.size {
+    every j in i..result.size { finished_no_later(calls, result[i], result[j]) }
+  }
+
+  tickets = calls.keys()
+  prove every other: Text { tickets.has(other) or not calls.has(other) }
+  tickets
+    .filter_map(ticket => (try calls.get(ticket)?.delivered_finish(), ticket))
+    .sorted_by(((time, _)) => time)
+    .map(((_, ticket)) => ticket)
+}
+
+spec fn memory_of(calls: Calls, results: [Text]) -> Int {
+  results.sum(ticket => calls.get(ticket)?.footprint.result else 0)
+}
+
+// If both are delivered results, the first is no newer.
+spec fn finished_no_later(calls: Calls, first: Str, second: Str) -> Bool {
+  if finish_if_delivered(calls, first, none) is some(a)
+      and finish_if_delivered(calls, second, none) is some(b) {
+    a <= b
+  }
+}
+
+spec fn is_older_than_rest(calls: Calls, ticket: Str, gone: [Text]) -> Bool {
+  every other: Text { gone.has(other) or finished_no_later(calls, ticket, other) }
+}
+
+// Returns the result whose place a new call from this address would take, or none if there's room.
+fn displaced_result(calls: Calls, source: u64) -> Text? fails Refusal {
+  spec owner = if call_count(calls, source) >= 2048 { some(source) } else { none }
+  claim if owner is none and calls.size() < 4096 {
+    succeeds and result is none
+  } else if succeeds {
+    result is some(ticket) and is_oldest_delivered(calls, ticket, owner)
+  } else {
+    every ticket: Text { finish_if_delivered(calls, ticket, owner) is none }
+  }
+
+  has_its_share = call_count(calls, source) >= max_calls / 2
+  if not has_its_share and calls.size() < max_calls { return none }
+
+  var oldest: (Text, MonotonicTime)? = none
+  tickets = calls.keys()
+  prove every other: Text { tickets.has(other) or not calls.has(other) }
+  for done, ticket in tickets {
+    invariant if oldest is some((found, time)) { finish_if_delivered(calls, found, owner) == time }
+    invariant every other in tickets[..done] {
+      if finish_if_delivered(calls, other, owner) is some(time) {
+        oldest is some((_, earliest)) and earliest <= time
+      }
+    }
+
+    call = calls.at(ticket)
+    if not call.is_delivered or (has_its_share and call.source != source) { continue }
+    time = call.finished_at else continue
+    if oldest is not some((_, earliest)) or time < earliest { oldest = (ticket, time) }
+  }
+
+  (oldest else fail Refusal.too_many_kept).0
+}
+
+fn call_count(calls: Calls, source: u64) -> Int { calls.count((_, call) => call.source == source) }
+
+// When a delivered result finished. With an `owner`, only that address's results count.
+spec fn finish_if_delivered(calls: Calls, ticket: Str, owner: u64?) -> MonotonicTime? {
+  call = try calls.get(ticket)
+  if call.is_delivered and (owner is none or owner == call.source) {
+    call.finished_at
+  } else {
+    none
+  }
+}
+
+spec fn is_oldest_delivered(calls: Calls, ticket: Str, owner: u64?) -> Bool {
+  finish_if_delivered(calls, ticket, owner) is some(time) and every other: Text {
+    if finish_if_delivered(calls, other, owner) is some(other_time) { time <= other_time }
+  }
+}
+
+// Returns how many calculations the scan would do for just this query and the address's running
+// calls.
+pub fn calculations_with(calls: Calls, source: u64, query: Query) -> Size {
+  var plan = Plan.new()
+  plan.add(query)
+  for ticket in calls.keys_where((_, call) => call.source == source and not call.is_finished()) {
+    plan.add(calls.at(ticket).query.value)
+  }
+
+  plan.calculation_count()
+}
+
+// Returns how many bytes of results would have to go for a new call to fit.
+pub fn shortfall(calls: Calls, footprint: Footprint, room: Room) -> Int {
+  total(calls, call => call.memory()) + footprint.while_running() - room.usable()
+}
+
+// Returns why there would be no memory for a new call, even if every delivered result gave way.
+fn memory_refusal(
+  calls: Calls,
+  source: u64,
+  footprint: Footprint,
+  room: Room,
+  skip_sent: Bool = false,
+) -> Refusal? {
+  needed = footprint.while_running()
+  held = undelivered_memory(calls, owner: source, skip_sent)
+
+  // An address's only call may be of any size, so that a large one that fits alone is answered.
+  if held > 0 and held + needed > room.total / 2 { return :over_share }
+  total = undelivered_memory(calls, owner: none, skip_sent) + needed
+  if total <= room.usable() or (total <= room.total and can_free_every_page(calls)) { return none }
+  :memory_short
+}
+
+// Whether there are results and all of them may give way, which would bring back what's been lost.
+fn can_free_every_page(calls: Calls) -> Bool {
+  calls.any((_, call) => call.is_delivered)
+    and not calls.any((_, call) => call.is_finished() and not call.is_delivered)
+}
+
+// Whether all that keeps a new call out of memory is results that are on their way to readers.
+pub fn awaits_delivery(calls: Calls, source: u64, footprint: Footprint, room: Room) -> Bool {
+  memory_refusal(calls, source, footprint, room) is not none
+    and memory_refusal(calls, source, footprint, room, skip_sent: true) is none
+}
+
+// Returns the memory of the running calls and the undelivered results. With an `owner`, only that
+// address's count. `skip_sent` leaves out the results that are being sent.
+pub fn undelivered_memory(calls: Calls, owner: u64?, skip_sent: Bool = false) -> Size {
+  total(calls, call => {
+    is_counted = call.delivered_finish() is none
+      and (owner is none or owner == call.source)
+      and not (skip_sent and call.is_finished() and call.watchers > 0)
+    if is_counted { call.memory() } else { 0 }
+  })
+}
+
+pub fn result_memory(calls: Calls) -> Size { total(calls, call => call.footprint.result) }
+
+fn total(calls: Calls, bytes_of: fn(Call) -> Size) -> Size {
+  var total: Size = 0
+  calls.each((_, call) => {
+    total = Size.of(total + bytes_of(call)) else panic("more was promised than any machine has")
+  })
+
+  total
+}

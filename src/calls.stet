@@ -1,0 +1,40 @@
+// A call as the desk keeps it, from when it's let in until its result goes.
+must only panic explicitly
+
+import shared_state { Table }
+import ./circuits { Lap }
+import ./memory { Footprint }
+import ./queries { Query }
+
+const keep_results_for = 1h
+
+// Each call is under its ticket.
+pub type Calls = Table<Text, Call>
+
+// `lap` is the latest picture, or none until the scan has counted something for this call.
+// `source` stands for the caller's address.
+// Watchers are counted here, because a table of them couldn't grow while memory is short.
+pub data Call {
+  source: u64,
+  query: Frozen<Query>,
+  footprint: Footprint,
+  lap: Frozen<Lap>? = none,
+  finished_at: MonotonicTime? = none,
+  watchers: Size = 0,
+  is_delivered: Bool = false,
+}
+
+pub fn Call.is_finished(self) -> Bool { @lap is some(lap) and lap.is_finished() }
+
+// When it finished, if its result has been delivered and so may give way.
+pub fn Call.delivered_finish(self) -> MonotonicTime? {
+  if @is_delivered { @finished_at } else { none }
+}
+
+pub fn Call.memory(self) -> Size {
+  if @is_finished() { @footprint.result } else { @footprint.while_running() }
+}
+
+pub fn Call.has_expired(self, now: MonotonicTime) -> Bool {
+  @finished_at is some(time) and now - time > keep_results_for
+}
