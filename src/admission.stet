@@ -76,7 +76,7 @@ pub fn results_giving_way(calls: Calls, source: u64, bytes: Int) -> List<Text> f
   }
 
   if missing <= 0 { return gone }
-  candidates = delivered_by_age(calls)
+  candidates = delivered_by_age(calls, owner: none)
   for done, ticket in candidates {
     invariant 0 < missing and missing == bytes - memory_of(calls, gone)
     invariant every other: Text {
@@ -97,9 +97,28 @@ pub fn results_giving_way(calls: Calls, source: u64, bytes: Int) -> List<Text> f
   gone
 }
 
-fn delivered_by_age(calls: Calls) -> List<Text> {
+// Returns the result whose place a new call from this address would take, or none if there's room.
+fn displaced_result(calls: Calls, source: u64) -> Text? fails Refusal {
+  spec whose = if call_count(calls, source) >= 2048 { some(source) } else { none }
+  claim if whose is none and calls.size() < 4096 {
+    succeeds and result is none
+  } else if succeeds {
+    result is some(ticket) and is_oldest_delivered(calls, ticket, whose)
+  } else {
+    every ticket: Text { finish_if_delivered(calls, ticket, whose) is none }
+  }
+
+  owner = if call_count(calls, source) >= max_calls / 2 { some(source) } else { none }
+  if owner is none and calls.size() < max_calls { return none }
+  delivered_by_age(calls, owner).first() else fail Refusal.too_many_kept
+}
+
+fn call_count(calls: Calls, source: u64) -> Int { calls.count((_, call) => call.source == source) }
+
+// Returns the delivered results, oldest first. With an `owner`, only that address's count.
+fn delivered_by_age(calls: Calls, owner: u64?) -> List<Text> {
   claim every ticket: Text {
-    result.has(ticket) == (finish_if_delivered(calls, ticket, none) is not none)
+    result.has(ticket) == (finish_if_delivered(calls, ticket, owner) is not none)
   }
 
   claim every i in 0..result.size {
@@ -108,78 +127,14 @@ fn delivered_by_age(calls: Calls) -> List<Text> {
 
   tickets = calls.keys()
   prove every other: Text { tickets.has(other) or not calls.has(other) }
-  tickets
-    .filter_map(ticket => (try calls.get(ticket)?.delivered_finish(), ticket))
-    .sorted_by(((time, _)) => time)
-    .map(((_, ticket)) => ticket)
-}
+  var results = tickets.filter_map(ticket => {
+    call = try calls.get(ticket)
+    if not call.may_give_way() or (owner is not none and owner != call.source) { return none }
+    (try call.finished_at, ticket)
+  })
 
-spec fn memory_of(calls: Calls, results: [Text]) -> Int {
-  results.sum(ticket => calls.get(ticket)?.footprint.result else 0)
-}
-
-// If both are delivered results, the first is no newer.
-spec fn finished_no_later(calls: Calls, first: Str, second: Str) -> Bool {
-  if finish_if_delivered(calls, first, none) is some(a)
-      and finish_if_delivered(calls, second, none) is some(b) {
-    a <= b
-  }
-}
-
-spec fn is_older_than_rest(calls: Calls, ticket: Str, gone: [Text]) -> Bool {
-  every other: Text { gone.has(other) or finished_no_later(calls, ticket, other) }
-}
-
-// Returns the result whose place a new call from this address would take, or none if there's room.
-fn displaced_result(calls: Calls, source: u64) -> Text? fails Refusal {
-  spec owner = if call_count(calls, source) >= 2048 { some(source) } else { none }
-  claim if owner is none and calls.size() < 4096 {
-    succeeds and result is none
-  } else if succeeds {
-    result is some(ticket) and is_oldest_delivered(calls, ticket, owner)
-  } else {
-    every ticket: Text { finish_if_delivered(calls, ticket, owner) is none }
-  }
-
-  has_its_share = call_count(calls, source) >= max_calls / 2
-  if not has_its_share and calls.size() < max_calls { return none }
-
-  var oldest: (Text, MonotonicTime)? = none
-  tickets = calls.keys()
-  prove every other: Text { tickets.has(other) or not calls.has(other) }
-  for done, ticket in tickets {
-    invariant if oldest is some((found, time)) { finish_if_delivered(calls, found, owner) == time }
-    invariant every other in tickets[..done] {
-      if finish_if_delivered(calls, other, owner) is some(time) {
-        oldest is some((_, earliest)) and earliest <= time
-      }
-    }
-
-    call = calls.at(ticket)
-    if not call.is_delivered or (has_its_share and call.source != source) { continue }
-    time = call.finished_at else continue
-    if oldest is not some((_, earliest)) or time < earliest { oldest = (ticket, time) }
-  }
-
-  (oldest else fail Refusal.too_many_kept).0
-}
-
-fn call_count(calls: Calls, source: u64) -> Int { calls.count((_, call) => call.source == source) }
-
-// When a delivered result finished. With an `owner`, only that address's results count.
-spec fn finish_if_delivered(calls: Calls, ticket: Str, owner: u64?) -> MonotonicTime? {
-  call = try calls.get(ticket)
-  if call.is_delivered and (owner is none or owner == call.source) {
-    call.finished_at
-  } else {
-    none
-  }
-}
-
-spec fn is_oldest_delivered(calls: Calls, ticket: Str, owner: u64?) -> Bool {
-  finish_if_delivered(calls, ticket, owner) is some(time) and every other: Text {
-    if finish_if_delivered(calls, other, owner) is some(other_time) { time <= other_time }
-  }
+  results.sort_by(((time, _)) => time)
+  results.map(((_, ticket)) => ticket)
 }
 
 // Returns how many calculations the scan would do for just this query and the address's running
@@ -219,8 +174,8 @@ fn memory_refusal(
 
 // Whether there are results and all of them may give way, which would bring back what's been lost.
 fn can_free_every_page(calls: Calls) -> Bool {
-  calls.any((_, call) => call.is_delivered)
-    and not calls.any((_, call) => call.is_finished() and not call.is_delivered)
+  calls.any((_, call) => call.may_give_way())
+    and not calls.any((_, call) => call.is_finished() and not call.may_give_way())
 }
 
 // Whether all that keeps a new call out of memory is results that are on their way to readers.
@@ -233,7 +188,7 @@ pub fn awaits_delivery(calls: Calls, source: u64, footprint: Footprint, room: Ro
 // address's count. `skip_sent` leaves out the results that are being sent.
 pub fn undelivered_memory(calls: Calls, owner: u64?, skip_sent: Bool = false) -> Size {
   total(calls, call => {
-    is_counted = call.delivered_finish() is none
+    is_counted = not call.may_give_way()
       and (owner is none or owner == call.source)
       and not (skip_sent and call.is_finished() and call.watchers > 0)
     if is_counted { call.memory() } else { 0 }
@@ -249,4 +204,36 @@ fn total(calls: Calls, bytes_of: fn(Call) -> Size) -> Size {
   })
 
   total
+}
+
+// When a delivered result finished. With an `owner`, only that address's results count.
+spec fn finish_if_delivered(calls: Calls, ticket: Str, owner: u64?) -> MonotonicTime? {
+  call = try calls.get(ticket)
+  if call.is_delivered and (owner is none or owner == call.source) {
+    call.finished_at
+  } else {
+    none
+  }
+}
+
+spec fn is_oldest_delivered(calls: Calls, ticket: Str, owner: u64?) -> Bool {
+  finish_if_delivered(calls, ticket, owner) is some(time) and every other: Text {
+    if finish_if_delivered(calls, other, owner) is some(other_time) { time <= other_time }
+  }
+}
+
+spec fn memory_of(calls: Calls, results: [Text]) -> Int {
+  results.sum(ticket => calls.get(ticket)?.footprint.result else 0)
+}
+
+// If both are delivered results, the first is no newer.
+spec fn finished_no_later(calls: Calls, first: Str, second: Str) -> Bool {
+  if finish_if_delivered(calls, first, none) is some(a)
+      and finish_if_delivered(calls, second, none) is some(b) {
+    a <= b
+  }
+}
+
+spec fn is_older_than_rest(calls: Calls, ticket: Str, gone: [Text]) -> Bool {
+  every other: Text { gone.has(other) or finished_no_later(calls, ticket, other) }
 }

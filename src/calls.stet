@@ -26,10 +26,8 @@ pub data Call {
 
 pub fn Call.is_finished(self) -> Bool { @lap is some(lap) and lap.is_finished() }
 
-// When it finished, if its result has been delivered and so may give way.
-pub fn Call.delivered_finish(self) -> MonotonicTime? {
-  if @is_delivered { @finished_at } else { none }
-}
+// Only a result that has been delivered may go before its hour is over.
+pub fn Call.may_give_way(self) -> Bool { @is_delivered and @finished_at is not none }
 
 pub fn Call.memory(self) -> Size {
   if @is_finished() { @footprint.result } else { @footprint.while_running() }

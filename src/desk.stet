@@ -212,6 +212,8 @@ pub fn Desk.drop_expired(edit self, now: MonotonicTime) {
 
   claim every ticket: Text { @keeps_for_watchers(ticket, old self) }
 
+  // This runs for every new call, and listing the tickets takes far longer than looking.
+  if not @calls.any((_, call) => call.has_expired(now)) { return }
   for ticket in @calls.keys() {
     if @calls.get(ticket) is some(call) and call.has_expired(now) { @drop_result(ticket) }
   }
