@@ -1,7 +1,7 @@
 // Decides whether a new call is let in, and which results give way to it. It changes nothing.
 must only panic explicitly
 
-import ./calls { Call, Calls }
+import ./calls { Calls }
 import ./memory { Footprint, Room }
 import ./plans { Plan }
 import ./queries { Query }
@@ -30,9 +30,11 @@ pub fn decide(
   footprint: Footprint,
   room: Room,
 ) -> List<Text> fails Refusal {
-  if memory_refusal(calls, source, footprint, room) is some(refusal) { fail refusal }
+  usage = memory.usage(calls, source)
+  if usage.exceeds_share(footprint, room) { fail Refusal.over_share }
+  if usage.exceeds_room(footprint, room) { fail Refusal.memory_short }
   if not has_room_to_run(calls, source) { fail Refusal.too_many_running }
-  giving_way = results_giving_way(calls, source, shortfall(calls, footprint, room))
+  giving_way = results_giving_way(calls, source, usage.shortfall(footprint, room))
   if calculations_with(calls, source, query) > max_calculations_per_address {
     fail Refusal.over_budget
   }
@@ -147,63 +149,6 @@ pub fn calculations_with(calls: Calls, source: u64, query: Query) -> Size {
   }
 
   plan.calculation_count()
-}
-
-// Returns how many bytes of results would have to go for a new call to fit.
-pub fn shortfall(calls: Calls, footprint: Footprint, room: Room) -> Int {
-  total(calls, call => call.memory()) + footprint.while_running() - room.usable()
-}
-
-// Returns why there would be no memory for a new call, even if every delivered result gave way.
-fn memory_refusal(
-  calls: Calls,
-  source: u64,
-  footprint: Footprint,
-  room: Room,
-  skip_sent: Bool = false,
-) -> Refusal? {
-  needed = footprint.while_running()
-  held = undelivered_memory(calls, owner: source, skip_sent)
-
-  // An address's only call may be of any size, so that a large one that fits alone is answered.
-  if held > 0 and held + needed > room.total / 2 { return :over_share }
-  total = undelivered_memory(calls, owner: none, skip_sent) + needed
-  if total <= room.usable() or (total <= room.total and can_free_every_page(calls)) { return none }
-  :memory_short
-}
-
-// Whether there are results and all of them may give way, which would bring back what's been lost.
-fn can_free_every_page(calls: Calls) -> Bool {
-  calls.any((_, call) => call.may_give_way())
-    and not calls.any((_, call) => call.is_finished() and not call.may_give_way())
-}
-
-// Whether all that keeps a new call out of memory is results that are on their way to readers.
-pub fn awaits_delivery(calls: Calls, source: u64, footprint: Footprint, room: Room) -> Bool {
-  memory_refusal(calls, source, footprint, room) is not none
-    and memory_refusal(calls, source, footprint, room, skip_sent: true) is none
-}
-
-// Returns the memory of the running calls and the undelivered results. With an `owner`, only that
-// address's count. `skip_sent` leaves out the results that are being sent.
-pub fn undelivered_memory(calls: Calls, owner: u64?, skip_sent: Bool = false) -> Size {
-  total(calls, call => {
-    is_counted = not call.may_give_way()
-      and (owner is none or owner == call.source)
-      and not (skip_sent and call.is_finished() and call.watchers > 0)
-    if is_counted { call.memory() } else { 0 }
-  })
-}
-
-pub fn result_memory(calls: Calls) -> Size { total(calls, call => call.footprint.result) }
-
-fn total(calls: Calls, bytes_of: fn(Call) -> Size) -> Size {
-  var total: Size = 0
-  calls.each((_, call) => {
-    total = Size.of(total + bytes_of(call)) else panic("more was promised than any machine has")
-  })
-
-  total
 }
 
 // When a delivered result finished. With an `owner`, only that address's results count.

@@ -29,9 +29,7 @@ pub fn Call.is_finished(self) -> Bool { @lap is some(lap) and lap.is_finished() 
 // Only a result that has been delivered may go before its hour is over.
 pub fn Call.may_give_way(self) -> Bool { @is_delivered and @finished_at is not none }
 
-pub fn Call.memory(self) -> Size {
-  if @is_finished() { @footprint.result } else { @footprint.while_running() }
-}
+pub fn Call.is_being_sent(self) -> Bool { @watchers > 0 and @is_finished() and not @may_give_way() }
 
 pub fn Call.has_expired(self, now: MonotonicTime) -> Bool {
   @finished_at is some(time) and now - time > keep_results_for

@@ -162,12 +162,9 @@ pub fn Desk.submit(
   claim every other: Text { other == ticket or @keeps_for_watchers(other, old self) }
 
   // Only the results that give way are touched, and they go.
+  spec usage = memory.usage(old @calls, source)
   claim if succeeds {
-    spec gone = admission.results_giving_way(
-      old @calls,
-      source,
-      admission.shortfall(old @calls, footprint, room),
-    )
+    spec gone = admission.results_giving_way(old @calls, source, usage.shortfall(footprint, room))
     every other: Text {
       other == ticket
         or if gone.has(other) { not @calls.has(other) } else { @keeps(other, old self) }
@@ -191,8 +188,9 @@ pub fn Desk.submit(
     admission.calculations_with(old @calls, source, query.value) <= 2000
   }
 
-  spec held = admission.undelivered_memory(old @calls, owner: source)
-  claim if succeeds and held > 0 { 2 * (held + footprint.scan + footprint.result) <= room.total }
+  claim if succeeds and usage.own > 0 {
+    2 * (usage.own + footprint.scan + footprint.result) <= room.total
+  }
 
   giving_way = admission.decide(@calls, source, query.value, footprint, room)
   @drop_results(giving_way)

@@ -68,11 +68,11 @@ test "a full desk refuses new calls, and drops no undelivered result until its h
 test "a call has the scan's memory until it finishes, and its result's until it's forgotten" {
   var desk = empty_desk(), tx = Tx.for_test()
   desk.submit_many(1, 3)
-  expect admission.undelivered_memory(desk.calls, owner: none) == 3300
+  expect memory.usage(desk.calls, 1).held == 3300
   expect desk.forget(edit tx, "1-0")
-  expect admission.undelivered_memory(desk.calls, owner: none) == 2200
+  expect memory.usage(desk.calls, 1).held == 2200
   desk.finish_arrivals(Clock.monotonic())
-  expect admission.undelivered_memory(desk.calls, owner: none) == 200
+  expect memory.usage(desk.calls, 1).held == 200
 }
 
 test "a call that's forgotten before it boards never does" {
@@ -292,16 +292,16 @@ test "a new call waits for a result that's being sent, but only if that would le
   var desk = empty_desk()
   room = Room { total: 2 * small.while_running() }
   desk.submit_many(1, 1)
-  expect desk.start_watch("1-0") and not admission.awaits_delivery(desk.calls, 1, small, room)
+  expect desk.start_watch("1-0") and not memory.awaits_delivery(desk.calls, 1, small, room)
 
   desk.finish_arrivals(Clock.monotonic())
-  expect admission.awaits_delivery(desk.calls, 1, small, room)
-    and not admission.awaits_delivery(desk.calls, 2, small, room)
-  expect admission.awaits_delivery(desk.calls, 2, Footprint { scan: 2100, result: 100 }, room)
-  expect not admission.awaits_delivery(desk.calls, 1, Footprint { scan: 2101, result: 100 }, room)
+  expect memory.awaits_delivery(desk.calls, 1, small, room)
+    and not memory.awaits_delivery(desk.calls, 2, small, room)
+  expect memory.awaits_delivery(desk.calls, 2, Footprint { scan: 2100, result: 100 }, room)
+  expect not memory.awaits_delivery(desk.calls, 1, Footprint { scan: 2101, result: 100 }, room)
 
   desk.end_watch("1-0")
-  expect not admission.awaits_delivery(desk.calls, 1, small, room)
+  expect not memory.awaits_delivery(desk.calls, 1, small, room)
 }
 
 type Address = u64 where 1 <= it <= 3

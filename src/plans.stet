@@ -11,21 +11,10 @@ import ./queries { Query }
 import ./tallies { Tally }
 
 // Events are evaluated this many at a time, which keeps the columns in the processor's cache.
-const batch_size = 256
+pub const batch_size = 256
 
 // The cores share this many pieces of each stretch.
-const piece_count = 16
-
-// Returns about the most memory that counting a query takes, if it shares nothing. Each core has a
-// column for each calculation, and each piece has a tally, which is copied back from its core.
-pub fn memory_for(query: Query, core_count: Int) -> Size {
-  require core_count >= 1
-
-  load = loads.of(query.graph)
-  batch_bytes = 8 * batch_size * load.usual + 256 * query.graph.size()
-  tally_bytes = 16 * query.binning.count + 1600
-  min(core_count, piece_count) * batch_bytes + 8 * load.busiest + 2 * piece_count * tally_bytes
-}
+pub const piece_count = 16
 
 // A query, in the nodes of the plan's graph.
 data Question {

@@ -6,7 +6,6 @@ import scan
 import shared_state
 import tasks
 import server/listener
-import ./admission
 import ./calls { Call }
 import ./desk { Shared }
 import ./memory { Footprint, Room }
@@ -18,9 +17,6 @@ const picture_interval = 200ms
 const max_acknowledgment_delay = 500ms
 const no_such_call = "error ticket: there's no such call\n"
 
-// The most that a connection holds while it waits: its stack, both buffers and one result.
-const connection_memory = 256 << 10
-
 pub const options: listener.Options = listener.Options {
   shutdown_timeout: 4s,
   write_timeout: forever,  // A reader may take any time. TCP drops one whose machine has gone.
@@ -30,7 +26,7 @@ pub const options: listener.Options = listener.Options {
   max_per_address: 128,
 
   // The listener gives half of memory to connections, so doubling this keeps them to a quarter.
-  memory_per_connection: 2 * connection_memory,
+  memory_per_connection: 2 * memory.connection_bytes,
   limits: tasks.Limits { cpu: :per_slice(10s), memory: 4 << 20 },
 }
 
@@ -71,7 +67,8 @@ fn start_call(edit connection: listener.Connection, line: Str) {
 
   source = connection.source()
   footprint = memory.footprint(query.value, cores.count())
-  room = room_for(edit connection, footprint)
+  wait_for_acknowledgments(edit connection, footprint)
+  room = measure_room()
 
   // Whoever has the ticket can read or cancel the call, so it mustn't be guessable.
   ticket = codec.hex(Random.bytes(16))
@@ -88,29 +85,24 @@ fn start_call(edit connection: listener.Connection, line: Str) {
   watch(edit connection, watcher)
 }
 
-// Returns the memory that there is for a new call. Results that readers already have mustn't get it
-// refused, so if they might, this first gives their acknowledgments time to come.
-fn room_for(edit connection: listener.Connection, footprint: Footprint) -> Room {
-  source = connection.source()
+// Results that readers already have mustn't get a new call refused, so if they might, this gives
+// their acknowledgments time to come.
+fn wait_for_acknowledgments(edit connection: listener.Connection, footprint: Footprint) {
   deadline = Clock.monotonic() + max_acknowledgment_delay
-  loop {
-    // The scan takes its memory later, and running out then would end the server. By then there may
-    // be any number of connections, up to the listener's limit.
-    room = memory.room(
-      for_connections: options.effective_max_connections() * connection_memory,
-      for_results: shared_state.read(Shared, state => admission.result_memory(state.calls)),
-    )
-    if Clock.monotonic() >= deadline
-        or not shared_state.read(
-          Shared,
-          state => admission.awaits_delivery(state.calls, source, footprint, room),
-        ) {
-      return room
-    }
-
+  while Clock.monotonic() < deadline and awaits_delivery(connection.source(), footprint) {
     connection.flush()
     if tasks.sleep(10ms) is not :woke { fail listener.EndReason.aborted }
   }
+}
+
+fn awaits_delivery(source: u64, footprint: Footprint) -> Bool {
+  room = measure_room()
+  shared_state.read(Shared, state => memory.awaits_delivery(state.calls, source, footprint, room))
+}
+
+fn measure_room() -> Room {
+  on_desk = shared_state.read(Shared, state => memory.bytes_on_desk(state.calls))
+  memory.measure_room(options.effective_max_connections(), on_desk)
 }
 
 // For as long as this lasts, the call's result is kept for its reader, unless it's forgotten.
