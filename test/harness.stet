@@ -5,6 +5,11 @@ import sockets { Sockets }
 
 pub const light_call = "histogram met bins 10 from 0 to 100"
 pub const memory_is_short = "error busy: memory is short"
+pub const over_share = "error busy: your calls and unread results need too much memory"
+pub const too_many_running = "error busy: too many calls are running"
+
+pub const too_many_kept =
+  "error busy: too many results are being kept, so forget those that you have"
 
 // `check` is given the server's process id.
 pub fn with_server<E>(
@@ -53,7 +58,14 @@ pub fn connect_from(address: net.Host, port: net.Port) -> net.Conn? {
 // Returns one of this machine's addresses. Each number from 1 to 254 has its own.
 pub fn address(number: Int) -> net.Host { net.any_host("127.0.0.{number}") }
 
-// Reads a line, and nothing after it.
+// Sends a line on a new connection.
+pub fn send(port: net.Port, line: Str, from: net.Host = "127.0.0.1") -> net.Conn {
+  client = connect_from(from, port) else panic("can't connect")
+  client.add("{line}\n".bytes)
+  client
+}
+
+// Reads a line, and leaves whatever follows it for the next read.
 pub fn read_line(client: net.Conn) -> Text {
   var line = List<u8>()
   while not line.ends_with("\n") {
@@ -63,16 +75,55 @@ pub fn read_line(client: net.Conn) -> Text {
   line.trim().utf8_lossy()
 }
 
-// Reads a call's first line, and returns its ticket.
-pub fn read_ticket(client: net.Conn) -> Text {
+// Reads a call's first line. Returns its ticket, or none if it got just this refusal.
+pub fn read_ticket_unless(client: net.Conn, refusal: Str?) -> Text? {
   reply = read_line(client)
-  reply.strip_prefix("ticket ") else panic("a call was refused: {reply}")
+  if reply == refusal { return none }
+  reply.strip_prefix("ticket ") else panic("a call got {reply}")
 }
 
-// The server answers another command once it knows that the last result has arrived.
-pub fn confirm_delivery(client: net.Conn) {
+pub fn read_ticket(client: net.Conn) -> Text {
+  read_ticket_unless(client, refusal: none) else panic("no refusal was allowed")
+}
+
+pub fn expect_refusal(client: net.Conn, refusal: Str) {
+  if read_ticket_unless(client, refusal) is not none { panic("a call didn't get {refusal}") }
+}
+
+// Reads to the end of a call, and returns its final line and its table.
+pub fn read_result(client: net.Conn) -> Text {
+  reply = read_rest(client)
+  "final {reply.cut_text("final ").1 else panic("there's no result, but {reply}")}"
+}
+
+// Reads the rest of a reply, which ends with a result or is an error.
+fn read_rest(client: net.Conn) -> Text {
+  var received = List<u8>()
+  loop {
+    received.extend(client.next() else panic("the connection closed before the result"))
+    is_error = received.starts_with("error ") and received.ends_with("\n")
+    if is_error or received.ends_with("\nend\n") { return received.utf8_lossy() }
+  }
+}
+
+pub fn ask_status(client: net.Conn) -> Text {
   client.add("status\n".bytes)
-  _ = first_line(client)
+  reply = read_line(client)
+  if not reply.starts_with("status ") { panic("status got {reply}") }
+  reply
+}
+
+pub fn expect_open(client: net.Conn) { _ = ask_status(client) }
+
+// The server answers another command only once it knows that the last result has arrived.
+pub fn wait_until_delivered(client: net.Conn) { _ = ask_status(client) }
+
+pub fn forget(port: net.Port, tickets: [Text], from: net.Host = "127.0.0.1") {
+  client = connect_from(from, port) else panic("can't connect")
+  for ticket in tickets {
+    client.add("forget {ticket}\n".bytes)
+    if read_line(client) != "ok" { panic("a call went before it was forgotten") }
+  }
 }
 
 // Makes a call and reads its result, and returns its ticket.
@@ -92,7 +143,7 @@ pub fn run_script(
 ) -> List<Text> {
   client = connect_from(from, port) else panic("can't connect")
   tickets = List.filled_by(call_count, _ => call_and_read(client, call))
-  confirm_delivery(client)
+  wait_until_delivered(client)
   tickets
 }
 
@@ -109,9 +160,9 @@ pub fn stalled_reader(port: net.Port, call: Str) -> net.Conn {
 }
 
 // Fetches a finished call's result, and returns false if it's gone.
-pub fn fetch(port: net.Port, ticket: Str, from: net.Host = "127.0.0.1") -> Bool {
-  reply = first_line(send(port, "watch {ticket}", from))
-  if reply == "error ticket: there's no such call" { return false }
+pub fn fetch(port: net.Port, ticket: Str) -> Bool {
+  reply = read_rest(send(port, "watch {ticket}"))
+  if reply == "error ticket: there's no such call\n" { return false }
   if not reply.starts_with("final ") { panic("a watch got {reply}") }
   true
 }
@@ -120,24 +171,4 @@ pub fn expect_kept(port: net.Port, tickets: [Text]) {
   for ticket in tickets {
     if not fetch(port, ticket) { panic("a result went too soon") }
   }
-}
-
-pub fn first_line(client: net.Conn) -> Text {
-  "{(client.next() else panic("the server ended")).utf8_lossy().lines()[0]}"
-}
-
-pub fn send(port: net.Port, line: Str, from: net.Host = "127.0.0.1") -> net.Conn {
-  client = connect_from(from, port) else panic("can't connect")
-  client.add("{line}\n".bytes)
-  client
-}
-
-// Reads to the end of a call, and returns its final line and its table.
-pub fn read_result(client: net.Conn) -> Text {
-  var received = List<u8>()
-  while not received.ends_with("\nend\n") {
-    received.extend(client.next() else panic("the connection closed before the result"))
-  }
-
-  received[(received.find_bytes("final ") else panic("there's no result"))..].utf8_lossy()
 }

@@ -3,18 +3,16 @@ import net
 import settings
 import tasks
 import ./harness {
-  address, confirm_delivery, fetch, first_line, light_call, read_result, read_ticket, run_script,
-  send, with_server,
+  address, ask_status, expect_refusal, fetch, light_call, read_result, read_ticket, run_script,
+  send, too_many_kept, wait_until_delivered, with_server,
 }
-
-const too_many_kept = "error busy: too many results are being kept, so forget those that you have"
 
 fn main() {
   port = settings.port("PORT") else panic("PORT isn't set")
   with_server(port, ["--events", "1000"], _ => a_script_can_go_on_calling(port))
   with_server(port, ["--events", "1000"], _ => two_scripts_shut_nobody_out(port))
   with_server(port, ["--events", "1000", "--min-lap", "1s"], _ => {
-    tickets = List.filled_by(16, _ => abandon_calls(port)).flat_map(round => round)
+    tickets = List.filled_by(16, _ => leave_results_unread(port)).flat_map(round => round)
     only_a_delivered_result_gives_way(port, tickets)
     watchers_get_a_result_that_gives_way(port)
     if not fetch(port, tickets[0]) { panic("a result went that nobody had received") }
@@ -38,20 +36,21 @@ fn two_scripts_shut_nobody_out(port: net.Port) {
 }
 
 // Makes 128 calls, hangs up on each, and returns their tickets once their laps have ended.
-fn abandon_calls(port: net.Port) -> List<Text> {
+fn leave_results_unread(port: net.Port) -> List<Text> {
   tickets = List.filled_by(128, _ => read_ticket(send(port, light_call)))
+  observer = net.connect("127.0.0.1", port)
   loop {
     _ = tasks.sleep(100ms)
-    if first_line(send(port, "status")).contains(" aboard=0 ") { return tickets }
+    if ask_status(observer).contains(" aboard=0 ") { return tickets }
   }
 }
 
 fn only_a_delivered_result_gives_way(port: net.Port, tickets: [Text]) {
-  if first_line(send(port, light_call)) != too_many_kept { panic("a 2049th call was let in") }
+  expect_refusal(send(port, light_call), too_many_kept)
 
   reader = send(port, "watch {tickets[99]}", from: address(2))
   _ = read_result(reader)
-  confirm_delivery(reader)
+  wait_until_delivered(reader)
 
   _ = run_script(port, address(1), 1)
   if fetch(port, tickets[99]) { panic("the delivered result didn't give way") }

@@ -4,8 +4,9 @@ import random
 import settings
 import ./calls { draw_call, large_call, z_peak }
 import ./harness {
-  address, call_and_read, confirm_delivery, expect_kept, fetch, first_line, memory_is_short,
-  read_line, read_result, read_ticket, run_script, send, stalled_reader, with_memory,
+  address, call_and_read, expect_kept, expect_refusal, fetch, forget, memory_is_short, read_result,
+  read_ticket, read_ticket_unless, run_script, send, stalled_reader, wait_until_delivered,
+  with_memory,
 }
 
 fn main() {
@@ -40,7 +41,7 @@ fn a_refused_call_makes_none_give_way(port: net.Port) {
   client = net.connect("127.0.0.1", port)
   tickets = List.filled_by(100, _ => call_and_read(client, z_peak))
   client.add("{large_call()}\n".bytes)
-  if first_line(client) != memory_is_short { panic("the large call wasn't refused for memory") }
+  expect_refusal(client, memory_is_short)
   expect_kept(port, tickets)
 }
 
@@ -64,9 +65,8 @@ fn read_results_change_no_answer(port: net.Port) {
   // The few small results that aren't forgotten keep the pages of the rest in use.
   conditions = List.filled(32, "met > 0.{"0".repeat(100)}").join("; ")
   small = "histogram met bins 200 from 0 to 1 where {conditions}"
-  for n, ticket in run_script(port, address(1), 800, small) {
-    if n % 25 > 0 { _ = first_line(send(port, "forget {ticket}")) }
-  }
+  tickets = run_script(port, address(1), 800, small)
+  for chunk in tickets.chunks(25) { forget(port, chunk[1..]) }
 
   if not is_answered(port, large_call(most_sines)) { panic("scattered results got a call refused") }
 }
@@ -82,7 +82,7 @@ fn scattered_results_leave_the_server_running(port: net.Port) {
     for n in 0..400 {
       if n % 25 > 0 {
         _ = is_answered(port, call, from: address(2))
-      } else if read_line(stalled_reader(port, call)).strip_prefix("ticket ") is some(ticket) {
+      } else if read_ticket_unless(stalled_reader(port, call), memory_is_short) is some(ticket) {
         unread.push(ticket)
       }
     }
@@ -94,10 +94,8 @@ fn scattered_results_leave_the_server_running(port: net.Port) {
 // Returns false if memory is short.
 fn is_answered(port: net.Port, call: Str, from: net.Host = "127.0.0.1") -> Bool {
   client = send(port, call, from)
-  reply = read_line(client)
-  if reply == memory_is_short { return false }
-  if not reply.starts_with("ticket ") { panic("a call got {reply}") }
+  if read_ticket_unless(client, memory_is_short) is none { return false }
   _ = read_result(client)
-  confirm_delivery(client)
+  wait_until_delivered(client)
   true
 }

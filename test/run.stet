@@ -3,7 +3,10 @@ import exec
 import net
 import settings
 import tasks
-import ./harness { address, connect_from, first_line, read_result, send, with_server }
+import ./harness {
+  address, ask_status, connect_from, expect_open, expect_refusal, light_call, memory_is_short,
+  read_line, read_result, read_ticket, read_ticket_unless, send, too_many_running, with_server,
+}
 
 // It takes this many to fill a listener.
 const address_count = 6
@@ -73,25 +76,18 @@ fn dozens_share_the_full_scan(port: net.Port) {
 // Fills the scan with calls that are at every limit. Half are one address's share, which has to be
 // four calls over and over, and the other half share little.
 fn largest_calls_finish(port: net.Port) {
-  var clients = List<net.Conn>()
-  for i in 0..128 {
-    client = send(port, largest_call(i % 4))
-    if not (client.next() else []).starts_with("ticket ") { panic("call {i} was refused") }
-    clients.push(client)
-  }
-
-  refusal = send(port, "histogram met bins 1 from 0 to 1").next() else []
-  if not refusal.starts_with("error busy: too many calls are running") { panic("no quota") }
-
-  for i in 0..128 {
-    client = send_largest_call(port, i)
-    if not first_line(client).starts_with("ticket ") { panic("other call {i} was refused") }
-    clients.push(client)
-  }
+  var clients = List.filled_by(128, i => with_ticket(send(port, largest_call(i % 4))))
+  expect_refusal(send(port, light_call), too_many_running)
+  for i in 0..128 { clients.push(with_ticket(send_largest_call(port, i))) }
 
   for client in clients {
     if not read_result(client).ends_with("survived 20000 met > 0\nend\n") { panic("wrong table") }
   }
+}
+
+fn with_ticket(take client: net.Conn) -> net.Conn {
+  _ = read_ticket(client)
+  client
 }
 
 // These calls are within the quotas, but together they'd need several times the server's memory.
@@ -99,12 +95,7 @@ fn short_memory_refuses_calls(port: net.Port) {
   var clients = List<net.Conn>()
   for i in 0..128 {
     client = send_largest_call(port, i)
-    reply = client.next() else panic("the server ended")
-    if reply.starts_with("ticket ") {
-      clients.push(client)
-    } else if reply != "error busy: memory is short\n" {
-      panic("call {i} was refused for another reason")
-    }
+    if read_ticket_unless(client, memory_is_short) is not none { clients.push(client) }
   }
 
   if not (5 <= clients.size < 128) { panic("{clients.size} calls were let in") }
@@ -135,12 +126,7 @@ fn widest_calls_finish_or_are_refused(port: net.Port) {
     term = "sin(".repeat(253) + "mass(b) + mass(c) + {i + 2}" + ")".repeat(253) + " / 9".repeat(215)
     call = "histogram {picks} each c: sum(b: {term}) bins 1000 from -1 to 1"
     client = send(port, call, from: address(2 + i))
-    reply = first_line(client)
-    if reply.starts_with("ticket ") {
-      clients.push(client)
-    } else if reply != "error busy: memory is short" {
-      panic("call {i} got {reply}")
-    }
+    if read_ticket_unless(client, memory_is_short) is not none { clients.push(client) }
   }
 
   if not (2 <= clients.size < 64) { panic("{clients.size} calls were let in") }
@@ -154,11 +140,10 @@ fn widest_calls_finish_or_are_refused(port: net.Port) {
 // Takes all the calls that the server allows, and then all the connections, with their buffers
 // full.
 fn full_connections_leave_the_scan_running(port: net.Port, megabytes: Int) {
-  var ticket_line = "", count = 0
+  var last_ticket = "", count = 0
   loop {
-    line = first_line(send(port, largest_call(count), from: address(2 + count)))
-    if not line.starts_with("ticket ") { break }
-    ticket_line = line
+    client = send(port, largest_call(count), from: address(2 + count))
+    last_ticket = read_ticket_unless(client, memory_is_short) else break
     count += 1
   }
 
@@ -168,8 +153,7 @@ fn full_connections_leave_the_scan_running(port: net.Port, megabytes: Int) {
 
   // Each grows its stack by a deep formula, and then watches while its input piles up. Together
   // they send most of the server's memory.
-  input = "histogram {"sin(".repeat(255)}\n{ticket_line.replace("ticket", "watch")}\n"
-    + "x".repeat(128 << 10)
+  input = "histogram {"sin(".repeat(255)}\nwatch {last_ticket}\n" + "x".repeat(128 << 10)
   var clients = List<net.Conn>()
   for number in 1..=address_count {
     for _ in 0..megabytes {
@@ -192,7 +176,7 @@ fn one_address_leaves_connections_for_others(port: net.Port) {
   var clients = List<net.Conn>()
   loop {
     client = send(port, "status")
-    if first_line(client) == "error busy: too many connections" { break }
+    if read_line(client) == "error busy: too many connections" { break }
     clients.push(client)
   }
 
@@ -200,18 +184,16 @@ fn one_address_leaves_connections_for_others(port: net.Port) {
     panic("an address can't have a connection for each of its calls")
   }
 
-  for i in 0..24 {
+  for _ in 0..24 {
     client = connect_from(address(2), port) else panic("can't connect")
-    client.add("status\n".bytes)
-    if not first_line(client).starts_with("status ") { panic("the other address only got {i}") }
+    expect_open(client)
     clients.push(client)
   }
 }
 
 fn next_status(client: net.Conn) -> Text {
   _ = tasks.sleep(50ms)
-  client.add("status\n".bytes)
-  first_line(client)
+  ask_status(client)
 }
 
 // An address's budget has room for four of these.

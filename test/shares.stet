@@ -5,11 +5,10 @@ import settings
 import tasks
 import ./calls { draw_call, large_call, z_peak }
 import ./harness {
-  address, call_and_read, confirm_delivery, connect_from, first_line, light_call, read_line,
-  read_result, read_ticket, run_script, send, stalled_reader, with_memory,
+  address, call_and_read, connect_from, expect_open, expect_refusal, forget, light_call, over_share,
+  read_result, read_ticket, read_ticket_unless, run_script, send, stalled_reader, too_many_running,
+  wait_until_delivered, with_memory,
 }
-
-const over_share = "error busy: your calls and unread results need too much memory"
 
 fn main() {
   port = settings.port("PORT") else panic("PORT isn't set")
@@ -47,13 +46,10 @@ fn a_scan_of_cuts_leaves_room(port: net.Port) {
   var running = List<net.Conn>()
   clients = List.filled_by(120, cut => send(port, clean_jets(cut)))
   for client in take clients {
-    reply = read_line(client)
-    if reply.starts_with("ticket ") {
-      running.push(client)
-    } else if reply == over_share {
-      confirm_delivery(client)  // The connection is still open.
+    if read_ticket_unless(client, over_share) is none {
+      expect_open(client)
     } else {
-      panic("a call got {reply}")
+      running.push(client)
     }
   }
 
@@ -66,7 +62,7 @@ fn a_scan_of_cuts_leaves_room(port: net.Port) {
 }
 
 fn unread_results_leave_room(port: net.Port) {
-  tickets = abandon_calls(port, address(1), z_peak)
+  tickets = use_up_share(port, address(1), z_peak)
   _ = run_script(port, address(2), 1, z_peak)
 
   client = connect_from(address(1), port) else panic("can't connect")
@@ -75,7 +71,7 @@ fn unread_results_leave_room(port: net.Port) {
     _ = read_result(client)
   }
 
-  confirm_delivery(client)
+  wait_until_delivered(client)
   _ = run_script(port, address(1), 1, z_peak)
 }
 
@@ -85,11 +81,11 @@ fn only_an_undelivered_result_keeps_a_large_call_out(port: net.Port) {
   for _ in 0..30 { _ = call_and_read(first) }
 
   _ = call_and_read(second, large_call())
-  confirm_delivery(second)
+  wait_until_delivered(second)
 
   reader = stalled_reader(port, "{z_peak}; met > 0.{"0".repeat(3900)}")
   _ = read_ticket(reader)
-  if read_line(send(port, large_call())) != over_share { panic("an address went over its share") }
+  expect_refusal(send(port, large_call()), over_share)
   _ = read_result(reader)
   _ = call_and_read(second, large_call())
 }
@@ -98,11 +94,8 @@ fn only_an_undelivered_result_keeps_a_large_call_out(port: net.Port) {
 fn the_share_is_named_first(port: net.Port) {
   for _ in 0..128 { _ = read_ticket(send(port, light_call)) }
 
-  if read_line(send(port, light_call)) != "error busy: too many calls are running" {
-    panic("no quota")
-  }
-
-  if read_line(send(port, large_call())) != over_share { panic("the share wasn't named first") }
+  expect_refusal(send(port, light_call), too_many_running)
+  expect_refusal(send(port, large_call()), over_share)
   _ = read_ticket(send(port, large_call(), from: address(2)))
 }
 
@@ -111,23 +104,26 @@ fn a_second_address_gets_as_much(port: net.Port) {
   var rng = random.new(1)
   for _ in 0..5 {
     call = draw_call(edit rng)
-    first = abandon_calls(port, address(1), call)
-    second = abandon_calls(port, address(2), call)
+    first = use_up_share(port, address(1), call)
+    second = use_up_share(port, address(2), call)
     if first.size < 2 or second.size < first.size * 9 / 10 {
       panic("one address got {first.size} tickets, and then another got {second.size}")
     }
 
-    for ticket in first + second {
-      if first_line(send(port, "forget {ticket}", address(3))) != "ok" { panic("a call went") }
-    }
+    forget(port, first + second, from: address(3))
   }
 }
 
 // Calls and hangs up, until that's refused even after many laps, and returns the tickets.
-fn abandon_calls(port: net.Port, from: net.Host, call: Str) -> List<Text> {
+fn use_up_share(port: net.Port, from: net.Host, call: Str) -> List<Text> {
   var tickets = List<Text>(), refusals = 0
   while refusals < 20 {
-    if try_call(port, from, call) is some(ticket) {
+    client = send(port, call, from)
+    answer = read_ticket_unless(client, over_share)
+
+    // After a plain close, the server would hold the connection until the lap ends.
+    net.reset(client)
+    if answer is some(ticket) {
       tickets.push(ticket)
       refusals = 0
     } else {
@@ -137,15 +133,4 @@ fn abandon_calls(port: net.Port, from: net.Host, call: Str) -> List<Text> {
   }
 
   tickets
-}
-
-// Makes a call and hangs up. Returns its ticket, or none if the address has had its share.
-fn try_call(port: net.Port, from: net.Host, call: Str) -> Text? {
-  client = send(port, call, from)
-  reply = read_line(client)
-
-  // After a plain close, the server would hold the connection until the lap ends.
-  net.reset(client)
-  if reply == over_share { return none }
-  reply.strip_prefix("ticket ") else panic("a call got {reply}")
 }
