@@ -2,8 +2,8 @@
 import exec
 import net
 import sockets { Sockets }
+import ./calls { light_call }
 
-pub const light_call = "histogram met bins 10 from 0 to 100"
 pub const memory_is_short = "error busy: memory is short"
 pub const over_share = "error busy: your calls and unread results need too much memory"
 pub const too_many_running = "error busy: too many calls are running"
@@ -94,6 +94,15 @@ pub fn expect_refusal(client: net.Conn, refusal: Str) {
 pub fn read_result(client: net.Conn) -> Text {
   reply = read_rest(client)
   "final {reply.cut_text("final ").1 else panic("there's no result, but {reply}")}"
+}
+
+// Reads each connection's result, whose table has to end with this row.
+pub fn expect_last_row(clients: [net.Conn], row: Str) {
+  for client in clients {
+    if not read_result(client).ends_with("\n{row}\nend\n") {
+      panic("a table didn't end with {row}")
+    }
+  }
 }
 
 // Reads the rest of a reply, which ends with a result or is an error.

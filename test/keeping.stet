@@ -2,9 +2,10 @@
 import net
 import settings
 import tasks
+import ./calls { light_call }
 import ./harness {
-  address, ask_status, expect_refusal, fetch, light_call, read_result, read_ticket, run_script,
-  send, too_many_kept, wait_until_delivered, with_server,
+  address, ask_status, expect_refusal, fetch, read_result, read_ticket, run_script, send,
+  too_many_kept, wait_until_delivered, with_server,
 }
 
 fn main() {
