@@ -1,9 +1,10 @@
 // Checks that the built server lets go of stalled readers that hang up, and keeps their results.
-import io
 import net
 import settings
 import tasks
-import ./harness { call_and_read, fetch, stalled_reader, with_server }
+import ./harness {
+  call_and_read, fetch, open_file_count, stalled_reader, wait_for_open_files, with_server,
+}
 
 const reader_count = 20
 
@@ -31,12 +32,7 @@ fn stalled_readers_are_let_go(port: net.Port, process: Int) {
   _ = tasks.sleep(2s)
   without_readers = open_file_count(process) - reader_count
   readers.clear()
-
-  hung_up_at = Clock.monotonic()
-  while open_file_count(process) > without_readers {
-    if Clock.monotonic() - hung_up_at > 70s { panic("the server still holds their connections") }
-    _ = tasks.sleep(100ms)
-  }
+  wait_for_open_files(process, at_most: without_readers)
 }
 
 // Their results are the oldest, so one of them would give way first if it counted as delivered.
@@ -49,5 +45,3 @@ fn their_results_are_not_delivered(port: net.Port) {
   )
   if fetch(port, first_delivered) { panic("a result gave way that no reader had received") }
 }
-
-fn open_file_count(process: Int) -> Int { io.list_names("/proc/{process}/fd").size }

@@ -1,7 +1,9 @@
 // What the scripts share: starting the built server, and calling it.
 import exec
+import io
 import net
 import sockets { Sockets }
+import tasks
 import ./calls { light_call }
 
 pub const memory_is_short = "error busy: memory is short"
@@ -39,14 +41,25 @@ pub fn with_memory<E>(
   limit: Setting,
   min_lap: Str = "0s",
   event_count: Str = "1",
-  check: fn() fails E,
+  check: fn(Int) fails E,
 ) {
   with_server(
     port,
     ["--events", event_count, "--min-lap", min_lap],
     [exec.EnvVar { name: "STET_MEMORY", value: limit }],
-    _ => check(),
+    check,
   )
+}
+
+pub fn open_file_count(process: Int) -> Int { io.list_names("/proc/{process}/fd").size }
+
+// Waits until the server has let go of enough connections to have only this many files open.
+pub fn wait_for_open_files(process: Int, at_most: Int) {
+  deadline = Clock.monotonic() + 70s
+  while open_file_count(process) > at_most {
+    if Clock.monotonic() > deadline { panic("the server still holds connections that have ended") }
+    _ = tasks.sleep(1ms)
+  }
 }
 
 pub fn connect_from(address: net.Host, port: net.Port) -> net.Conn? {
@@ -170,14 +183,21 @@ pub fn stalled_reader(port: net.Port, call: Str) -> net.Conn {
 
 // Fetches a finished call's result, and returns false if it's gone.
 pub fn fetch(port: net.Port, ticket: Str) -> Bool {
-  reply = read_rest(send(port, "watch {ticket}"))
+  fetch_on(net.connect("127.0.0.1", port), ticket)
+}
+
+fn fetch_on(client: net.Conn, ticket: Str) -> Bool {
+  client.add("watch {ticket}\n".bytes)
+  reply = read_rest(client)
   if reply == "error ticket: there's no such call\n" { return false }
   if not reply.starts_with("final ") { panic("a watch got {reply}") }
   true
 }
 
+// This keeps to one connection, since a small server allows only a few.
 pub fn expect_kept(port: net.Port, tickets: [Text]) {
+  client = net.connect("127.0.0.1", port)
   for ticket in tickets {
-    if not fetch(port, ticket) { panic("a result went too soon") }
+    if not fetch_on(client, ticket) { panic("a result went too soon") }
   }
 }

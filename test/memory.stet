@@ -9,9 +9,9 @@ import ./calls {
 }
 import ./harness {
   address, ask_status, call_and_read, connect_from, expect_kept, expect_last_row, expect_open,
-  expect_refusal, fetch, forget, memory_is_short, over_share, read_result, read_ticket,
-  read_ticket_unless, run_script, send, stalled_reader, too_many_running, wait_until_delivered,
-  with_memory,
+  expect_refusal, fetch, forget, memory_is_short, open_file_count, over_share, read_result,
+  read_ticket, read_ticket_unless, run_script, send, stalled_reader, too_many_running,
+  wait_for_open_files, wait_until_delivered, with_memory,
 }
 
 // It takes this many to fill a listener.
@@ -34,14 +34,14 @@ fn check_running_calls(port: net.Port) {
     "64M",
     min_lap: "3s",
     event_count: "100000",
-    () => short_memory_refuses_calls(port),
+    _ => short_memory_refuses_calls(port),
   )
   with_memory(
     port,
     "1G",
     min_lap: "3s",
     event_count: "100000",
-    () => widest_calls_finish_or_are_refused(port),
+    _ => widest_calls_finish_or_are_refused(port),
   )
 
   // These allow the scan one, two, three and four cores.
@@ -51,7 +51,7 @@ fn check_running_calls(port: net.Port) {
       port,
       limit,
       event_count: "10000000",
-      () => full_connections_leave_the_scan_running(port, megabytes),
+      _ => full_connections_leave_the_scan_running(port, megabytes),
     )
   }
 }
@@ -126,13 +126,13 @@ fn next_status(client: net.Conn) -> Text {
 
 // Delivered results give way to new calls, and unread ones don't.
 fn check_kept_results(port: net.Port) {
-  with_memory(port, "64M", () => scripts_go_on_calling(port))
-  with_memory(port, "128M", () => scripts_go_on_calling(port))
-  with_memory(port, "1G", () => plenty_of_memory_keeps_2048_results(port))
-  with_memory(port, "64M", () => a_refused_call_makes_none_give_way(port))
-  with_memory(port, "256M", () => _ = read_result(send(port, large_call())))
-  with_memory(port, "32M", () => read_results_change_no_answer(port))
-  with_memory(port, "16M", () => scattered_results_leave_the_server_running(port))
+  with_memory(port, "64M", _ => scripts_go_on_calling(port))
+  with_memory(port, "128M", _ => scripts_go_on_calling(port))
+  with_memory(port, "1G", _ => plenty_of_memory_keeps_2048_results(port))
+  with_memory(port, "64M", _ => a_refused_call_makes_none_give_way(port))
+  with_memory(port, "256M", _ => _ = read_result(send(port, large_call())))
+  with_memory(port, "32M", _ => read_results_change_no_answer(port))
+  with_memory(port, "16M", _ => scattered_results_leave_the_server_running(port))
 }
 
 fn scripts_go_on_calling(port: net.Port) {
@@ -161,8 +161,9 @@ fn a_refused_call_makes_none_give_way(port: net.Port) {
 
 // Whatever has been read before, and by whom, the server lets in just what it did when it was new.
 fn read_results_change_no_answer(port: net.Port) {
+  client = net.connect("127.0.0.1", port)
   var most_sines = 0
-  while is_answered(port, large_call(most_sines + 1)) { most_sines += 1 }
+  while is_answered(client, large_call(most_sines + 1)) { most_sines += 1 }
 
   if most_sines == 0 { panic("a new server let nothing in") }
 
@@ -172,8 +173,8 @@ fn read_results_change_no_answer(port: net.Port) {
       _ = run_script(port, address(number), rng.below(400), draw_call(edit rng))
     }
 
-    if is_answered(port, large_call(most_sines + 1)) { panic("too large a call was let in") }
-    if not is_answered(port, large_call(most_sines)) { panic("read results got a call refused") }
+    if is_answered(client, large_call(most_sines + 1)) { panic("too large a call was let in") }
+    if not is_answered(client, large_call(most_sines)) { panic("read results got a call refused") }
   }
 
   // The few small results that aren't forgotten keep the pages of the rest in use.
@@ -182,12 +183,15 @@ fn read_results_change_no_answer(port: net.Port) {
   tickets = run_script(port, address(1), 800, small)
   for chunk in tickets.chunks(25) { forget(port, chunk[1..]) }
 
-  if not is_answered(port, large_call(most_sines)) { panic("scattered results got a call refused") }
+  if not is_answered(client, large_call(most_sines)) {
+    panic("scattered results got a call refused")
+  }
 }
 
 // An unread result among many that go keeps their pages in use, and the next round's results are of
 // other sizes, so they can't use those pages. Calls may be refused, but nothing may be lost.
 fn scattered_results_leave_the_server_running(port: net.Port) {
+  reader = connect_from(address(2), port) else panic("can't connect")
   var unread = List<Text>()
   for condition_count in [32, 24, 16, 12, 8, 6, 4, 3, 2, 1] {
     condition = "met > 0.{"0".repeat(3500 / condition_count)}"
@@ -195,7 +199,7 @@ fn scattered_results_leave_the_server_running(port: net.Port) {
       + " where {List.filled(condition_count, condition).join("; ")}"
     for n in 0..400 {
       if n % 25 > 0 {
-        _ = is_answered(port, call, from: address(2))
+        _ = is_answered(reader, call)
       } else if read_ticket_unless(stalled_reader(port, call), memory_is_short) is some(ticket) {
         unread.push(ticket)
       }
@@ -206,8 +210,8 @@ fn scattered_results_leave_the_server_running(port: net.Port) {
 }
 
 // Returns false if memory is short.
-fn is_answered(port: net.Port, call: Str, from: net.Host = "127.0.0.1") -> Bool {
-  client = send(port, call, from)
+fn is_answered(client: net.Conn, call: Str) -> Bool {
+  client.add("{call}\n".bytes)
   if read_ticket_unless(client, memory_is_short) is none { return false }
   _ = read_result(client)
   wait_until_delivered(client)
@@ -216,24 +220,18 @@ fn is_answered(port: net.Port, call: Str, from: net.Host = "127.0.0.1") -> Bool 
 
 // One address can't take all of the memory.
 fn check_shares(port: net.Port) {
-  with_memory(port, "1G", min_lap: "3s", () => a_scan_of_cuts_leaves_room(port))
-  with_memory(port, "4G", min_lap: "1h", () => {
+  with_memory(port, "1G", min_lap: "3s", _ => a_scan_of_cuts_leaves_room(port))
+  with_memory(port, "4G", min_lap: "1h", _ => {
     for cut in 0..120 { _ = read_ticket(send(port, clean_jets(cut))) }
   })
 
-  with_memory(port, "64M", min_lap: "20ms", () => unread_results_leave_room(port))
-  with_memory(port, "256M", () => only_an_undelivered_result_keeps_a_large_call_out(port))
-  with_memory(
-    port,
-    "320M",
-    min_lap: "1h",
-    event_count: "1000",
-    () => the_share_is_named_first(port),
-  )
+  with_memory(port, "64M", min_lap: "20ms", process => unread_results_leave_room(port, process))
+  with_memory(port, "256M", _ => only_an_undelivered_result_keeps_a_large_call_out(port))
+  with_memory(port, "320M", min_lap: "1h", event_count: "1000", _ => the_share_is_named_first(port))
 
   // With the long lap its calls are all running, and with the short one they're unread results.
   for min_lap in ["1h", "5ms"] {
-    with_memory(port, "24M", min_lap, () => a_second_address_gets_as_much(port))
+    with_memory(port, "24M", min_lap, process => a_second_address_gets_as_much(port, process))
   }
 }
 
@@ -257,8 +255,8 @@ fn a_scan_of_cuts_leaves_room(port: net.Port) {
   for client in running { _ = read_result(client) }
 }
 
-fn unread_results_leave_room(port: net.Port) {
-  tickets = use_up_share(port, address(1), z_peak)
+fn unread_results_leave_room(port: net.Port, process: Int) {
+  tickets = use_up_share(port, process, address(1), z_peak)
   _ = run_script(port, address(2), 1, z_peak)
 
   client = connect_from(address(1), port) else panic("can't connect")
@@ -296,12 +294,12 @@ fn the_share_is_named_first(port: net.Port) {
 }
 
 // Whatever one address calls for, and however often, another can then do the same.
-fn a_second_address_gets_as_much(port: net.Port) {
+fn a_second_address_gets_as_much(port: net.Port, process: Int) {
   var rng = random.new(1)
   for _ in 0..5 {
     call = draw_call(edit rng)
-    first = use_up_share(port, address(1), call)
-    second = use_up_share(port, address(2), call)
+    first = use_up_share(port, process, address(1), call)
+    second = use_up_share(port, process, address(2), call)
     if first.size < 2 or second.size < first.size * 9 / 10 {
       panic("one address got {first.size} tickets, and then another got {second.size}")
     }
@@ -311,14 +309,18 @@ fn a_second_address_gets_as_much(port: net.Port) {
 }
 
 // Calls and hangs up, until that's refused even after many laps, and returns the tickets.
-fn use_up_share(port: net.Port, from: net.Host, call: Str) -> List<Text> {
+fn use_up_share(port: net.Port, process: Int, from: net.Host, call: Str) -> List<Text> {
+  files_before = open_file_count(process)
   var tickets = List<Text>(), refusals = 0
   while refusals < 20 {
     client = send(port, call, from)
     answer = read_ticket_unless(client, over_share)
 
-    // After a plain close, the server would hold the connection until the lap ends.
+    // After a plain close, the server would hold the connection until the lap ends. Even a reset
+    // takes it a moment to notice, and the connections that it hasn't noticed count against its
+    // limit.
     net.reset(client)
+    wait_for_open_files(process, at_most: files_before + 4)
     if answer is some(ticket) {
       tickets.push(ticket)
       refusals = 0

@@ -15,7 +15,7 @@ fn main() {
   with_server(port, ["--events", "1000000"], _ => every_jet_is_entered(port))
 
   // The limit on connections comes from the one on memory.
-  with_memory(port, "256M", () => one_address_leaves_connections_for_others(port))
+  with_memory(port, "256M", _ => one_address_leaves_connections_for_others(port))
 }
 
 fn dozens_share_the_full_scan(port: net.Port) {
