@@ -1,6 +1,8 @@
 // A histogram's bins: where their edges are, and which one a value goes in.
 must only panic explicitly
 
+part proofs/binnings
+
 pub const max_bins = 1000
 pub const max_edge = 1e15  // This keeps the arithmetic on a bin's edges finite.
 
@@ -77,41 +79,6 @@ pub fn Binning.new(count: Int, low: F64, high: F64) -> Binning {
 // The point is `step` of `steps` along the range, to within rounding.
 spec fn is_evenly_spaced(point: F64, low: F64, high: F64, step: F64, steps: F64) -> Bool {
   (point - (low + (high - low) * step / steps)).abs() <= 1e-14 * (low.abs() + high.abs()) + 1e-40
-}
-
-proof fn keeps_even_spacing(ends: Fractions, step: F64, steps: F64) {
-  spec low = ends.low / ends.denominator
-  spec high = ends.high / ends.denominator
-
-  require ends.stand_for(low, high), 1.0 <= steps <= 1000.0, 0.0 <= step <= steps
-
-  claim is_evenly_spaced(ends.between(step, steps), low, high, step, steps) by {
-    cases ends.low >= 0.0
-    cases ends.high >= 0.0
-  }
-}
-
-// Rounding can't take any other edge across the middle of a range from -X to X.
-proof fn keeps_to_its_side(binning: Binning, index: Int) {
-  require binning.low == -binning.high, binning.high >= 1e-30, 0 <= index <= binning.count
-
-  claim if 2 * index < binning.count { binning.edge(index) < 0.0 }
-  claim if 2 * index > binning.count { binning.edge(index) > 0.0 }
-
-  has_sign(binning.edge(index), binning.low, binning.high, F64(index), F64(binning.count))
-}
-
-proof fn has_sign(point: F64, low: F64, high: F64, step: F64, steps: F64) {
-  require is_evenly_spaced(point, low, high, step, steps), low == -high, 1e-30 <= high <= 1e15
-  require 1.0 <= steps <= 1000.0, 0.0 <= step <= steps
-
-  claim if step <= steps / 2.0 - 0.25 { point < 0.0 }
-  claim if step >= steps / 2.0 + 0.25 { point > 0.0 }
-
-  spec share = step / steps
-  spec offset = (high - low) * step / steps
-  prove if share <= 0.4998 { low + offset <= -0.0002 * high }
-  prove if share >= 0.5002 { low + offset >= 0.0002 * high }
 }
 
 // Returns where this bin starts. Working in fractions makes an edge at 0.3 the very number that 0.3
