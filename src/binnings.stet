@@ -19,23 +19,25 @@ spec fn Fractions.stand_for(self, low: F64, high: F64) -> Bool {
     and @high.abs() <= max_numerator
     and identical(@low / @denominator, low)
     and identical(@high / @denominator, high)
+    and if low == -high { @low == -@high }
 }
 
 // Returns the point that's `step` of `steps` along the range. Only the division rounds.
 fn Fractions.between(self, step: F64, steps: F64) -> F64 {
-  (@low * steps + (@high - @low) * step) / (@denominator * steps)
-}
-
-fn Fractions.has_middle_at_zero(self, steps: Int) -> Bool {
-  @between(F64(steps / 2), F64(steps)) == 0.0
+  (@low * (steps - step) + @high * step) / (@denominator * steps)
 }
 
 // Returns none if the ends have too many digits.
 fn as_fractions(low: F64, high: F64) -> Fractions? {
+  require low < high
+
   claim if result is some(ends) { ends.stand_for(low, high) }
 
   for denominator in powers_of_ten {
-    (first, last) = ((low * denominator).round(), (high * denominator).round())
+    // Negating `low` before it's rounded changes nothing, but shows that opposite ends stay
+    // opposite.
+    (first, last) = (-(-low * denominator).round(), (high * denominator).round())
+    prove if low == -high { identical(-low, high) }
     if first.abs() <= max_numerator
         and last.abs() <= max_numerator
         and (first / denominator).bits() == low.bits()
@@ -55,25 +57,13 @@ pub type Binning {
   fractions: Fractions?,
 } where 1 <= count <= max_bins and -max_edge <= low < high <= max_edge
   claim if @fractions is some(ends) { ends.stand_for(@low, @high) }
-  claim if @fractions is some(ends) and @low == -@high and @count % 2 == 0 {
-    ends.has_middle_at_zero(@count)
-  }
 
 pub fn Binning.new(count: Int, low: F64, high: F64) -> Binning {
   require 1 <= count <= max_bins, -max_edge <= low < high <= max_edge
 
   claim result.count == count and result.low == low and result.high == high
 
-  // Fractions are exact, so with them `edge` needn't spend time looking out for the middle.
-  fractions = as_fractions(low, high)
-  if fractions is some(ends)
-      and low == -high
-      and count % 2 == 0
-      and not ends.has_middle_at_zero(count) {
-    panic("the middle edge was rounded")
-  }
-
-  Binning { count, low, high, fractions }
+  Binning { count, low, high, fractions: as_fractions(low, high) }
 }
 
 // The point is `step` of `steps` along the range, to within rounding.
@@ -91,13 +81,20 @@ fn Binning.edge(self, index: Int) -> F64 {
 
   if index == 0 { return @low }
   if index == @count { return @high }
-  ends = @fractions else {
-    if 2 * index == @count and @low == -@high { return 0.0 }
-    return @low + (@high - @low) * F64(index) / F64(@count)
-  }
-
+  ends = @fractions else return @rounded_edge(index)
   proof keeps_even_spacing(ends, F64(index), F64(@count))
+  proof cancels_in_the_middle(ends, index, @count)
   ends.between(F64(index), F64(@count))
+}
+
+// Returns an inner edge of a range that has too many digits for fractions. Only here could the
+// middle edge from -X to X miss 0. Testing for it in `edge` made a lap for 100 light calls 9%
+// slower.
+fn Binning.rounded_edge(self, index: Int) -> F64 {
+  require 0 < index < @count
+
+  if 2 * index == @count and @low == -@high { return 0.0 }
+  @low + (@high - @low) * F64(index) / F64(@count)
 }
 
 pub type Place = underflow | bin(Int) | overflow | undefined

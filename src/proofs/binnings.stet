@@ -13,6 +13,24 @@ proof fn keeps_even_spacing(ends: Fractions, step: F64, steps: F64) {
   }
 }
 
+// From -X to X, the two ends have the same weight in the middle, so even rounded they would cancel.
+proof fn cancels_in_the_middle(ends: Fractions, index: Int, count: Int) {
+  require ends.high.abs() <= max_numerator, 1.0 <= ends.denominator <= 1e18
+  require 1 <= index < count <= max_bins
+
+  claim if ends.low == -ends.high and 2 * index == count {
+    ends.between(F64(index), F64(count)) == 0.0
+  }
+
+  spec step = F64(index)
+  if ends.low == -ends.high and 2 * index == count {
+    prove F64(count) - step == step
+    prove (-ends.high) * step == -(ends.high * step)
+    prove ends.low * (F64(count) - step) == -(ends.high * step)
+    prove ends.low * (F64(count) - step) + ends.high * step == 0.0
+  }
+}
+
 // Rounding can't take any other edge across the middle of a range from -X to X.
 proof fn keeps_to_its_side(binning: Binning, index: Int) {
   require binning.low == -binning.high, binning.high >= 1e-30, 0 <= index <= binning.count
