@@ -16,8 +16,8 @@ pub data Pick { name: Text, list: Node, fingerprint: Size }
 pub data Binding { name: Text, list: Node }
 
 // What a formula may name, besides the built-in names. `subject` is the member that a pick is
-// judging or `each` is entering, and `term` is the one that a `sum` or an `any` is at.
-pub data Names { picks: List<Pick> = [], subject: Binding? = none, term: Binding? = none }
+// judging or `each` is entering, and `inner` is the one that a `sum` or an `any` is at.
+pub data Names { picks: List<Pick> = [], subject: Binding? = none, inner: Binding? = none }
 
 // Returns the list for a name such as `jet`, or a pick's.
 pub fn Names.list(self, edit graph: Graph, name: Str) -> Node? {
@@ -73,25 +73,25 @@ pub fn expect_keyword(edit input: Scanner, keyword: Str) {
 }
 
 // A part of a formula, and where it starts in the text.
-data Term { start: Size, value: Value }
+data Expression { start: Size, value: Value }
 type Value = number(Node) | truth(Node) | particles(Group)
 
-fn Term.number(self, input: Scanner) -> Node {
+fn Expression.number(self, input: Scanner) -> Node {
   :number(node) = @value else fail @mismatch(input, "a number")
   node
 }
 
-fn Term.truth(self, input: Scanner) -> Node {
+fn Expression.truth(self, input: Scanner) -> Node {
   :truth(node) = @value else fail @mismatch(input, "a condition")
   node
 }
 
-fn Term.particles(self, input: Scanner) -> Group {
+fn Expression.particles(self, input: Scanner) -> Group {
   :particles(group) = @value else fail @mismatch(input, "a particle")
   group
 }
 
-fn Term.mismatch(self, input: Scanner, expected: Str) -> scan.ParseError {
+fn Expression.mismatch(self, input: Scanner, expected: Str) -> scan.ParseError {
   found = match @value {
     :number(_) => "a number"
     :truth(_) => "a condition"
@@ -103,29 +103,29 @@ fn Term.mismatch(self, input: Scanner, expected: Str) -> scan.ParseError {
 
 // Each of these functions parses operators that bind more tightly than the last one's.
 
-fn parse_either(edit input: Scanner, edit graph: Graph, names: Names) -> Term {
-  var term = parse_both(edit input, edit graph, names)
+fn parse_either(edit input: Scanner, edit graph: Graph, names: Names) -> Expression {
+  var so_far = parse_both(edit input, edit graph, names)
   while input.eat_keyword("or", word_bytes) {
-    left = term.truth(input)
+    left = so_far.truth(input)
     right = parse_both(edit input, edit graph, names).truth(input)
-    term.value = :truth(combine(edit graph, :either, left, right))
+    so_far.value = :truth(combine(edit graph, :either, left, right))
   }
 
-  term
+  so_far
 }
 
-fn parse_both(edit input: Scanner, edit graph: Graph, names: Names) -> Term {
-  var term = parse_not(edit input, edit graph, names)
+fn parse_both(edit input: Scanner, edit graph: Graph, names: Names) -> Expression {
+  var so_far = parse_not(edit input, edit graph, names)
   while input.eat_keyword("and", word_bytes) {
-    left = term.truth(input)
+    left = so_far.truth(input)
     right = parse_not(edit input, edit graph, names).truth(input)
-    term.value = :truth(combine(edit graph, :both, left, right))
+    so_far.value = :truth(combine(edit graph, :both, left, right))
   }
 
-  term
+  so_far
 }
 
-fn parse_not(edit input: Scanner, edit graph: Graph, names: Names) -> Term {
+fn parse_not(edit input: Scanner, edit graph: Graph, names: Names) -> Expression {
   max_depth max_nesting
 
   start = next_offset(edit input)
@@ -134,7 +134,7 @@ fn parse_not(edit input: Scanner, edit graph: Graph, names: Names) -> Term {
   }
 
   operand = parse_not(edit input, edit graph, names).truth(input)
-  Term { start, value: :truth(graph.add(:unary(:invert, operand))) }
+  Expression { start, value: :truth(graph.add(:unary(:invert, operand))) }
 }
 
 // A longer symbol has to come before one that it starts with.
@@ -167,7 +167,7 @@ fn Comparison.of(self, edit graph: Graph, left: Node, right: Node) -> Node {
 }
 
 // Comparisons chain, so `a < b < c` means `a < b and b < c`.
-fn parse_comparison(edit input: Scanner, edit graph: Graph, names: Names) -> Term {
+fn parse_comparison(edit input: Scanner, edit graph: Graph, names: Names) -> Expression {
   first = parse_sum(edit input, edit graph, names)
   var previous = first, chain: Node? = none
   while eat_comparison(edit input) is some(comparison) {
@@ -177,62 +177,62 @@ fn parse_comparison(edit input: Scanner, edit graph: Graph, names: Names) -> Ter
     chain = if chain is some(earlier) { combine(edit graph, :both, earlier, link) } else { link }
   }
 
-  Term { start: first.start, value: :truth(chain else return first) }
+  Expression { start: first.start, value: :truth(chain else return first) }
 }
 
-fn parse_sum(edit input: Scanner, edit graph: Graph, names: Names) -> Term {
-  var term = parse_product(edit input, edit graph, names)
+fn parse_sum(edit input: Scanner, edit graph: Graph, names: Names) -> Expression {
+  var so_far = parse_product(edit input, edit graph, names)
   loop {
     op: Binary = if input.eat_token("+") {
       :add
     } else if input.eat_token("-") {
       :subtract
     } else {
-      return term
+      return so_far
     }
 
     right = parse_product(edit input, edit graph, names)
-    term.value = match term.value {
+    so_far.value = match so_far.value {
       :particles(group) if op is :add => :particles(group + right.particles(input))
-      else => :number(combine(edit graph, op, term.number(input), right.number(input)))
+      else => :number(combine(edit graph, op, so_far.number(input), right.number(input)))
     }
   }
 }
 
-fn parse_product(edit input: Scanner, edit graph: Graph, names: Names) -> Term {
-  var term = parse_signed(edit input, edit graph, names)
+fn parse_product(edit input: Scanner, edit graph: Graph, names: Names) -> Expression {
+  var so_far = parse_signed(edit input, edit graph, names)
   loop {
     op: Binary = if input.eat_token("*") {
       :multiply
     } else if input.eat_token("/") {
       :divide
     } else {
-      return term
+      return so_far
     }
 
     right = parse_signed(edit input, edit graph, names)
-    term.value = :number(combine(edit graph, op, term.number(input), right.number(input)))
+    so_far.value = :number(combine(edit graph, op, so_far.number(input), right.number(input)))
   }
 }
 
-fn parse_signed(edit input: Scanner, edit graph: Graph, names: Names) -> Term {
+fn parse_signed(edit input: Scanner, edit graph: Graph, names: Names) -> Expression {
   max_depth max_nesting
 
   start = next_offset(edit input)
   if not input.eat("-") {
-    return Term { start, value: parse_atom(edit input, edit graph, names) }
+    return Expression { start, value: parse_atom(edit input, edit graph, names) }
   }
 
   operand = parse_signed(edit input, edit graph, names).number(input)
-  Term { start, value: :number(graph.add(:unary(:negate, operand))) }
+  Expression { start, value: :number(graph.add(:unary(:negate, operand))) }
 }
 
 fn parse_atom(edit input: Scanner, edit graph: Graph, names: Names) -> Value {
   start = input.offset()
   if input.eat("(") {
-    inner = parse_either(edit input, edit graph, names)
+    enclosed = parse_either(edit input, edit graph, names)
     input.expect_token(")")
-    return inner.value
+    return enclosed.value
   }
 
   if input.peek_byte() is some('0'..='9' | '.') {
@@ -247,7 +247,7 @@ fn parse_atom(edit input: Scanner, edit graph: Graph, names: Names) -> Value {
   }
 
   if named_reduction(name) is some(reduction) {
-    if names.term is not none {
+    if names.inner is not none {
       fail input.error_at(start, "{name} can't be inside another sum or any")
     }
 
@@ -265,13 +265,13 @@ fn parse_reduction(
   names: Names,
   reduction: Reduction,
 ) -> Value {
-  term = parse_binding(edit input, edit graph, names)
-  body = parse_either(edit input, edit graph, Names { ..names, term })
+  inner = parse_binding(edit input, edit graph, names)
+  body = parse_either(edit input, edit graph, Names { ..names, inner })
   node = if reduction is :any { body.truth(input) } else { body.number(input) }
   input.expect_token(")")
   total = graph.add(match graph.shapes[node] {
     :per_couple(couples) => :reduce(reduction, couples, node)
-    else => :reduce(reduction, term.list, widen(edit graph, node, :per_member(term.list)))
+    else => :reduce(reduction, inner.list, widen(edit graph, node, :per_member(inner.list)))
   })
 
   if reduction is :any { :truth(total) } else { :number(total) }
@@ -300,12 +300,12 @@ fn why_unknown(names: Names, name: Str) -> Text {
 }
 
 fn named_value(edit graph: Graph, names: Names, name: Str) -> Value? {
-  if (names.term else names.subject) is some(innermost) and innermost.name == name {
+  if (names.inner else names.subject) is some(innermost) and innermost.name == name {
     return :particles([:member(innermost.list)])
   }
 
-  if names.subject is some(subject) and subject.name == name and names.term is some(term) {
-    return :particles([:outer(subject.list, term.list)])
+  if names.subject is some(subject) and subject.name == name and names.inner is some(inner) {
+    return :particles([:outer(subject.list, inner.list)])
   }
 
   match name {
@@ -316,22 +316,32 @@ fn named_value(edit graph: Graph, names: Names, name: Str) -> Value? {
   }
 
   for kind in Kind.all {
-    suffix = name.strip_prefix(kind.name) else continue
-    if suffix == "s" { return :number(graph.add(:input(:count(kind)))) }
-    if suffix.to_int() is some(place) and place >= 1 {
-      return :particles([:slot(Slot { kind, rank: place - 1 })])
+    form = form_of(name, kind.name) else continue
+    return match form {
+      :plural => :number(graph.add(:input(:count(kind))))
+      :ranked(rank) => :particles([:slot(Slot { kind, rank })])
     }
   }
 
   for pick in names.picks {
-    suffix = name.strip_prefix(pick.name) else continue
-    if suffix == "s" { return :number(physics.member_count(edit graph, pick.list)) }
-    if suffix.to_int() is some(place) and place >= 1 {
-      return :particles([:ranked(pick.list, pick.fingerprint, place - 1)])
+    form = form_of(name, pick.name) else continue
+    return match form {
+      :plural => :number(physics.member_count(edit graph, pick.list))
+      :ranked(rank) => :particles([:ranked(pick.list, pick.fingerprint, rank)])
     }
   }
 
   none
+}
+
+// What can be made of a name such as `jet`: `jets`, or `jet2`, whose rank is 1.
+type Form = plural | ranked(Int)
+
+fn form_of(word: Str, name: Str) -> Form? {
+  suffix = try word.strip_prefix(name)
+  if suffix == "s" { return :plural }
+  place = try suffix.to_int()
+  if place >= 1 { :ranked(place - 1) } else { none }
 }
 
 fn named_reduction(name: Str) -> Reduction? {

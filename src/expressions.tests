@@ -4,9 +4,9 @@ import ./picks
 // Returns a formula's value for event 7, in which a truth is 1 or 0.
 fn value_of(text: Str) -> F64 {
   var input = scan.new(text), graph = Graph.new()
-  term = parse_either(edit input, edit graph, Names {})
+  expression = parse_either(edit input, edit graph, Names {})
   input.expect_end()
-  node = if term.value is :truth(truth) { truth } else { term.number(input) }
+  node = if expression.value is :truth(truth) { truth } else { expression.number(input) }
   graph.evaluate([events.generate(1, 7)])[node].values()[0]
 }
 
