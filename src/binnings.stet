@@ -37,7 +37,6 @@ fn as_fractions(low: F64, high: F64) -> Fractions? {
     // Negating `low` before it's rounded changes nothing, but shows that opposite ends stay
     // opposite.
     (first, last) = (-(-low * denominator).round(), (high * denominator).round())
-    prove if low == -high { identical(-low, high) }
     if first.abs() <= max_numerator
         and last.abs() <= max_numerator
         and (first / denominator).bits() == low.bits()

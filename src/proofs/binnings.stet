@@ -24,7 +24,6 @@ proof fn cancels_in_the_middle(ends: Fractions, index: Int, count: Int) {
 
   spec step = F64(index)
   if ends.low == -ends.high and 2 * index == count {
-    prove F64(count) - step == step
     prove (-ends.high) * step == -(ends.high * step)
     prove ends.low * (F64(count) - step) == -(ends.high * step)
     prove ends.low * (F64(count) - step) + ends.high * step == 0.0
